@@ -1,0 +1,77 @@
+// Where a place is, in the tree of streets, buildings, entrances and apartments.
+import json { Json }
+import ./names { Name }
+
+pub type Level = street | building | entrance | apartment
+pub Level is Json
+
+// An address as people write it. An apartment needn't have an entrance.
+pub data Address {
+  street: Name,
+  building: Name? = none,
+  entrance: Name? = none,
+  apartment: Name? = none,
+}
+  where building is not none or (entrance is none and apartment is none),
+    "an entrance or an apartment needs a building"
+
+pub Address is Json
+
+// An address in the form that's compared. A part that it doesn't have is empty, so a place sorts
+// before everything inside it.
+pub data Path { street: Text, building: Text = "", entrance: Text = "", apartment: Text = "" }
+  where building != "" or (entrance == "" and apartment == "")
+
+pub Path is Ordered
+
+pub fn Address.path(self) -> Path {
+  Path {
+    street: names.key(@street),
+    building: names.key(@building else ""),
+    entrance: names.key(@entrance else ""),
+    apartment: names.key(@apartment else ""),
+  }
+}
+
+pub fn Address.name_at(self, level: Level) -> Name? {
+  match level {
+    :street => @street
+    :building => @building
+    :entrance => @entrance
+    :apartment => @apartment
+  }
+}
+
+pub fn Path.level(self) -> Level {
+  if @apartment != "" { return :apartment }
+  if @entrance != "" { return :entrance }
+  if @building != "" { :building } else { :street }
+}
+
+// Whether `other` is this place, or is anywhere inside it.
+pub fn Path.covers(self, other: Path) -> Bool {
+  match @level() {
+    :street => @street == other.street
+    :building => @street == other.street and @building == other.building
+    :entrance =>
+      @street == other.street and @building == other.building and @entrance == other.entrance
+    :apartment => self == other
+  }
+}
+
+// The place that this one is directly inside.
+pub fn Path.parent(self) -> Path? {
+  match @level() {
+    :street => none
+    :building => Path { street: @street }
+    :entrance => Path { street: @street, building: @building }
+    :apartment => Path { street: @street, building: @building, entrance: @entrance }
+  }
+}
+
+// This place and all those around it, nearest first.
+pub fn Path.lineage(self) -> List<Path> {
+  var lineage: List<Path> = [self]
+  if @parent() is some(parent) { lineage.append(parent.lineage()) }
+  lineage
+}

@@ -1,0 +1,61 @@
+// The places that the depot delivers to. Dispatchers add them, so that each has one spelling.
+import json { Json }
+import server/saved_state { Tx }
+import server/store
+import ./access { Dispatcher }
+import ./names { Name }
+import ./paths { Address, Level, Path }
+
+// `name` is the last part of the address, as it was first written.
+data Place { path: Path, name: Name }
+
+data PlaceIndexes { path: store.Index<Path> }
+
+PlaceIndexes is store.Indexes<Text, Place> {
+  fn add_keys(edit self, _id: Text, place: Place) { @path.add_unique(place.path) }
+}
+
+// A place is never changed or removed, so other tables can refer to it by its path.
+pub type Places { rows: store.Table<Text, Place, store.InMemory, PlaceIndexes> = store.Table() }
+pub Places is store.Tables
+
+pub fn Places.new() -> Places { Places {} }
+
+pub data PlaceView { id: Text, level: Level, address: Address }
+pub PlaceView is Json
+
+// Adds whichever parts of the address are new, and returns whether any were.
+pub fn Places.add(edit self, _by: Dispatcher, edit tx: Tx, address: Address) -> Bool {
+  var is_new = false
+  for path in address.path().lineage() {
+    if @rows.find(it => it.path, path) is not none { break }
+    name = address.name_at(path.level()) else panic("a path has only the parts of its address")
+    @rows.insert(tx.new_id(), Place { path, name })
+    is_new = true
+  }
+
+  is_new
+}
+
+pub fn Places.view(self, path: Path) -> PlaceView {
+  var address = Address { street: @row_at(Path { street: path.street }).1.name }
+  for part in reverse path.lineage() {
+    name = @row_at(part).1.name
+    match part.level() {
+      :street => {}
+      :building => address.building = name
+      :entrance => address.entrance = name
+      :apartment => address.apartment = name
+    }
+  }
+
+  PlaceView { id: @row_at(path).0, level: path.level(), address }
+}
+
+fn Places.row_at(self, path: Path) -> (Text, Place) {
+  @rows.find(it => it.path, path) else panic("places are never removed")
+}
+
+pub fn Places.is_allowed_change(self, before: Places, tx: Tx) -> Bool {
+  @rows.all_changes(before.rows, (_, was, _) => was is none and access.is_dispatcher(tx.role))
+}

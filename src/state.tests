@@ -1,0 +1,23 @@
+// These tests break each rule in `State.rules` on purpose. The routes never do, so nothing else
+// would notice if a rule were weakened.
+import ./access { Dispatcher, Role }
+import ./paths { Address }
+
+const building = Address { street: "Elm Street", building: "12" }
+
+fn tx_of(name: Str, role: Role) -> Tx { saved_state.fake_tx(name, Moment.epoch(), role.rank) }
+
+fn dispatcher() -> Dispatcher { access.dispatcher_in(tx_of("dee", :dispatcher)) }
+
+fn allows(take tx: Tx, before: State, after: State) -> Bool {
+  saved_state.run_rules(before, after, edit tx)
+  tx.broken_rule is none
+}
+
+test "places are only added, and only by a dispatcher" {
+  var after = State {}, tx = tx_of("dee", :dispatcher)
+  _ = after.places.add(dispatcher(), edit tx, building)
+  expect allows(tx_of("dee", :dispatcher), State {}, after)
+  expect not allows(tx_of("ann", :driver), State {}, after)
+  expect not allows(tx_of("dee", :dispatcher), after, State {})
+}
