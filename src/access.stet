@@ -1,6 +1,7 @@
 // Who is asking. Whatever only a dispatcher may see or do takes a `Dispatcher`, which only this
 // module can make.
 import error
+import json { Json }
 import server/saved_state { Tx }
 
 // Each role may do all that those before it may. Accounts store the rank.
@@ -8,6 +9,12 @@ pub table Role | rank: Int {
   driver       | 0
   dispatcher   | 1
   admin        | 2
+}
+
+pub Role is Json
+
+pub fn Role.of_rank(rank: Int) -> Role {
+  Role.all.first_where(role => role.rank == rank) else panic("accounts are only given these ranks")
 }
 
 pub fn is_dispatcher(rank: Int) -> Bool { rank >= Role.dispatcher.rank }

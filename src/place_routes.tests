@@ -1,11 +1,11 @@
 import server/scenarios { anonymous, kill, start }
-import ./scenes { log_in, with_server }
+import ./scenes { logged_in, with_server }
 
 with scenarios
 
 test "an address is one place however it's spelled, even after a crash" {
   with_server(() => {
-    admin = log_in("admin")
+    admin = logged_in("admin")
     first = admin.post("/places", `{"street":"Elm Street","building":"12","apartment":"4b"}`)
     expect first.status() == 201 and first.text_at("level") == "apartment"
 
@@ -21,7 +21,7 @@ test "an address is one place however it's spelled, even after a crash" {
 
 test "a bad address is refused, and so is a stranger" {
   with_server(() => {
-    admin = log_in("admin")
+    admin = logged_in("admin")
     for body in [
       `{"street":" "}`,
       `{"street":"Elm","building":""}`,

@@ -1,4 +1,5 @@
 // Helpers for tests that run the real server on a simulated network, disk and clock.
+import json
 import server/scenarios { TestClient, anonymous, as_user }
 import ./main
 
@@ -6,7 +7,15 @@ pub fn with_server(scene: fn()) {
   scenarios.run(main.main, settings: ["ADMIN_NAME=admin", "ADMIN_PASSWORD=admin password"], scene)
 }
 
-pub fn log_in(name: Str) -> TestClient {
+pub fn logged_in(name: Str) -> TestClient {
   as_user(name)
     .with_login(anonymous().post("/login", "name={name}&password={name}+password", :form))
+}
+
+pub data Person { id: Text, client: TestClient }
+
+// Adds a member, and logs them in.
+pub fn hire(boss: TestClient, name: Str, role: Str = "driver") -> Person {
+  body = json.object().put("name", name).put("password", "{name} password").put("role", role)
+  Person { id: boss.post("/members", body.finish()).text_at("id"), client: logged_in(name) }
 }
