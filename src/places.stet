@@ -1,18 +1,27 @@
 // The places that the depot delivers to. Dispatchers add them, so that each has one spelling.
+import error
 import json { Json }
 import server/saved_state { Tx }
 import server/store
 import ./access { Dispatcher }
 import ./names { Name }
+import ./paging { Page, Wanted }
 import ./paths { Address, Level, Path }
 
 // `name` is the last part of the address, as it was first written.
 data Place { path: Path, name: Name }
 
-data PlaceIndexes { path: store.Index<Path> }
+data PlaceIndexes { path: store.Index<Path>, parent: store.Index<Path>, street: store.Index<Text> }
 
 PlaceIndexes is store.Indexes<Text, Place> {
-  fn add_keys(edit self, _id: Text, place: Place) { @path.add_unique(place.path) }
+  fn add_keys(edit self, _id: Text, place: Place) {
+    @path.add_unique(place.path)
+    if place.path.parent() is some(parent) {
+      @parent.add(parent)
+    } else {
+      @street.add(place.path.street)
+    }
+  }
 }
 
 // A place is never changed or removed, so other tables can refer to it by its path.
@@ -35,6 +44,19 @@ pub fn Places.add(edit self, _by: Dispatcher, edit tx: Tx, address: Address) -> 
   }
 
   is_new
+}
+
+// Fails with 404 if there's no such place.
+pub fn Places.path_of(self, id: Str) -> Path { error.found(@rows.get(id)).path }
+
+pub fn Places.streets(self, wanted: Wanted) -> Page<PlaceView> {
+  rows = @rows.all_by(it => it.street)
+  paging.reply(rows.page<PlaceView>(wanted.from, wanted.limit, (_, place) => @view(place.path)))
+}
+
+pub fn Places.directly_inside(self, parent: Path, wanted: Wanted) -> Page<PlaceView> {
+  rows = @rows.all_with_key(it => it.parent, parent)
+  paging.reply(rows.page<PlaceView>(wanted.from, wanted.limit, (_, place) => @view(place.path)))
 }
 
 pub fn Places.view(self, path: Path) -> PlaceView {

@@ -2,6 +2,7 @@
 import json
 import server/scenarios { TestClient, anonymous, as_user }
 import ./main
+import ./paths { Level }
 
 pub fn with_server(scene: fn()) {
   scenarios.run(main.main, settings: ["ADMIN_NAME=admin", "ADMIN_PASSWORD=admin password"], scene)
@@ -18,4 +19,15 @@ pub data Person { id: Text, client: TestClient }
 pub fn hire(boss: TestClient, name: Str, role: Str = "driver") -> Person {
   body = json.object().put("name", name).put("password", "{name} password").put("role", role)
   Person { id: boss.post("/members", body.finish()).text_at("id"), client: logged_in(name) }
+}
+
+// Returns the id of the place at "street/building/entrance/apartment", any of whose parts may be
+// empty or left off.
+pub fn add_place(dispatcher: TestClient, address: Str) -> Text {
+  var body = json.object()
+  for at, part in address.split('/').list() {
+    if part != "" { body = body.put(Level.all[at].name, part) }
+  }
+
+  dispatcher.post("/places", body.finish()).text_at("id")
 }
