@@ -2,6 +2,7 @@
 // module can make.
 import error
 import json { Json }
+import server/http { Staff }
 import server/saved_state { Tx }
 
 // Each role may do all that those before it may. Accounts store the rank.
@@ -20,6 +21,13 @@ pub fn Role.of_rank(rank: Int) -> Role {
 pub fn is_dispatcher(rank: Int) -> Bool { rank >= Role.dispatcher.rank }
 
 pub check Dispatcher { pub readonly id: Text }
+
+pub fn dispatcher(caller: Staff<Text>) -> Dispatcher {
+  claim succeeds == (caller.role >= 1)
+
+  if not is_dispatcher(caller.role) { fail error.forbidden() }
+  Dispatcher { id: caller.id }
+}
 
 // Use this inside a change, so that the proofs of `State.rules` know whom the change is for.
 pub fn dispatcher_in(tx: Tx) -> Dispatcher {

@@ -11,12 +11,14 @@ import server/members
 import server/saved_state
 import ./access { Role }
 import ./accounts
+import ./note_routes
 import ./place_routes
 import ./state { database }
 
 fn add_routes(edit router: http.Router<Text>) {
   accounts.add_routes(edit router)
   place_routes.add_routes(edit router)
+  note_routes.add_routes(edit router)
   router.health("/healthz", () => true)
 }
 

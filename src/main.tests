@@ -3,17 +3,22 @@
 import server/access_test { Customer }
 import server/request_search
 import server/scenarios
-import ./scenes { add_place, hire, logged_in, with_server }
+import ./scenes { add_place, entrance, hire, logged_in, publish, with_server }
 
 with scenarios
 
-const dispatchers_only: List<Text> = ["/members/*", "POST /places"]
+const dispatchers_only: List<Text> = [
+  "/members/*",
+  "POST /places",
+  "POST DELETE /places/:id/notes/*",
+]
 
 fn set_up_depot(name: Str) -> Customer {
   admin = logged_in("admin")
   dispatcher = hire(admin, "{name}-dispatcher", "dispatcher").client
   (driver, spare) = (hire(dispatcher, name), hire(dispatcher, "{name}-spare"))
-  _ = add_place(dispatcher, "Elm/12/A/1")
+  door = add_place(dispatcher, "Elm/12/A/1")
+  publish(dispatcher, door, entrance("rear"))
 
   idle = hire(dispatcher, "{name}-idle").id
   _ = dispatcher.put("/members/{idle}/password", `{"password":"another password"}`)
@@ -33,6 +38,7 @@ test "drivers are kept apart, and out of the dispatchers' routes" {
   access_test.run(with_server, set_up_depot, [
     :shared("GET /streets"),
     :shared("GET /places/:id/places"),
+    :shared("GET /places/:id/notes"),
   ])
 }
 

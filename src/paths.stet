@@ -71,6 +71,8 @@ pub fn Path.parent(self) -> Path? {
 
 // This place and all those around it, nearest first.
 pub fn Path.lineage(self) -> List<Path> {
+  decreases Int(@level())
+
   var lineage: List<Path> = [self]
   if @parent() is some(parent) { lineage.append(parent.lineage()) }
   lineage

@@ -31,3 +31,15 @@ pub fn add_place(dispatcher: TestClient, address: Str) -> Text {
 
   dispatcher.post("/places", body.finish()).text_at("id")
 }
+
+pub fn entrance(use: Str) -> Text {
+  json.object().put("topic", "entrance").put("use", use).finish()
+}
+
+pub fn entry(instructions: Str) -> Text {
+  json.object().put("topic", "entry").put("instructions", instructions).finish()
+}
+
+pub fn publish(dispatcher: TestClient, place: Str, advice: Str) {
+  expect dispatcher.post("/places/{place}/notes", advice).status() == 200
+}

@@ -1,9 +1,11 @@
 // These tests break each rule in `State.rules` on purpose. The routes never do, so nothing else
 // would notice if a rule were weakened.
 import ./access { Dispatcher, Role }
+import ./advice { Advice, Entrance }
 import ./paths { Address }
 
 const building = Address { street: "Elm Street", building: "12" }
+const rear = Advice.entrance(Entrance { use: "rear" })
 
 fn tx_of(name: Str, role: Role) -> Tx { saved_state.fake_tx(name, Moment.epoch(), role.rank) }
 
@@ -20,4 +22,12 @@ test "places are only added, and only by a dispatcher" {
   expect allows(tx_of("dee", :dispatcher), State {}, after)
   expect not allows(tx_of("ann", :driver), State {}, after)
   expect not allows(tx_of("dee", :dispatcher), after, State {})
+}
+
+test "only a dispatcher changes a note" {
+  var after = State {}
+  after.notes.publish(dispatcher(), building.path(), rear, Moment.epoch())
+  expect allows(tx_of("dee", :dispatcher), State {}, after)
+  expect not allows(tx_of("ann", :driver), State {}, after)
+  expect not allows(tx_of("ann", :driver), after, State {})
 }

@@ -1,0 +1,65 @@
+import error
+import json { Json }
+import server/http { MaybeStaff, Request, Response, Staff }
+import server/verbs { Verbs }
+import ./access
+import ./advice { Advice, Topic }
+import ./notes { PlacedNote }
+import ./places { Places, PlaceView }
+import ./state { database }
+
+pub fn add_routes(edit router: http.Router<Text>) {
+  router.read("GET /places/:id/notes", list)
+  router.write("POST /places/:id/notes", publish_note)
+  router.write("DELETE /places/:id/notes/:topic", withdraw_note)
+}
+
+data NoteView is Json { advice: Advice, from: PlaceView, published_at: Moment }
+
+fn view(places: Places, found: PlacedNote) -> NoteView {
+  NoteView {
+    advice: found.note.advice,
+    from: places.view(found.place),
+    published_at: found.note.published_at,
+  }
+}
+
+data NotesView is Json { place: PlaceView, notes: List<NoteView> }
+
+// A driver gets no entry instructions here, even for today's stops. Those are on the day's sheet.
+fn list(caller: MaybeStaff<Text>, request: Request, id: Str) -> NotesView {
+  database.read(request, state => {
+    place = state.places.path_of(id)
+    found = Topic.all.filter_map(topic => match caller.staff {
+      some(staff) => state.notes.applying(access.dispatcher(staff), place, topic)
+      none => state.notes.public(place, topic)
+    })
+
+    NotesView { place: state.places.view(place), notes: found.map(it => view(state.places, it)) }
+  })
+}
+
+// `exceptions` shows the dispatcher where the new note won't apply.
+data Published is Json { advice: Advice, exceptions: List<NoteView> }
+
+// The body is the advice itself and not a proposal's id, so a dispatcher publishes just what they
+// saw.
+fn publish_note(caller: Staff<Text>, request: Request, id: Str, sent: Advice) -> Response {
+  database.write(request, caller, (state, tx) => {
+    (dispatcher, place, advice) =
+      (access.dispatcher_in(tx), state.places.path_of(id), sent.normalized())
+    state.notes.publish(dispatcher, place, advice, tx.now)
+    exceptions = state.notes.exceptions(dispatcher, place, advice.topic())
+    http.json_of(200, Published {
+      advice,
+      exceptions: exceptions.map(it => view(state.places, it)),
+    })
+  })
+}
+
+fn withdraw_note(caller: Staff<Text>, request: Request, id: Str, topic: Topic) -> Response {
+  database.write(request, caller, (state, tx) => {
+    _ = error.found(state.notes.withdraw(access.dispatcher_in(tx), state.places.path_of(id), topic))
+    http.empty(204)
+  })
+}

@@ -1,0 +1,93 @@
+// Published notes, and which of them applies at a place.
+import server/saved_state { Tx }
+import server/store
+import ./access { Dispatcher }
+import ./advice { Advice, Topic }
+import ./paths { Path }
+
+pub data Note { advice: Advice, published_by: Text, published_at: Moment }
+
+// A place and the name of a topic.
+type NoteKey = (Path, Text)
+
+data NoteIndexes { inside: store.Index<NoteKey> }
+
+NoteIndexes is store.Indexes<NoteKey, Note> {
+  fn add_keys(edit self, key: NoteKey, _note: Note) {
+    (place, topic) = key
+    for outer in place.lineage()[1..] { @inside.add((outer, topic)) }
+  }
+}
+
+pub type Notes { rows: store.Table<NoteKey, Note, store.InMemory, NoteIndexes> = store.Table() }
+pub Notes is store.Tables
+
+pub fn Notes.new() -> Notes { Notes {} }
+
+// A note, and the place that it was published at.
+pub data PlacedNote { place: Path, note: Note }
+
+spec fn Notes.own(self, place: Path, topic: Topic) -> Note? { @rows.row((place, topic.name)) }
+
+fn Notes.nearest(self, place: Path, topic: Topic) -> PlacedNote? {
+  // A door's own exception beats anything that it would inherit.
+  claim if @own(place, topic) is some(own) { result is some(found) and found.note == own }
+
+  // The result was published at the place or around it, and never next door.
+  claim if result is some(found) {
+    found.place.covers(place) and @own(found.place, topic) == some(found.note)
+  }
+
+  // No note around the place is missed, or is nearer than the result.
+  claim every other: Path {
+    if other.covers(place) and @own(other, topic) is not none {
+      result is some(found) and other.covers(found.place)
+    }
+  }
+
+  decreases Int(place.level())
+
+  if @rows.get((place, topic.name)) is some(note) { return PlacedNote { place, note } }
+  @nearest(try place.parent(), topic)
+}
+
+// The note that applies at a place, even if it's private.
+pub fn Notes.applying(self, _by: Dispatcher, place: Path, topic: Topic) -> PlacedNote? {
+  @nearest(place, topic)
+}
+
+// The note that applies at a place, if every driver may read it.
+pub fn Notes.public(self, place: Path, topic: Topic) -> PlacedNote? {
+  claim if result is some(found) { found.note.advice is not :entry(_) }
+
+  found = try @nearest(place, topic)
+  if found.note.advice.is_private() { none } else { found }
+}
+
+// The notes further inside a place, which win there over whatever it says.
+pub fn Notes.exceptions(self, _by: Dispatcher, place: Path, topic: Topic) -> List<PlacedNote> {
+  rows = @rows.all_with_key(it => it.inside, (place, topic.name))
+  rows.map(row => PlacedNote { place: row.key().0, note: row.value() })
+}
+
+// Notes further inside are kept, even those that now say the same, since they'll be exceptions
+// again if this one changes.
+pub fn Notes.publish(edit self, by: Dispatcher, place: Path, advice: Advice, now: Moment) {
+  claim @own(place, advice.topic())?.advice == some(advice)
+  claim @rows.differs_only_at(old @rows, (place, advice.topic().name))
+
+  @rows.put((place, advice.topic().name), Note { advice, published_by: by.id, published_at: now })
+}
+
+// Returns the note, or none if the place had none of its own.
+pub fn Notes.withdraw(edit self, _by: Dispatcher, place: Path, topic: Topic) -> Note? {
+  claim @rows.differs_only_at(old @rows, (place, topic.name))
+
+  note = try @rows.get((place, topic.name))
+  @rows.remove((place, topic.name))
+  note
+}
+
+pub fn Notes.is_allowed_change(self, before: Notes, tx: Tx) -> Bool {
+  @rows.all_changes(before.rows, (_, _, _) => access.is_dispatcher(tx.role))
+}
