@@ -14,11 +14,13 @@ import ./accounts
 import ./note_routes
 import ./place_routes
 import ./state { database }
+import ./tip_routes
 
 fn add_routes(edit router: http.Router<Text>) {
   accounts.add_routes(edit router)
   place_routes.add_routes(edit router)
   note_routes.add_routes(edit router)
+  tip_routes.add_routes(edit router)
   router.health("/healthz", () => true)
 }
 

@@ -2,8 +2,9 @@
 // request work, send that route one in `set_up_depot`.
 import server/access_test { Customer }
 import server/request_search
-import server/scenarios
-import ./scenes { add_place, entrance, hire, logged_in, publish, with_server }
+import server/scenarios { anonymous }
+import server/two_worlds
+import ./scenes { add_place, entrance, hire, logged_in, publish, tip, with_server }
 
 with scenarios
 
@@ -19,6 +20,7 @@ fn set_up_depot(name: Str) -> Customer {
   (driver, spare) = (hire(dispatcher, name), hire(dispatcher, "{name}-spare"))
   door = add_place(dispatcher, "Elm/12/A/1")
   publish(dispatcher, door, entrance("rear"))
+  tip(driver.client, door, entrance("{name}'s way"))
 
   idle = hire(dispatcher, "{name}-idle").id
   _ = dispatcher.put("/members/{idle}/password", `{"password":"another password"}`)
@@ -45,4 +47,21 @@ test "drivers are kept apart, and out of the dispatchers' routes" {
 test "no sequence of requests breaks a rule, panics or gets a 500" (seed: request_search.Seed) {
   set_time_limit(5m)
   request_search.run(with_server, seed, set_up_depot)
+}
+
+// This runs in two worlds, and Ann sends her tip in only one. Then Bo and a guest try every route,
+// and the test fails if they're sent anything different.
+test "no other driver can tell that Ann has sent a tip" {
+  set_time_limit(5m)
+  two_worlds.run(with_server, worlds => {
+    admin = logged_in("admin")
+    (ann, bo) = (hire(admin, "ann").client, hire(admin, "bo").client)
+    door = add_place(admin, "Elm/12//1")
+    tip(bo, door, entrance("rear"))
+    _ = worlds.secretly(
+      owner: ann,
+      outsiders: [bo, anonymous()],
+      () => ann.post("/places/{door}/tips", entrance("rear")),
+    )
+  })
 }

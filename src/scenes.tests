@@ -43,3 +43,7 @@ pub fn entry(instructions: Str) -> Text {
 pub fn publish(dispatcher: TestClient, place: Str, advice: Str) {
   expect dispatcher.post("/places/{place}/notes", advice).status() == 200
 }
+
+pub fn tip(driver: TestClient, place: Str, advice: Str) {
+  expect driver.post("/places/{place}/tips", advice).status() == 204
+}

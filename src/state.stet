@@ -4,8 +4,14 @@ import server/saved_state { Tx }
 import server/store
 import ./notes { Notes }
 import ./places { Places }
+import ./tips { Tips, max_tips_per_driver }
 
-pub type State { pub places: Places = Places(), pub notes: Notes = Notes() }
+pub type State {
+  pub places: Places = Places(),
+  pub notes: Notes = Notes(),
+  pub tips: Tips = Tips(),
+}
+
 pub State is store.Tables
 
 pub const database = saved_state.Database<State>.new()
@@ -15,7 +21,7 @@ pub State is saved_state.Stored {
 
   fn rules(before: State, after: State, edit tx: Tx) {
     // A new table won't compile until it's listed here.
-    State { places, notes } = after
+    State { places, notes, tips } = after
 
     tx.guard_rule(
       "places are only added, and only by a dispatcher",
@@ -23,5 +29,14 @@ pub State is saved_state.Stored {
     )
 
     tx.guard_rule("only a dispatcher changes a note", notes.is_allowed_change(before.notes, tx))
+
+    tx.guard_rule("nobody tips in another driver's name", tips.is_allowed_change(before.tips, tx))
+
+    // A request may break this rule. It has a message, so the client gets 409 and not 500.
+    tx.guard_rule(
+      "a driver has at most 20,000 tips",
+      tips.count_from(tx.user_id) <= max_tips_per_driver,
+      message: "You have too many tips.",
+    )
   }
 }

@@ -2,7 +2,7 @@
 // would notice if a rule were weakened.
 import ./access { Dispatcher, Role }
 import ./advice { Advice, Entrance }
-import ./paths { Address }
+import ./paths { Address, Path }
 
 const building = Address { street: "Elm Street", building: "12" }
 const rear = Advice.entrance(Entrance { use: "rear" })
@@ -30,4 +30,22 @@ test "only a dispatcher changes a note" {
   expect allows(tx_of("dee", :dispatcher), State {}, after)
   expect not allows(tx_of("ann", :driver), State {}, after)
   expect not allows(tx_of("ann", :driver), after, State {})
+}
+
+test "nobody tips in another driver's name, or removes their tip before it expires" {
+  var after = State {}
+  after.tips.submit(tx_of("ann", :driver), building.path(), rear)
+  expect allows(tx_of("ann", :driver), State {}, after)
+  expect not allows(tx_of("dee", :dispatcher), State {}, after)
+  expect not allows(tx_of("bo", :driver), after, State {})
+  expect allows(saved_state.fake_tx("", Moment.epoch() + 24h * 90), after, State {})
+}
+
+test "a driver has at most 20,000 tips" {
+  var after = State {}
+  ann = tx_of("ann", :driver)
+  for number in 0..20_000 { after.tips.submit(ann, Path { street: "{number}" }, rear) }
+  expect allows(tx_of("ann", :driver), State {}, after)
+  after.tips.submit(ann, building.path(), rear)
+  expect not allows(tx_of("ann", :driver), State {}, after)
 }

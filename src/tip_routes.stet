@@ -1,0 +1,56 @@
+import error
+import json { Json }
+import server/http { Request, Response, SignedIn }
+import server/jobs
+import server/verbs { Verbs }
+import ./advice { Advice, Topic }
+import ./paging { Page, Wanted }
+import ./places { PlaceView }
+import ./state { database }
+
+pub fn add_routes(edit router: http.Router<Text>) {
+  router.read("GET /tips", list)
+  router.write("POST /places/:id/tips", submit)
+  router.write("DELETE /places/:id/tips/:topic", retract)
+
+  // This only frees the space. A tip's age is checked whenever it's weighed.
+  router.background(
+    () => jobs.when_due(
+      database,
+      state => state.tips.expiries(),
+      (state, tx, key) => { state.tips.remove_if_expired(key, tx.now) },
+    )
+  )
+}
+
+data TipView is Json { place: PlaceView, topic: Topic, advice: Advice?, reported_at: Moment }
+
+fn list(caller: SignedIn<Text>, request: Request, wanted: Wanted) -> Page<TipView> {
+  database.read(request, state => {
+    page = state.tips.own(caller, wanted)
+    items = page.items.map(tip => TipView {
+      place: state.places.view(tip.place),
+      topic: tip.topic,
+      advice: tip.advice,
+      reported_at: tip.reported_at,
+    })
+
+    Page { items, next: page.next }
+  })
+}
+
+// The reply is the same whether or not the tip agrees with others, so it can't confirm a guessed
+// code.
+fn submit(caller: SignedIn<Text>, request: Request, id: Str, advice: Advice) -> Response {
+  database.write(request, caller, (state, tx) => {
+    state.tips.submit(tx, state.places.path_of(id), advice.normalized())
+    http.empty(204)
+  })
+}
+
+fn retract(caller: SignedIn<Text>, request: Request, id: Str, topic: Topic) -> Response {
+  database.write(request, caller, (state, tx) => {
+    if not state.tips.retract(tx, state.places.path_of(id), topic) { fail error.not_found() }
+    http.empty(204)
+  })
+}

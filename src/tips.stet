@@ -1,0 +1,79 @@
+// Drivers' private tips.
+import server/http { SignedIn }
+import server/saved_state { Tx }
+import server/store
+import ./advice { Advice, Topic }
+import ./paging { Page, Wanted }
+import ./paths { Path }
+import ./weighing
+
+pub const max_tips_per_driver = 20_000
+
+data Tip { advice: Advice, reported_at: Moment }
+
+fn Tip.expiry(self) -> Moment { @reported_at + weighing.tip_lifetime }
+
+// A place, the name of a topic, and a driver. So a driver's new tip replaces their old one.
+pub type TipKey = (Path, Text, Text)
+
+data TipIndexes { driver: store.Index<Text>, expiry: store.Due }
+
+TipIndexes is store.Indexes<TipKey, Tip> {
+  fn add_keys(edit self, key: TipKey, tip: Tip) {
+    @driver.add(key.2)
+    @expiry.add(tip.expiry())
+  }
+}
+
+pub type Tips { rows: store.Table<TipKey, Tip, store.InMemory, TipIndexes> = store.Table() }
+pub Tips is store.Tables
+
+pub fn Tips.new() -> Tips { Tips {} }
+
+// Saves a tip from whoever the change is for.
+pub fn Tips.submit(edit self, tx: Tx, place: Path, advice: Advice) {
+  @rows.put((place, advice.topic().name, tx.user_id), Tip { advice, reported_at: tx.now })
+}
+
+// Returns false if whoever the change is for has no such tip.
+pub fn Tips.retract(edit self, tx: Tx, place: Path, topic: Topic) -> Bool {
+  key = (place, topic.name, tx.user_id)
+  if not @rows.has(key) { return false }
+  @rows.remove(key)
+  true
+}
+
+pub fn Tips.count_from(self, driver: Str) -> Int { @rows.count_by(it => it.driver, driver) }
+
+pub fn Tips.expiries(self) -> store.Times<TipKey> { @rows.times(it => it.expiry) }
+
+pub fn Tips.remove_if_expired(edit self, key: TipKey, now: Moment) {
+  if @rows.get(key) is some(tip) and tip.expiry() <= now { @rows.remove(key) }
+}
+
+// What drivers see of their own tips.
+pub data OwnTip { place: Path, topic: Topic, advice: Advice?, reported_at: Moment }
+
+fn Tip.as_own(self, place: Path) -> OwnTip {
+  // Entry instructions are only for today's stops, even if the driver wrote them.
+  claim result.advice is not some(:entry(_))
+
+  advice = if @advice.is_private() { none } else { some(@advice) }
+  OwnTip { place, topic: @advice.topic(), advice, reported_at: @reported_at }
+}
+
+pub fn Tips.own(self, caller: SignedIn<Text>, wanted: Wanted) -> Page<OwnTip> {
+  claim every tip in result.items { tip.advice is not some(:entry(_)) }
+
+  rows = @rows.all_with_key(it => it.driver, caller.id)
+  paging.reply(rows.page<OwnTip>(wanted.from, wanted.limit, (key, tip) => tip.as_own(key.0)))
+}
+
+pub fn Tips.is_allowed_change(self, before: Tips, tx: Tx) -> Bool {
+  @rows.all_changes(before.rows, (key, was, now) => {
+    key.2 == tx.user_id or match (was, now) {
+      (some(tip), none) => tip.expiry() <= tx.now
+      else => false
+    }
+  })
+}
