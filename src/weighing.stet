@@ -27,6 +27,7 @@ pub fn Support.is_independent(self) -> Bool { @sources.size >= 2 }
 
 pub fn support_for(advice: Advice, reports: [Report]) -> Support {
   claim result.advice == advice
+  claim if result.is_independent() { has_two_drivers(reports, advice) }
 
   // A source weighs as much as one of their reports, however many they've made.
   claim every driver, weight in result.sources {
