@@ -6,17 +6,20 @@ import ./weighing { Report, Support, has_two_drivers }
 const fewest_doors = 3
 
 // A door is an apartment or an entrance that has reports of its own.
-pub data Shared { support: Support, doors: Set<Path>, dissenting_doors: List<Path> }
+pub type Shared {
+  pub readonly support: Support,
+  pub readonly doors: Set<Path>,
+  pub readonly dissenting_doors: List<Path>,
+}
+  claim @support.sources.size >= 2 and @doors.size >= 3
 
 // The advice that leads at three or more doors inside `outer`, and at two thirds of all its doors.
 pub fn shared_inside(outer: Path, reports: [Report]) -> Shared? {
   // One driver can't speak for a building by reporting on every door.
-  claim if result is some(found) {
-    found.support.sources.size >= 2 and has_two_drivers(reports, found.support.advice)
-  }
+  claim if result is some(found) { has_two_drivers(reports, found.support.advice) }
 
   claim if result is some(found) {
-    found.doors.size >= 3 and every door in found.doors {
+    every door in found.doors {
       door != outer and outer.covers(door) and any report in reports {
         report.place == door and report.advice == found.support.advice
       }
