@@ -7,19 +7,8 @@ import ./paths { Path }
 
 pub data Note { advice: Advice, published_by: Text, published_at: Moment }
 
-// A place and the name of a topic.
-type NoteKey = (Path, Text)
-
-data NoteIndexes { inside: store.Index<NoteKey> }
-
-NoteIndexes is store.Indexes<NoteKey, Note> {
-  fn add_keys(edit self, key: NoteKey, _note: Note) {
-    (place, topic) = key
-    for outer in place.lineage()[1..] { @inside.add((outer, topic)) }
-  }
-}
-
-pub type Notes { rows: store.Table<NoteKey, Note, store.InMemory, NoteIndexes> = store.Table() }
+// By place and the name of a topic.
+pub type Notes { rows: store.Table<(Path, Text), Note> = store.Table() }
 pub Notes is store.Tables
 
 pub fn Notes.new() -> Notes { Notes {} }
@@ -66,8 +55,14 @@ pub fn Notes.public(self, place: Path, topic: Topic) -> PlacedNote? {
 
 // The notes further inside a place, which win there over whatever it says.
 pub fn Notes.exceptions(self, _by: Dispatcher, place: Path, topic: Topic) -> List<PlacedNote> {
-  rows = @rows.all_with_key(it => it.inside, (place, topic.name))
-  rows.map(row => PlacedNote { place: row.key().0, note: row.value() })
+  var found = List<PlacedNote>()
+  for row in @rows.all().after(place) {
+    (inner, inner_topic) = row.key()
+    if not place.covers(inner) { break }
+    if inner_topic == topic.name { found.push(PlacedNote { place: inner, note: row.value() }) }
+  }
+
+  found
 }
 
 // Notes further inside are kept, even those that now say the same, since they'll be exceptions

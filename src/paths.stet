@@ -17,8 +17,8 @@ pub data Address {
 
 pub Address is Json
 
-// An address in the form that's compared. A part that it doesn't have is empty, so a place sorts
-// before everything inside it.
+// An address in the form that's compared. A part that it doesn't have is empty, so in sorted order
+// a place is directly followed by everything inside it.
 pub data Path { street: Text, building: Text = "", entrance: Text = "", apartment: Text = "" }
   where building != "" or (entrance == "" and apartment == "")
 

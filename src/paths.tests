@@ -14,3 +14,10 @@ test "a place covers just those that have it in their lineage" {
   (outer, inner) = (each(all), each(all))
   expect outer.covers(inner) == inner.lineage().has(outer)
 }
+
+test "in sorted order, a place is directly followed by everything inside it" {
+  all = [next_door, behind_entrance, street, off_the_street, entrance, building].sorted()
+  at = each(0..all.size)
+  inside = all.filter(place => all[at].covers(place))
+  expect inside == all[at..at + inside.size]
+}
