@@ -13,6 +13,7 @@ import ./access { Role }
 import ./accounts
 import ./note_routes
 import ./place_routes
+import ./review_routes
 import ./state { database }
 import ./tip_routes
 
@@ -21,6 +22,7 @@ fn add_routes(edit router: http.Router<Text>) {
   place_routes.add_routes(edit router)
   note_routes.add_routes(edit router)
   tip_routes.add_routes(edit router)
+  review_routes.add_routes(edit router)
   router.health("/healthz", () => true)
 }
 

@@ -11,6 +11,8 @@ with scenarios
 const dispatchers_only: List<Text> = [
   "/members/*",
   "POST /places",
+  "GET /review",
+  "GET /places/:id/tips",
   "POST DELETE /places/:id/notes/*",
 ]
 

@@ -14,9 +14,9 @@ pub fn add_routes(edit router: http.Router<Text>) {
   router.write("DELETE /places/:id/notes/:topic", withdraw_note)
 }
 
-data NoteView is Json { advice: Advice, from: PlaceView, published_at: Moment }
+pub data NoteView is Json { advice: Advice, from: PlaceView, published_at: Moment }
 
-fn view(places: Places, found: PlacedNote) -> NoteView {
+pub fn view(places: Places, found: PlacedNote) -> NoteView {
   NoteView {
     advice: found.note.advice,
     from: places.view(found.place),

@@ -69,6 +69,9 @@ pub fn Path.parent(self) -> Path? {
   }
 }
 
+// The building that this place is or is in, or else the street. Tips are reviewed a site at a time.
+pub fn Path.site(self) -> Path { Path { street: @street, building: @building } }
+
 // This place and all those around it, nearest first.
 pub fn Path.lineage(self) -> List<Path> {
   decreases Int(@level())

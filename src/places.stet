@@ -11,11 +11,17 @@ import ./paths { Address, Level, Path }
 // `name` is the last part of the address, as it was first written.
 data Place { path: Path, name: Name }
 
-data PlaceIndexes { path: store.Index<Path>, parent: store.Index<Path>, street: store.Index<Text> }
+data PlaceIndexes {
+  path: store.Index<Path>,
+  parent: store.Index<Path>,
+  street: store.Index<Text>,
+  site: store.Index<Path>,
+}
 
 PlaceIndexes is store.Indexes<Text, Place> {
   fn add_keys(edit self, _id: Text, place: Place) {
     @path.add_unique(place.path)
+    if place.path.site() == place.path { @site.add(place.path) }
     if place.path.parent() is some(parent) {
       @parent.add(parent)
     } else {
@@ -57,6 +63,16 @@ pub fn Places.streets(self, wanted: Wanted) -> Page<PlaceView> {
 pub fn Places.directly_inside(self, parent: Path, wanted: Wanted) -> Page<PlaceView> {
   rows = @rows.all_with_key(it => it.parent, parent)
   paging.reply(rows.page<PlaceView>(wanted.from, wanted.limit, (_, place) => @view(place.path)))
+}
+
+pub fn Places.count_directly_inside(self, parent: Path) -> Int {
+  @rows.count_by(it => it.parent, parent)
+}
+
+// A page of what `to_item` makes of each street and building.
+pub fn Places.sites<T: Owned>(self, wanted: Wanted, to_item: fn(Path) -> T?) -> Page<T> {
+  rows = @rows.all_by(it => it.site)
+  paging.reply(rows.page<T>(wanted.from, wanted.limit, (_, place) => to_item(place.path)))
 }
 
 pub fn Places.view(self, path: Path) -> PlaceView {

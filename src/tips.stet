@@ -2,14 +2,15 @@
 import server/http { SignedIn }
 import server/saved_state { Tx }
 import server/store
+import ./access { Dispatcher }
 import ./advice { Advice, Topic }
 import ./paging { Page, Wanted }
 import ./paths { Path }
-import ./weighing
+import ./weighing { Report }
 
 pub const max_tips_per_driver = 20_000
 
-data Tip { advice: Advice, reported_at: Moment }
+pub data Tip { advice: Advice, reported_at: Moment }
 
 fn Tip.expiry(self) -> Moment { @reported_at + weighing.tip_lifetime }
 
@@ -67,6 +68,30 @@ pub fn Tips.own(self, caller: SignedIn<Text>, wanted: Wanted) -> Page<OwnTip> {
 
   rows = @rows.all_with_key(it => it.driver, caller.id)
   paging.reply(rows.page<OwnTip>(wanted.from, wanted.limit, (key, tip) => tip.as_own(key.0)))
+}
+
+// The tips about a place itself, each with its driver.
+pub fn Tips.at(self, _by: Dispatcher, place: Path, wanted: Wanted) -> Page<(Text, Tip)> {
+  rows = @rows.all().under(place)
+  paging.reply(rows.page<(Text, Tip)>(wanted.from, wanted.limit, (key, tip) => (key.2, tip)))
+}
+
+fn Tip.report(self, driver: Str, place: Path, now: Moment) -> Report? {
+  claim (result is none) == (now - @reported_at >= 24h * 90)
+
+  Report { driver, place, advice: @advice, weight: try weighing.weight_at(now - @reported_at) }
+}
+
+// The recent tips about anywhere in a building, or about a street itself.
+pub fn Tips.reports(self, _by: Dispatcher, site: Path, now: Moment) -> List<Report> {
+  var reports = List<Report>()
+  for row in @rows.all().from(site) {
+    (place, _, driver) = row.key()
+    if place.site() != site { break }
+    if row.value().report(driver, place, now) is some(report) { reports.push(report) }
+  }
+
+  reports
 }
 
 pub fn Tips.is_allowed_change(self, before: Tips, tx: Tx) -> Bool {

@@ -1,0 +1,118 @@
+// What dispatchers have to decide, and the tips behind it.
+import json { Json }
+import server/http { Request, Staff }
+import server/members { Members }
+import server/verbs { Verbs }
+import ./access { Dispatcher }
+import ./advice { Advice, Topic }
+import ./note_routes { NoteView }
+import ./paging { Page, Wanted }
+import ./paths { Path }
+import ./places { Places, PlaceView }
+import ./review { Evidence, Proposal, Review }
+import ./state { database, State }
+import ./weighing { Support }
+
+pub fn add_routes(edit router: http.Router<Text>) {
+  router.read("GET /review", list)
+  router.read("GET /places/:id/tips", tips_at)
+}
+
+data SiteView is Json {
+  site: PlaceView,
+  proposals: List<ProposalView>,
+  contradictions: List<ContradictionView>,
+}
+
+// Lists the streets and buildings that have something to decide.
+fn list(caller: Staff<Text>, request: Request, wanted: Wanted) -> Page<SiteView> {
+  (dispatcher, people, now) = (access.dispatcher(caller), database.members(), Clock.now())
+  database.read(request, state => state.places.sites(wanted, site => {
+    found = review_site(state, dispatcher, site, now)
+    if found.proposals.is_empty() and found.contradictions.is_empty() { return none }
+    SiteView {
+      site: state.places.view(site),
+      proposals: found.proposals.map(it => proposal_view(state.places, people, it)),
+      contradictions: found.contradictions.map(it => contradiction_view(state.places, people, it)),
+    }
+  }))
+}
+
+fn review_site(state: State, dispatcher: Dispatcher, site: Path, now: Moment) -> Review {
+  var all = Review {}
+  has_one_entrance = state.places.count_directly_inside(site) == 1
+  for topic, reports in state.tips.reports(dispatcher, site, now)
+      .group_by(it => it.advice.topic()) {
+    found =
+      review.of(reports, has_one_entrance, place => state.notes.applying(dispatcher, place, topic))
+    all.proposals.extend(found.proposals)
+    all.contradictions.extend(found.contradictions)
+  }
+
+  all
+}
+
+data SupportView is Json { advice: Advice, drivers: List<Text>, weight: Int }
+
+fn support_view(people: Members, support: Support) -> SupportView {
+  drivers = support.sources.keys().map(id => name_of(people, id))
+  SupportView { advice: support.advice, drivers: drivers.sorted(), weight: support.weight() }
+}
+
+data ProposalView is Json {
+  place: PlaceView,
+  proposed: SupportView,
+  replaces: NoteView?,
+  doors: List<PlaceView> = [],
+  dissenting_doors: List<PlaceView> = [],
+}
+
+fn proposal_view(places: Places, people: Members, proposal: Proposal) -> ProposalView {
+  var view = ProposalView {
+    place: places.view(proposal.place),
+    proposed: support_view(people, proposal.grounds.support()),
+    replaces: proposal.replaces.map(note => note_routes.view(places, note)),
+  }
+
+  if proposal.grounds is :doors(shared) {
+    view.doors = shared.doors.map(door => places.view(door))
+    view.dissenting_doors = shared.dissenting_doors.map(door => places.view(door))
+  }
+
+  view
+}
+
+data ContradictionView is Json {
+  place: PlaceView,
+  note: NoteView?,
+  tips: List<SupportView>,
+  doors_say: SupportView?,
+}
+
+fn contradiction_view(places: Places, people: Members, evidence: Evidence) -> ContradictionView {
+  ContradictionView {
+    place: places.view(evidence.place),
+    note: evidence.note.map(note => note_routes.view(places, note)),
+    tips: weighing.tally(evidence.own).map(side => support_view(people, side)),
+    doors_say: evidence.shared.map(shared => support_view(people, shared.support)),
+  }
+}
+
+data TipView is Json { driver: Text, advice: Advice, reported_at: Moment }
+
+fn tips_at(caller: Staff<Text>, request: Request, id: Str, wanted: Wanted) -> Page<TipView> {
+  (dispatcher, people) = (access.dispatcher(caller), database.members())
+  database.read(request, state => {
+    page = state.tips.at(dispatcher, state.places.path_of(id), wanted)
+    items = page.items.map(((driver, tip)) => TipView {
+      driver: name_of(people, driver),
+      advice: tip.advice,
+      reported_at: tip.reported_at,
+    })
+
+    Page { items, next: page.next }
+  })
+}
+
+// `people` is read just before the tips are, so it may lack a driver who has joined since.
+fn name_of(people: Members, id: Str) -> Text { people.get(id)?.name else id }

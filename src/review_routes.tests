@@ -1,0 +1,96 @@
+import server/scenarios { TestClient, day, move_clock }
+import ./scenes { add_place, entrance, hire, logged_in, publish, tip, with_server }
+
+with scenarios
+
+fn sites(dispatcher: TestClient) -> List<SiteView> {
+  json.decode<Page<SiteView>>(dispatcher.get("/review").body).items
+}
+
+// Each proposal's place and advice.
+fn proposed(dispatcher: TestClient) -> List<(Text, Text)> {
+  sites(dispatcher)
+    .flat_map(site => site.proposals.map(it => (it.place.id, "{json.encode(it.proposed.advice)}")))
+}
+
+fn disputed(dispatcher: TestClient) -> List<Text> {
+  sites(dispatcher).flat_map(site => site.contradictions.map(it => it.place.id))
+}
+
+data Depot { admin: TestClient, ann: TestClient, bo: TestClient, building: Text, doors: List<Text> }
+
+fn with_depot(scene: fn(Depot)) {
+  with_server(() => {
+    admin = logged_in("admin")
+    scene(Depot {
+      admin,
+      ann: hire(admin, "ann").client,
+      bo: hire(admin, "bo").client,
+      building: add_place(admin, "Elm/12"),
+      doors: List.filled_by(4, n => add_place(admin, "Elm/12/A/{n}")),
+    })
+  })
+}
+
+test "three doors and two drivers lift advice to the building, once a dispatcher publishes it" {
+  with_depot((Depot { admin, ann, bo, building, doors }) => {
+    for door in doors[..3] { tip(ann, door, entrance("Rear")) }
+    expect sites(admin).is_empty()
+
+    tip(bo, doors[0], entrance("rear"))
+    proposal = sites(admin)[0].proposals[0]
+    expect proposed(admin) == [(building, entrance("rear"))]
+    expect proposal.proposed.drivers == ["ann", "bo"] and proposal.proposed.weight == 6
+    expect proposal.doors.map(door => door.id) == doors[..3]
+    expect bo.get("/places/{doors[3]}/notes").int_at("notes.size") == 0
+
+    publish(admin, building, json.encode(proposal.proposed.advice))
+    expect sites(admin).is_empty()
+    expect bo.get("/places/{doors[3]}/notes").json_at("notes.0.advice") == entrance("rear")
+  })
+}
+
+test "advice stays at its entrance if the building has another, and never reaches the street" {
+  with_depot((Depot { admin, ann, bo, doors, .. }) => {
+    others = ["Elm/12/B", "Elm/14", "Elm/16", "Elm/18"].map(it => add_place(admin, it))
+    for door in doors {
+      for driver in [ann, bo] { tip(driver, door, entrance("a")) }
+    }
+
+    for at, house in others[1..] { tip([ann, bo][at % 2], house, entrance("a")) }
+    expect proposed(admin) == [(add_place(admin, "Elm/12/A"), entrance("a"))]
+
+    street = add_place(admin, "Elm")
+    for driver in [ann, bo] { tip(driver, street, `{"topic":"parking","spot":"garage"}`) }
+    expect proposed(admin)[0] == (street, `{"topic":"parking","spot":"garage"}`)
+    expect admin.get("/review?limit=1").json_at("next") != "null"
+  })
+}
+
+test "a contradiction shows each side, topic by topic, until a driver changes their mind" {
+  with_depot((Depot { admin, ann, bo, building, .. }) => {
+    tip(ann, building, entrance("rear"))
+    tip(bo, building, `{"topic":"front_desk","hours":[]}`)
+    expect disputed(admin) == []
+
+    tip(bo, building, entrance("front"))
+    expect sites(admin)[0].contradictions[0].tips.map(side => side.drivers).sorted()
+      == [["ann"], ["bo"]]
+    expect admin.get("/places/{building}/tips").int_at("items.size") == 3
+
+    tip(bo, building, entrance("rear"))
+    expect disputed(admin) == [] and proposed(admin) == [(building, entrance("rear"))]
+  })
+}
+
+test "a proposal fades as its tips age" {
+  with_depot((Depot { ann, building, .. }) => {
+    tip(ann, building, entrance("rear"))
+    move_clock(day * 89)
+    tip(logged_in("bo"), building, entrance("rear"))
+    admin = logged_in("admin")
+    expect sites(admin)[0].proposals[0].proposed.weight == 4
+    move_clock(day)
+    expect sites(admin).is_empty()
+  })
+}
