@@ -33,6 +33,7 @@ pub fn shared_inside(outer: Path, reports: [Report]) -> Shared? {
     report => report.advice == advice
       and leads.get(report.place) is some(some(lead))
       and lead == advice
+      and report.may_be_lifted_to(outer)
   )
   doors = Set.of(backing.map(report => report.place))
   if doors.size < fewest_doors or 3 * doors.size < 2 * leads.size { return none }

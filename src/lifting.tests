@@ -51,3 +51,14 @@ fn are_behind_one_entrance(doors: [Str]) -> Bool? {
 expect are_behind_one_entrance(["a/1", "a/2", "a"]) == true
 expect are_behind_one_entrance(["a/1", "a/2", "b/3"]) == false
 expect are_behind_one_entrance(["/1", "/2", "/3"]) == false
+
+test "doors whose advice was dismissed for the building still count against other advice" {
+  dismissed = List.filled_by(5, n => Report {
+    ..report(["cy", "di"][n % 2], "a/{n}", "front"),
+    dismissed_for: :building,
+  })
+
+  expect lifted(dismissed) is none
+  expect lifted(dismissed + one_each(["rear", "rear", "rear"])) is none
+  expect shared_inside(at("a"), dismissed) is not none
+}

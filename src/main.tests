@@ -12,6 +12,7 @@ const dispatchers_only: List<Text> = [
   "/members/*",
   "POST /places",
   "GET /review",
+  "POST /places/:id/dismissals",
   "GET /places/:id/tips",
   "POST DELETE /places/:id/notes/*",
 ]

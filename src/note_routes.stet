@@ -48,7 +48,7 @@ fn publish_note(caller: Staff<Text>, request: Request, id: Str, sent: Advice) ->
   database.write(request, caller, (state, tx) => {
     (dispatcher, place, advice) =
       (access.dispatcher_in(tx), state.places.path_of(id), sent.normalized())
-    state.notes.publish(dispatcher, place, advice, tx.now)
+    state.publish(dispatcher, place, advice, tx.now)
     exceptions = state.notes.exceptions(dispatcher, place, advice.topic())
     http.json_of(200, Published {
       advice,
@@ -59,7 +59,10 @@ fn publish_note(caller: Staff<Text>, request: Request, id: Str, sent: Advice) ->
 
 fn withdraw_note(caller: Staff<Text>, request: Request, id: Str, topic: Topic) -> Response {
   database.write(request, caller, (state, tx) => {
-    _ = error.found(state.notes.withdraw(access.dispatcher_in(tx), state.places.path_of(id), topic))
+    if not state.withdraw(access.dispatcher_in(tx), state.places.path_of(id), topic) {
+      fail error.not_found()
+    }
+
     http.empty(204)
   })
 }

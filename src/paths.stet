@@ -5,6 +5,8 @@ import ./names { Name }
 pub type Level = street | building | entrance | apartment
 pub Level is Json
 
+pub fn Level.is_wider_than(self, other: Level) -> Bool { Int(self) < Int(other) }
+
 // An address as people write it. An apartment needn't have an entrance.
 pub data Address {
   street: Name,

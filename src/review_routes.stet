@@ -1,6 +1,6 @@
 // What dispatchers have to decide, and the tips behind it.
 import json { Json }
-import server/http { Request, Staff }
+import server/http { Request, Response, Staff }
 import server/members { Members }
 import server/verbs { Verbs }
 import ./access { Dispatcher }
@@ -16,6 +16,7 @@ import ./weighing { Support }
 pub fn add_routes(edit router: http.Router<Text>) {
   router.read("GET /review", list)
   router.read("GET /places/:id/tips", tips_at)
+  router.write("POST /places/:id/dismissals", dismiss)
 }
 
 data SiteView is Json {
@@ -98,19 +99,30 @@ fn contradiction_view(places: Places, people: Members, evidence: Evidence) -> Co
   }
 }
 
-data TipView is Json { driver: Text, advice: Advice, reported_at: Moment }
+data TipView is Json { driver: Text, advice: Advice, reported_at: Moment, is_dismissed: Bool }
 
 fn tips_at(caller: Staff<Text>, request: Request, id: Str, wanted: Wanted) -> Page<TipView> {
   (dispatcher, people) = (access.dispatcher(caller), database.members())
   database.read(request, state => {
-    page = state.tips.at(dispatcher, state.places.path_of(id), wanted)
+    place = state.places.path_of(id)
+    page = state.tips.at(dispatcher, place, wanted)
     items = page.items.map(((driver, tip)) => TipView {
       driver: name_of(people, driver),
       advice: tip.advice,
       reported_at: tip.reported_at,
+      is_dismissed: not tip.counts_at(place.level()),
     })
 
     Page { items, next: page.next }
+  })
+}
+
+// Turns down a proposal, or one side of a contradiction.
+fn dismiss(caller: Staff<Text>, request: Request, id: Str, sent: Advice) -> Response {
+  advice = sent.normalized()
+  database.write(request, caller, (state, tx) => {
+    state.tips.dismiss(access.dispatcher_in(tx), state.places.path_of(id), told => told == advice)
+    http.empty(204)
   })
 }
 

@@ -1,5 +1,5 @@
 import server/scenarios { TestClient, day, move_clock }
-import ./scenes { add_place, entrance, hire, logged_in, publish, tip, with_server }
+import ./scenes { add_place, entrance, entry, hire, logged_in, publish, tip, with_server }
 
 with scenarios
 
@@ -91,6 +91,69 @@ test "a proposal fades as its tips age" {
     admin = logged_in("admin")
     expect sites(admin)[0].proposals[0].proposed.weight == 4
     move_clock(day)
+    expect sites(admin).is_empty()
+  })
+}
+
+test "a dismissed proposal stays away until two drivers report it afresh" {
+  with_depot((Depot { admin, ann, bo, building, .. }) => {
+    for driver in [ann, bo] { tip(driver, building, entrance("rear")) }
+    expect admin.post("/places/{building}/dismissals", entrance("Rear")).status() == 204
+    expect admin.get("/places/{building}/tips").json_at("items.0.is_dismissed") == "true"
+    tip(ann, building, entrance("rear"))
+    expect sites(admin).is_empty()
+    tip(bo, building, entrance("rear"))
+    expect proposed(admin) == [(building, entrance("rear"))]
+  })
+}
+
+test "advice that's dismissed for a building falls back to its entrance, and then to its doors" {
+  with_depot((Depot { admin, ann, bo, building, doors }) => {
+    for door in doors {
+      for driver in [ann, bo] { tip(driver, door, entrance("rear")) }
+    }
+
+    stairs = add_place(admin, "Elm/12/A")
+    _ = admin.post("/places/{building}/dismissals", entrance("rear"))
+    expect proposed(admin) == [(stairs, entrance("rear"))]
+
+    // Dismissing it for the building again doesn't bring it back for the entrance.
+    for place in [stairs, building] {
+      _ = admin.post("/places/{place}/dismissals", entrance("rear"))
+    }
+
+    expect proposed(admin) == doors.map(door => (door, entrance("rear")))
+  })
+}
+
+test "publishing settles a contradiction, and leaves other topics and a door's exception open" {
+  with_depot((Depot { admin, ann, bo, building, doors }) => {
+    tip(ann, building, entrance("rear"))
+    tip(bo, building, entrance("front"))
+    for driver in [ann, bo] {
+      tip(driver, building, entry("1111"))
+      tip(driver, doors[0], entrance("garden"))
+    }
+
+    publish(admin, building, entrance("rear"))
+    expect disputed(admin) == [doors[0]]
+    expect proposed(admin) == [(doors[0], entrance("garden")), (building, entry("1111"))]
+  })
+}
+
+test "a code that's been replaced or withdrawn isn't proposed again on the old tips" {
+  with_depot((Depot { admin, ann, bo, building, doors }) => {
+    for door in doors {
+      for driver in [ann, bo] { tip(driver, door, entry("1111")) }
+    }
+
+    publish(admin, building, entry("1111"))
+    if each(true, false) {
+      publish(admin, building, entry("2222"))
+    } else {
+      expect admin.delete("/places/{building}/notes/entry").status() == 204
+    }
+
     expect sites(admin).is_empty()
   })
 }

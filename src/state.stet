@@ -2,7 +2,10 @@
 // module, which decides who may read it.
 import server/saved_state { Tx }
 import server/store
+import ./access { Dispatcher }
+import ./advice { Advice, Topic }
 import ./notes { Notes }
+import ./paths { Path }
 import ./places { Places }
 import ./tips { Tips, max_tips_per_driver }
 
@@ -13,6 +16,27 @@ pub type State {
 }
 
 pub State is store.Tables
+
+// Publishing settles the topic at that place, so the tips that disagree are dismissed there.
+pub fn State.publish(edit self, by: Dispatcher, place: Path, advice: Advice, now: Moment) {
+  if @notes.applying(by, place, advice.topic()) is some(current)
+      and current.place == place
+      and current.note.advice != advice {
+    _ = @withdraw(by, place, advice.topic())
+  }
+
+  @notes.publish(by, place, advice, now)
+  @tips.dismiss(by, place, told => told.topic() == advice.topic() and told != advice)
+}
+
+// The tips that backed the note go with it. Otherwise an old door code would come back as a
+// proposed exception at every door that had reported it. Returns false if the place has no such
+// note.
+pub fn State.withdraw(edit self, by: Dispatcher, place: Path, topic: Topic) -> Bool {
+  note = @notes.withdraw(by, place, topic) else return false
+  @tips.retire(by, place, note.advice)
+  true
+}
 
 pub const database = saved_state.Database<State>.new()
 

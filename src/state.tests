@@ -1,8 +1,8 @@
 // These tests break each rule in `State.rules` on purpose. The routes never do, so nothing else
 // would notice if a rule were weakened.
-import ./access { Dispatcher, Role }
-import ./advice { Advice, Entrance }
-import ./paths { Address, Path }
+import ./access { Role }
+import ./advice { Entrance }
+import ./paths { Address }
 
 const building = Address { street: "Elm Street", building: "12" }
 const rear = Advice.entrance(Entrance { use: "rear" })
@@ -48,4 +48,15 @@ test "a driver has at most 20,000 tips" {
   expect allows(tx_of("ann", :driver), State {}, after)
   after.tips.submit(ann, building.path(), rear)
   expect not allows(tx_of("ann", :driver), State {}, after)
+}
+
+test "only a dispatcher dismisses another driver's tip, and nobody rewords it" {
+  var before = State {}
+  before.tips.submit(tx_of("ann", :driver), building.path(), rear)
+  var dismissed = copy before, reworded = copy before
+  dismissed.tips.dismiss(dispatcher(), building.path(), _ => true)
+  reworded.tips.submit(tx_of("ann", :driver), building.path(), :entrance(Entrance { use: "front" }))
+  expect allows(tx_of("dee", :dispatcher), before, dismissed)
+  expect not allows(tx_of("bo", :driver), before, dismissed)
+  expect not allows(tx_of("dee", :dispatcher), before, reworded)
 }

@@ -5,12 +5,18 @@ import server/store
 import ./access { Dispatcher }
 import ./advice { Advice, Topic }
 import ./paging { Page, Wanted }
-import ./paths { Path }
+import ./paths { Level, Path }
 import ./weighing { Report }
 
 pub const max_tips_per_driver = 20_000
 
-pub data Tip { advice: Advice, reported_at: Moment }
+// `dismissed_for` is the level at which a dispatcher has turned the tip down. It no longer counts
+// there or further out, but does at any narrower level.
+pub data Tip { advice: Advice, reported_at: Moment, dismissed_for: Level? = none }
+
+pub fn Tip.counts_at(self, level: Level) -> Bool {
+  (@dismissed_for else return true).is_wider_than(level)
+}
 
 fn Tip.expiry(self) -> Moment { @reported_at + weighing.tip_lifetime }
 
@@ -77,9 +83,11 @@ pub fn Tips.at(self, _by: Dispatcher, place: Path, wanted: Wanted) -> Page<(Text
 }
 
 fn Tip.report(self, driver: Str, place: Path, now: Moment) -> Report? {
-  claim (result is none) == (now - @reported_at >= 24h * 90)
+  claim (result is not none) == (now - @reported_at < 24h * 90 and @counts_at(place.level()))
 
-  Report { driver, place, advice: @advice, weight: try weighing.weight_at(now - @reported_at) }
+  if not @counts_at(place.level()) { return none }
+  weight = try weighing.weight_at(now - @reported_at)
+  Report { driver, place, advice: @advice, weight, dismissed_for: @dismissed_for }
 }
 
 // The recent tips about anywhere in a building, or about a street itself.
@@ -94,10 +102,46 @@ pub fn Tips.reports(self, _by: Dispatcher, site: Path, now: Moment) -> List<Repo
   reports
 }
 
+// Stops the tips that `is_meant` picks from counting for a place. Those that are about a door
+// inside it still count for that door.
+pub fn Tips.dismiss(edit self, _by: Dispatcher, place: Path, is_meant: fn(Advice) -> Bool) {
+  for key in @keys_within(place, is_meant) {
+    // A street takes no account of its buildings' tips.
+    if key.0.site() == place.site() { @dismiss_one(key, place.level()) }
+  }
+}
+
+// Stops the tips for some advice from counting anywhere at or inside a place.
+pub fn Tips.retire(edit self, _by: Dispatcher, place: Path, advice: Advice) {
+  for key in @keys_within(place, told => told == advice) { @dismiss_one(key, key.0.level()) }
+}
+
+fn Tips.keys_within(self, place: Path, is_meant: fn(Advice) -> Bool) -> List<TipKey> {
+  var keys = List<TipKey>()
+  for row in @rows.all().from(place) {
+    key = row.key()
+    if not place.covers(key.0) { break }
+    if is_meant(row.value().advice) { keys.push(key) }
+  }
+
+  keys
+}
+
+fn Tips.dismiss_one(edit self, key: TipKey, level: Level) {
+  if @rows.get(key) is some(tip) and tip.counts_at(level) {
+    @rows.put(key, Tip { ..tip, dismissed_for: level })
+  }
+}
+
 pub fn Tips.is_allowed_change(self, before: Tips, tx: Tx) -> Bool {
   @rows.all_changes(before.rows, (key, was, now) => {
     key.2 == tx.user_id or match (was, now) {
       (some(tip), none) => tip.expiry() <= tx.now
+      (some(tip), some(edited)) => {
+        access.is_dispatcher(tx.role)
+          and edited.advice == tip.advice
+          and edited.reported_at == tip.reported_at
+      }
       else => false
     }
   })

@@ -1,6 +1,6 @@
 // Weighs reports on one topic, to find what independent drivers agree on.
 import ./advice { Advice }
-import ./paths { Path }
+import ./paths { Level, Path }
 
 pub type Weight = Int where 1 <= it <= 3
 
@@ -15,8 +15,19 @@ pub fn weight_at(age: Duration) -> Weight? {
   if age < 24h * 30 { 3 } else if age < 24h * 60 { 2 } else { 1 }
 }
 
-// A tip that's recent enough to count.
-pub data Report { driver: Text, place: Path, advice: Advice, weight: Weight }
+// A tip that still counts at its own place. If a dispatcher has turned it down for the entrance or
+// the building around that, `dismissed_for` says which.
+pub data Report {
+  driver: Text,
+  place: Path,
+  advice: Advice,
+  weight: Weight,
+  dismissed_for: Level? = none,
+}
+
+pub fn Report.may_be_lifted_to(self, outer: Path) -> Bool {
+  (@dismissed_for else return true).is_wider_than(outer.level())
+}
 
 // The drivers who back one piece of advice, each with the weight of their freshest report of it.
 pub data Support { advice: Advice, sources: Map<Text, Weight> }
