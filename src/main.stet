@@ -14,6 +14,7 @@ import ./accounts
 import ./note_routes
 import ./place_routes
 import ./review_routes
+import ./round_routes
 import ./state { database }
 import ./tip_routes
 
@@ -23,6 +24,7 @@ fn add_routes(edit router: http.Router<Text>) {
   note_routes.add_routes(edit router)
   tip_routes.add_routes(edit router)
   review_routes.add_routes(edit router)
+  round_routes.add_routes(edit router)
   router.health("/healthz", () => true)
 }
 

@@ -4,7 +4,7 @@ import server/access_test { Customer }
 import server/request_search
 import server/scenarios { anonymous }
 import server/two_worlds
-import ./scenes { add_place, entrance, hire, logged_in, publish, tip, with_server }
+import ./scenes { add_place, assign_stops, entrance, hire, logged_in, publish, tip, with_server }
 
 with scenarios
 
@@ -24,6 +24,7 @@ fn set_up_depot(name: Str) -> Customer {
   door = add_place(dispatcher, "Elm/12/A/1")
   publish(dispatcher, door, entrance("rear"))
   tip(driver.client, door, entrance("{name}'s way"))
+  for person in [driver, spare] { _ = assign_stops(dispatcher, person.id, [door]) }
 
   idle = hire(dispatcher, "{name}-idle").id
   _ = dispatcher.put("/members/{idle}/password", `{"password":"another password"}`)

@@ -1,6 +1,6 @@
 // Helpers for tests that run the real server on a simulated network, disk and clock.
 import json
-import server/scenarios { TestClient, anonymous, as_user }
+import server/scenarios { Reply, TestClient, anonymous, as_user }
 import ./main
 import ./paths { Level }
 
@@ -46,4 +46,14 @@ pub fn publish(dispatcher: TestClient, place: Str, advice: Str) {
 
 pub fn tip(driver: TestClient, place: Str, advice: Str) {
   expect driver.post("/places/{place}/tips", advice).status() == 204
+}
+
+// A scene begins on 2027-03-01, just after 09:00 UTC.
+pub fn assign_stops(
+  dispatcher: TestClient,
+  driver: Str,
+  stops: [Text],
+  date: Str = "2027-03-01",
+) -> Reply {
+  dispatcher.put("/members/{driver}/rounds/{date}", json.object().put("stops", stops).finish())
 }

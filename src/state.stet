@@ -7,12 +7,14 @@ import ./advice { Advice, Topic }
 import ./notes { Notes }
 import ./paths { Path }
 import ./places { Places }
+import ./rounds { Rounds }
 import ./tips { Tips, max_tips_per_driver }
 
 pub type State {
   pub places: Places = Places(),
   pub notes: Notes = Notes(),
   pub tips: Tips = Tips(),
+  pub rounds: Rounds = Rounds(),
 }
 
 pub State is store.Tables
@@ -45,7 +47,7 @@ pub State is saved_state.Stored {
 
   fn rules(before: State, after: State, edit tx: Tx) {
     // A new table won't compile until it's listed here.
-    State { places, notes, tips } = after
+    State { places, notes, tips, rounds } = after
 
     tx.guard_rule(
       "places are only added, and only by a dispatcher",
@@ -53,6 +55,7 @@ pub State is saved_state.Stored {
     )
 
     tx.guard_rule("only a dispatcher changes a note", notes.is_allowed_change(before.notes, tx))
+    tx.guard_rule("only a dispatcher assigns a stop", rounds.is_allowed_change(before.rounds, tx))
 
     tx.guard_rule("nobody tips in another driver's name", tips.is_allowed_change(before.tips, tx))
 

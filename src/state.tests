@@ -1,5 +1,6 @@
 // These tests break each rule in `State.rules` on purpose. The routes never do, so nothing else
 // would notice if a rule were weakened.
+import time
 import ./access { Role }
 import ./advice { Entrance }
 import ./paths { Address }
@@ -59,4 +60,11 @@ test "only a dispatcher dismisses another driver's tip, and nobody rewords it" {
   expect allows(tx_of("dee", :dispatcher), before, dismissed)
   expect not allows(tx_of("bo", :driver), before, dismissed)
   expect not allows(tx_of("dee", :dispatcher), before, reworded)
+}
+
+test "only a dispatcher assigns a stop" {
+  var after = State {}
+  after.rounds.assign(dispatcher(), "ann", time.date(Moment.epoch()), [building.path()])
+  expect allows(tx_of("dee", :dispatcher), State {}, after)
+  expect not allows(tx_of("ann", :driver), State {}, after)
 }
