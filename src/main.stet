@@ -4,6 +4,8 @@
 import cores
 import settings
 import system
+import tzdata
+import zone { Zone }
 import server/auth
 import server/config
 import server/http
@@ -15,6 +17,7 @@ import ./note_routes
 import ./place_routes
 import ./review_routes
 import ./round_routes
+import ./sheet_routes
 import ./state { database }
 import ./tip_routes
 
@@ -25,6 +28,7 @@ fn add_routes(edit router: http.Router<Text>) {
   tip_routes.add_routes(edit router)
   review_routes.add_routes(edit router)
   round_routes.add_routes(edit router)
+  sheet_routes.add_routes(edit router)
   router.health("/healthz", () => true)
 }
 
@@ -36,6 +40,8 @@ pub fn main() {
   system.private_file_modes()  // so that this machine's other users can't read what it saves
   host = settings.host("HOST") else "127.0.0.1"
   port = settings.port("PORT") else 8080
+  depot_zone =
+    settings.parsed("TIME_ZONE", tzdata.load, "a name such as Europe/Berlin") else Zone.new_utc()
 
   http_config = http.Config {
     max_body: 65_536,
@@ -45,7 +51,7 @@ pub fn main() {
 
   // Check the settings first, since opening the data may upgrade it, and that can't be undone.
   http_config.validate(host)
-  with saved_state.Store = database.open() {
+  with saved_state.Store = database.open(), settings.Given = settings.give(depot_zone) {
     members.add_admin_from_env("ADMIN_NAME", "ADMIN_PASSWORD", database, role: Role.admin.rank)
     cores.each(config.core_count(port), _ => {
       http.serve(

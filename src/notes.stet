@@ -4,6 +4,7 @@ import server/store
 import ./access { Dispatcher }
 import ./advice { Advice, Topic }
 import ./paths { Path }
+import ./rounds { Round }
 
 pub data Note { advice: Advice, published_by: Text, published_at: Moment }
 
@@ -51,6 +52,28 @@ pub fn Notes.public(self, place: Path, topic: Topic) -> PlacedNote? {
 
   found = try @nearest(place, topic)
   if found.note.advice.is_private() { none } else { found }
+}
+
+pub spec fn Notes.applies(self, advice: Advice, place: Path) -> Bool {
+  any topic in Topic.all {
+    @nearest(place, topic) is some(found) and found.note.advice == advice
+  }
+}
+
+// Whether the driver should be given this advice for the stop at that position.
+pub spec fn Notes.is_due(self, round: Round, at: Int, advice: Advice) -> Bool {
+  0 <= at < round.stops.size
+    and @applies(advice, round.stops[at])
+    and (round.is_today or advice is not :entry(_))
+}
+
+pub fn Notes.for_stop(self, round: Round, at: Int) -> List<Advice> {
+  require 0 <= at < round.stops.size
+  claim every advice: Advice { result.has(advice) == @is_due(round, at, advice) }
+
+  Topic.all
+    .filter_map(topic => @nearest(round.stops[at], topic)?.note.advice)
+    .filter(advice => round.is_today or not advice.is_private())
 }
 
 // The notes further inside a place, which win there over whatever it says.

@@ -1,5 +1,6 @@
 // The stops that are assigned to each driver on each day.
 import time { Date }
+import server/http { SignedIn }
 import server/saved_state { Tx }
 import server/store
 import ./access { Dispatcher }
@@ -18,6 +19,17 @@ pub fn Rounds.assign(edit self, _by: Dispatcher, driver: Str, date: Date, stops:
 
 pub fn Rounds.stops(self, _by: Dispatcher, driver: Str, date: Date) -> List<Path> {
   @rows.get((driver, date)) else []
+}
+
+// A caller's own stops on one day. Only `Rounds.own` makes one, and nothing else gets a driver any
+// entry instructions.
+pub check Round { pub readonly stops: List<Path>, pub readonly is_today: Bool }
+
+pub fn Rounds.own(self, caller: SignedIn<Text>, date: Date, today: Date) -> Round {
+  claim result.stops == (@rows.row((caller.id, date)) else [])
+  claim result.is_today == (date == today)
+
+  Round { stops: @rows.get((caller.id, date)) else [], is_today: date == today }
 }
 
 pub fn Rounds.is_allowed_change(self, before: Rounds, tx: Tx) -> Bool {
