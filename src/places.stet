@@ -41,6 +41,11 @@ pub PlaceView is Json
 
 // Adds whichever parts of the address are new, and returns whether any were.
 pub fn Places.add(edit self, _by: Dispatcher, edit tx: Tx, address: Address) -> Bool {
+  claim tx.role == old tx.role and tx.user_id == old tx.user_id
+  claim every id: Text {
+    if (old @rows).row(id) is some(place) { @rows.row(id) == some(place) }
+  }
+
   var is_new = false
   for path in address.path().lineage() {
     if @rows.find(it => it.path, path) is not none { break }

@@ -49,15 +49,23 @@ pub State is saved_state.Stored {
     // A new table won't compile until it's listed here.
     State { places, notes, tips, rounds } = after
 
-    tx.guard_rule(
+    places_only_grow = tx.keeps_rule(
       "places are only added, and only by a dispatcher",
       places.is_allowed_change(before.places, tx),
     )
+    proved require places_only_grow
 
-    tx.guard_rule("only a dispatcher changes a note", notes.is_allowed_change(before.notes, tx))
-    tx.guard_rule("only a dispatcher assigns a stop", rounds.is_allowed_change(before.rounds, tx))
+    notes_are_approved =
+      tx.keeps_rule("only a dispatcher changes a note", notes.is_allowed_change(before.notes, tx))
+    proved require notes_are_approved
 
-    tx.guard_rule("nobody tips in another driver's name", tips.is_allowed_change(before.tips, tx))
+    stops_are_assigned =
+      tx.keeps_rule("only a dispatcher assigns a stop", rounds.is_allowed_change(before.rounds, tx))
+    proved require stops_are_assigned
+
+    tips_are_genuine =
+      tx.keeps_rule("nobody tips in another driver's name", tips.is_allowed_change(before.tips, tx))
+    proved require tips_are_genuine
 
     // A request may break this rule. It has a message, so the client gets 409 and not 500.
     tx.guard_rule(

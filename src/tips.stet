@@ -102,9 +102,18 @@ pub fn Tips.reports(self, _by: Dispatcher, site: Path, now: Moment) -> List<Repo
   reports
 }
 
+spec fn Tips.says_the_same_as(self, before: Tips) -> Bool {
+  every key: TipKey {
+    @rows.row(key)?.advice == before.rows.row(key)?.advice
+      and @rows.row(key)?.reported_at == before.rows.row(key)?.reported_at
+  }
+}
+
 // Stops the tips that `is_meant` picks from counting for a place. Those that are about a door
 // inside it still count for that door.
 pub fn Tips.dismiss(edit self, _by: Dispatcher, place: Path, is_meant: fn(Advice) -> Bool) {
+  claim @says_the_same_as(old self)
+
   for key in @keys_within(place, is_meant) {
     // A street takes no account of its buildings' tips.
     if key.0.site() == place.site() { @dismiss_one(key, place.level()) }
@@ -113,6 +122,8 @@ pub fn Tips.dismiss(edit self, _by: Dispatcher, place: Path, is_meant: fn(Advice
 
 // Stops the tips for some advice from counting anywhere at or inside a place.
 pub fn Tips.retire(edit self, _by: Dispatcher, place: Path, advice: Advice) {
+  claim @says_the_same_as(old self)
+
   for key in @keys_within(place, told => told == advice) { @dismiss_one(key, key.0.level()) }
 }
 
