@@ -17,6 +17,7 @@ class Server:
 
     def start(self):
         settings = {**os.environ, "ADMIN_NAME": "admin", "ADMIN_PASSWORD": "admin password"}
+        settings["TIME_ZONE"] = "UTC"
         self.process = subprocess.Popen(
             [os.environ["PROGRAM"]], env=settings, stdout=subprocess.PIPE, stderr=open("log", "a")
         )
@@ -31,6 +32,11 @@ class Server:
         """Returns a function that sends this member's requests."""
         login = call(None, "POST", "/login", {"name": name, "password": f"{name} password"})
         return lambda *request: call(login["token"], *request)
+
+    def hire(self, boss, name):
+        """Adds a driver, and returns their id and a function that sends their requests."""
+        account = {"name": name, "password": f"{name} password", "role": "driver"}
+        return boss("POST", "/members", account, 201)["id"], self.log_in(name)
 
 
 def call(token, method, path, body=None, status=200):

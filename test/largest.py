@@ -1,0 +1,66 @@
+#!/usr/bin/env python3
+"""Puts a tower of 1000 doors, with the longest names and advice, through every route that grows."""
+import time
+from concurrent.futures import ThreadPoolExecutor
+
+from support.server import Server
+
+DOORS = 1000
+DAYS = ["mon", "tue", "wed", "thu", "fri", "sat", "sun"]
+DESK = {
+    "topic": "front_desk",
+    "hours": [
+        {"day": DAYS[n % 7], "from": f"{n // 7:02}:00", "to": f"{n // 7:02}:30"} for n in range(50)
+    ],
+}
+
+
+def longest(text, size=200):
+    return str(text).rjust(size, "x")
+
+
+def entry(text):
+    return {"topic": "entry", "instructions": longest(text, 1000)}
+
+
+def timed(client, method, path, *rest):
+    began = time.monotonic()
+    reply = client(method, path, *rest)
+    print(f"{time.monotonic() - began:6.3f} s  {method} {path}")
+    return reply
+
+
+with Server() as server, ThreadPoolExecutor(8) as pool:
+    admin = server.log_in("admin")
+    ann_id, ann = server.hire(admin, "ann")
+    _, bo = server.hire(admin, "bo")
+    address = {"street": longest("Elm"), "building": longest(12)}
+    tower = admin("POST", "/places", address, 201)["id"]
+
+    def add_door(number):
+        inside = {"entrance": longest(number % 10), "apartment": longest(number)}
+        door = admin("POST", "/places", {**address, **inside}, 201)["id"]
+        for driver in (ann, bo):
+            for advice in (DESK, entry(number)):
+                driver("POST", f"/places/{door}/tips", advice, 204)
+        return door
+
+    doors = list(pool.map(add_door, range(DOORS)))
+
+    # The desk's hours are lifted to the tower, and each door has a code of its own.
+    [site] = timed(admin, "GET", "/review?limit=200")["items"]
+    assert len(site["proposals"]) == 1 + DOORS
+    timed(admin, "POST", f"/places/{tower}/notes", DESK)
+    list(pool.map(lambda n: admin("POST", f"/places/{doors[n]}/notes", entry(n)), range(DOORS)))
+    assert admin("GET", "/review")["items"] == []
+    assert len(timed(admin, "POST", f"/places/{tower}/notes", entry("lobby"))["exceptions"]) == DOORS
+
+    # The stops are assigned for tomorrow too, in case this runs over midnight.
+    for ahead in (0, 86400):
+        date = time.strftime("%F", time.gmtime(time.time() + ahead))
+        timed(admin, "PUT", f"/members/{ann_id}/rounds/{date}", {"stops": doors})
+    assert len(timed(ann, "GET", "/sheets/today")["notes"]) == 1 + DOORS
+
+    assert len(timed(ann, "GET", "/tips?limit=200")["items"]) == 200
+    timed(admin, "POST", f"/places/{tower}/dismissals", DESK, 204)
+    timed(admin, "DELETE", f"/places/{tower}/notes/front_desk", None, 204)
