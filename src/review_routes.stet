@@ -14,7 +14,8 @@ import ./state { database, State }
 import ./weighing { Support }
 
 pub fn add_routes(edit router: http.Router<Text>) {
-  router.read("GET /review", list)
+  // A building is reviewed whole, and one of 10,000 doors can need more than the usual 256 MiB.
+  router.with(http.Options { memory: 1 << 30 }, group => group.read("GET /review", list))
   router.read("GET /places/:id/tips", tips_at)
   router.write("POST /places/:id/dismissals", dismiss)
 }
