@@ -24,3 +24,46 @@ SPEC.md is a short brief. These are the answers that the program gives until the
 5. No other driver sees a tip, and only a dispatcher can publish a note or assign a stop.
 6. A driver's sheet has all the advice that applies to each stop, and says nothing twice.
 7. What the service has acknowledged is never lost.
+
+## Other rules
+Places and advice
+- Only dispatchers add places, and none is renamed or removed. Names that differ only in case or
+  spacing are the same, and the first spelling is shown. "Elm St" isn't "Elm Street".
+- Tips agree if they're equal once tidied. An entrance's name is put in lower case, desk hours are
+  sorted and merged, and entry instructions keep their case. A shift past midnight is written as two.
+- Any member, even a dispatcher, may tip about any place, assigned to them or not.
+
+Weighing
+- A tip weighs 3 for 30 days, then 2, and then 1. At 90 days it's deleted. Notes never expire.
+- Advice leads at a place if it weighs at least twice as much as all other advice there together.
+  It's proposed for that place if it also has two drivers.
+- A door is an apartment or an entrance with tips of its own. Advice is lifted to an entrance or a
+  building if it leads at three doors or more, and at two thirds of the doors that have tips on that
+  topic, with two drivers among those doors. A place's own agreed tips come before that.
+- Doors that are all behind one entrance lift advice only to it, unless the building has nothing
+  else. Nothing is lifted to a street, though a street may have tips and notes of its own.
+- Advice isn't proposed where it already applies, or would through a proposal further out.
+- There's a contradiction wherever a place's tips, its doors' shared advice and the note that applies
+  there don't all agree. One tip is enough. Doors may differ from each other without one.
+
+Deciding
+- A dispatcher may publish advice that nobody proposed. The last to publish wins.
+- Dismissing advice at a place stops the tips for it from counting there or further out. Tips about
+  a door inside it still count for that door. A tip that's sent again counts afresh.
+- Publishing dismisses, for that place, the tips on that topic that disagree.
+- Replacing or withdrawing a note also dismisses the tips that backed it, at every door inside.
+- A door's note stays until it's withdrawn, even while its building's says the same.
+
+Rounds and accounts
+- A stop is a building, an entrance or an apartment. It gets the advice of the places around it, and
+  not of those inside it. It may be on several rounds, or twice on one.
+- A sheet for another day shows today's notes, without entry instructions.
+- The admin is a dispatcher who also manages dispatchers. Dispatchers manage only drivers, and know
+  a driver's password until the driver changes it.
+- A disabled driver's tips count until they expire or are dismissed.
+
+Limits
+- A name takes up to 200 bytes, entry instructions 1,000, desk hours 50 shifts and a round 1,000
+  stops. A driver may have 20,000 tips.
+- A building is reviewed whole, and a decision is one change. With the longest texts, that has room
+  for about 10,000 doors with four tips each. Far past that, those requests fail and save nothing.
