@@ -4,9 +4,10 @@ import server/http { MaybeStaff, Request, Response, Staff }
 import server/verbs { Verbs }
 import ./access
 import ./advice { Advice, Topic }
-import ./notes { PlacedNote }
+import ./notes { Notes, PlacedNote }
+import ./paths { Path }
 import ./places { Places, PlaceView }
-import ./state { database }
+import ./state { database, State }
 
 pub fn add_routes(edit router: http.Router<Text>) {
   router.read("GET /places/:id/notes", list)
@@ -24,18 +25,35 @@ pub fn view(places: Places, found: PlacedNote) -> NoteView {
   }
 }
 
-data NotesView is Json { place: PlaceView, notes: List<NoteView> }
+pub data NotesView is Json { place: PlaceView, notes: List<NoteView> }
+
+fn list(caller: MaybeStaff<Text>, request: Request, id: Str) -> NotesView {
+  database.read(request, state => look_up(state, caller, id))
+}
+
+pub fn look_up(state: State, caller: MaybeStaff<Text>, id: Str) -> NotesView {
+  place = state.places.path_of(id)
+  found = readable(state.notes, caller, place)
+  NotesView { place: state.places.view(place), notes: found.map(it => view(state.places, it)) }
+}
 
 // A driver gets no entry instructions here, even for today's stops. Those are on the day's sheet.
-fn list(caller: MaybeStaff<Text>, request: Request, id: Str) -> NotesView {
-  database.read(request, state => {
-    place = state.places.path_of(id)
-    found = Topic.all.filter_map(topic => match caller.staff {
-      some(staff) => state.notes.applying(access.dispatcher(staff), place, topic)
-      none => state.notes.public(place, topic)
-    })
+fn readable(notes: Notes, caller: MaybeStaff<Text>, place: Path) -> List<PlacedNote> {
+  // The result has the nearest note on each topic that the caller may read, and no other.
+  claim if succeeds and notes.is_filed_by_topic() {
+    every found: PlacedNote {
+      result.has(found)
+        == (notes.is_nearest(found, place, found.note.advice.topic())
+          and (caller.staff is not none or found.note.advice is not :entry(_)))
+    }
+  }
 
-    NotesView { place: state.places.view(place), notes: found.map(it => view(state.places, it)) }
+  claim fails == (caller.staff is some(staff) and staff.role < 1)
+
+  dispatcher = caller.staff.map(staff => access.dispatcher(staff))
+  Topic.all.filter_map(topic => match dispatcher {
+    some(by) => notes.applying(by, place, topic)
+    none => notes.public(place, topic)
   })
 }
 

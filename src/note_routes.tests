@@ -56,3 +56,16 @@ test "looking a place up shows its entry instructions only to a dispatcher" {
     expect advice_at(hire(admin, "ann").client, building) == []
   })
 }
+
+test "a dispatcher who looks up a door gets its own code, and otherwise the building's" {
+  with_server(() => {
+    admin = logged_in("admin")
+    [building, odd_door, usual_door] = ["Elm/12", "Elm/12//1", "Elm/12//2"].map(
+      it => add_place(admin, it)
+    ) else panic("three places")
+    publish(admin, odd_door, entry("1111"))
+    publish(admin, building, entry("2222"))
+    expect advice_at(admin, odd_door) == [entry("1111")]
+    expect advice_at(admin, usual_door) == [entry("2222")]
+  })
+}

@@ -17,7 +17,31 @@ pub fn Notes.new() -> Notes { Notes {} }
 // A note, and the place that it was published at.
 pub data PlacedNote { place: Path, note: Note }
 
-spec fn Notes.own(self, place: Path, topic: Topic) -> Note? { @rows.row((place, topic.name)) }
+pub spec fn Notes.own(self, place: Path, topic: Topic) -> Note? { @rows.row((place, topic.name)) }
+
+pub spec fn Notes.differs_only_at(self, was: Notes, place: Path, topic: Topic) -> Bool {
+  @rows.differs_only_at(was.rows, (place, topic.name))
+}
+
+// Whether each note is stored under the topic that it's about. `State.rules` keeps this true.
+pub spec fn Notes.is_filed_by_topic(self) -> Bool {
+  every key: (Path, Text) {
+    if @rows.row(key) is some(note) { key.1 == note.advice.topic().name }
+  }
+}
+
+// Whether `found` is the nearest note at or around the place, or is none because there's no note.
+pub spec fn Notes.is_nearest(self, found: PlacedNote?, place: Path, topic: Topic) -> Bool {
+  if found is some(it) and not (it.place.covers(place) and @own(it.place, topic) == some(it.note)) {
+    return false
+  }
+
+  every other: Path {
+    if other.covers(place) and @own(other, topic) is not none {
+      found is some(it) and other.covers(it.place)
+    }
+  }
+}
 
 fn Notes.nearest(self, place: Path, topic: Topic) -> PlacedNote? {
   // A door's own exception beats anything that it would inherit.
@@ -43,12 +67,17 @@ fn Notes.nearest(self, place: Path, topic: Topic) -> PlacedNote? {
 
 // The note that applies at a place, even if it's private.
 pub fn Notes.applying(self, _by: Dispatcher, place: Path, topic: Topic) -> PlacedNote? {
+  claim @is_nearest(result, place, topic)
+
   @nearest(place, topic)
 }
 
 // The note that applies at a place, if every driver may read it.
 pub fn Notes.public(self, place: Path, topic: Topic) -> PlacedNote? {
   claim if result is some(found) { found.note.advice is not :entry(_) }
+  claim if @is_filed_by_topic() {
+    if topic == :entry { result is none } else { @is_nearest(result, place, topic) }
+  }
 
   found = try @nearest(place, topic)
   if found.note.advice.is_private() { none } else { found }

@@ -52,6 +52,16 @@ pub fn Path.level(self) -> Level {
 
 // Whether `other` is this place, or is anywhere inside it.
 pub fn Path.covers(self, other: Path) -> Bool {
+  // An apartment has nothing inside it. Any other place has those whose addresses add to its own.
+  claim result
+    == if @apartment != "" {
+      self == other
+    } else {
+      @street == other.street
+        and (@building == "" or @building == other.building)
+        and (@entrance == "" or @entrance == other.entrance)
+    }
+
   match @level() {
     :street => @street == other.street
     :building => @street == other.street and @building == other.building

@@ -21,6 +21,10 @@ pub State is store.Tables
 
 // Publishing settles the topic at that place, so the tips that disagree are dismissed there.
 pub fn State.publish(edit self, by: Dispatcher, place: Path, advice: Advice, now: Moment) {
+  // The note is saved, and no other is touched, so a building's note never erases a door's.
+  claim @notes.own(place, advice.topic())?.advice == some(advice)
+  claim @notes.differs_only_at(old @notes, place, advice.topic())
+
   if @notes.applying(by, place, advice.topic()) is some(current)
       and current.place == place
       and current.note.advice != advice {
@@ -35,10 +39,16 @@ pub fn State.publish(edit self, by: Dispatcher, place: Path, advice: Advice, now
 // proposed exception at every door that had reported it. Returns false if the place has no such
 // note.
 pub fn State.withdraw(edit self, by: Dispatcher, place: Path, topic: Topic) -> Bool {
+  claim result == ((old @notes).own(place, topic) is not none)
+  claim @notes.own(place, topic) is none
+  claim @notes.differs_only_at(old @notes, place, topic)
+
   note = @notes.withdraw(by, place, topic) else return false
   @tips.retire(by, place, note.advice)
   true
 }
+
+pub proof fn new_notes_are_filed_by_topic() { claim State {}.notes.is_filed_by_topic() }
 
 pub const database = saved_state.Database<State>.new()
 
@@ -73,5 +83,11 @@ pub State is saved_state.Stored {
       tips.count_from(tx.user_id) <= max_tips_per_driver,
       message: "You have too many tips.",
     )
+
+    // A note under the wrong topic would hide that topic's real one. This is proved, and never
+    // runs.
+    if not tx.skips_proof {
+      proved require if before.notes.is_filed_by_topic() { notes.is_filed_by_topic() }
+    }
   }
 }
