@@ -3,7 +3,7 @@
 import tasks
 import server/access_test { Customer }
 import server/request_search
-import server/scenarios { anonymous }
+import server/scenarios { TestClient, anonymous }
 import server/two_worlds
 import ./scenes {
   add_place, assign_stops, entrance, entry, hire, logged_in, publish, tip, with_server,
@@ -83,6 +83,90 @@ test "no other driver can tell that Ann has sent a tip" {
       outsiders: [bo, anonymous()],
       () => ann.post("/places/{door}/tips", entrance("rear")),
     )
+  })
+}
+
+data Street { admin: TestClient, ann: TestClient, bo: TestClient, door: Text, stairs: Text }
+
+// Bo delivers to 12 Elm today, at the building itself and at two of its doors. `door` is between
+// those, and he had it yesterday and has it tomorrow. Today it's Ann's, and so is a door behind
+// `stairs`. Bo has guessed that the code is 1111.
+fn set_up_street() -> Street {
+  admin = logged_in("admin")
+  (ann, bo) = (hire(admin, "ann"), hire(admin, "bo"))
+  [building, left, door, right, stairs, upstairs] = [
+    "Elm/12", "Elm/12/A/1", "Elm/12/A/2", "Elm/12/A/3", "Elm/12/B", "Elm/12/B/1",
+  ].map(it => add_place(admin, it)) else panic("six places")
+
+  publish(admin, building, entry("ring the bell"))
+  publish(admin, door, entrance("rear"))
+  expect assign_stops(admin, ann.id, [door, upstairs]).status() == 200
+  expect assign_stops(admin, bo.id, [building, left, right]).status() == 200
+  for date in ["2027-02-28", "2027-03-02"] {
+    expect assign_stops(admin, bo.id, [door, upstairs], date).status() == 200
+  }
+
+  for place in [door, stairs] { tip(bo.client, place, entry("1111")) }
+  Street { admin, ann: ann.client, bo: bo.client, door, stairs }
+}
+
+const sheets_and_pages: List<Text> = [
+  "/sheets/2027-02-28", "/sheets/2027-03-01", "/sheets/2027-03-02", "/tips?limit=1",
+]
+
+// In the second world, Bo's guess is wrong, and so publishing dismisses his tip.
+test "a driver can't tell what the entry note says at a place that isn't their stop today" {
+  set_time_limit(5m)
+  two_worlds.run(with_server, worlds => {
+    Street { admin, ann, bo, door, .. } = set_up_street()
+    _ = worlds.secretly_either(
+      owner: ann,
+      outsiders: [bo, anonymous()],
+      () => admin.post("/places/{door}/notes", entry("1111")),
+      () => admin.post("/places/{door}/notes", entry("the secret knock")),
+    )
+    worlds.also_get(sheets_and_pages)
+  })
+}
+
+test "a driver can't tell that there's an entry note around a place that isn't their stop today" {
+  set_time_limit(5m)
+  two_worlds.run(with_server, worlds => {
+    Street { admin, ann, bo, stairs, .. } = set_up_street()
+    _ = worlds.secretly(
+      owner: ann,
+      outsiders: [bo, anonymous()],
+      () => admin.post("/places/{stairs}/notes", entry("the secret knock")),
+    )
+    worlds.also_get(sheets_and_pages)
+  })
+}
+
+// The tip agrees with Bo's guess, so in one world there's a proposal.
+test "a driver can't tell that another has sent an entry tip" {
+  set_time_limit(5m)
+  two_worlds.run(with_server, worlds => {
+    Street { ann, bo, door, .. } = set_up_street()
+    _ = worlds.secretly(
+      owner: ann,
+      outsiders: [bo, anonymous()],
+      () => ann.post("/places/{door}/tips", entry("1111")),
+    )
+    worlds.also_get(sheets_and_pages)
+  })
+}
+
+test "no driver can tell what an entry tip says, even its author, who has that stop today" {
+  set_time_limit(5m)
+  two_worlds.run(with_server, worlds => {
+    Street { admin, ann, bo, door, .. } = set_up_street()
+    _ = worlds.secretly_either(
+      owner: admin,
+      outsiders: [ann, bo],
+      () => ann.post("/places/{door}/tips", entry("1111")),
+      () => ann.post("/places/{door}/tips", entry("the secret knock")),
+    )
+    worlds.also_get(sheets_and_pages)
   })
 }
 
