@@ -13,13 +13,20 @@ import server/members
 import server/saved_state
 import ./access { Role }
 import ./accounts
+import ./depot
 import ./note_routes
 import ./place_routes
 import ./review_routes
 import ./round_routes
+import ./rounds
 import ./sheet_routes
 import ./state { database }
 import ./tip_routes
+
+// Whether a round is today's is decided by a date that the same request has read off the clock.
+claim before rounds.Rounds.own(_, _, _, today) inside http.run_route {
+  any depot.today() returned read_now { today == read_now }
+}
 
 fn add_routes(edit router: http.Router<Text>) {
   accounts.add_routes(edit router)

@@ -4,6 +4,7 @@ import server/http { SignedIn }
 import server/saved_state { Tx }
 import server/store
 import ./access { Dispatcher }
+import ./depot { Today }
 import ./paths { Path }
 
 // By driver and date. The stops are in the order that they're driven.
@@ -12,8 +13,15 @@ pub Rounds is store.Tables
 
 pub fn Rounds.new() -> Rounds { Rounds {} }
 
+pub spec fn Rounds.assigned(self, driver: Str, date: Date) -> List<Path> {
+  @rows.row((driver, date)) else []
+}
+
 // Replaces the driver's whole round for that day.
 pub fn Rounds.assign(edit self, _by: Dispatcher, driver: Str, date: Date, stops: [Path]) {
+  claim @assigned(driver, date) == stops
+  claim @rows.differs_only_at(old @rows, (driver, date))
+
   if stops.is_empty() { @rows.remove((driver, date)) } else { @rows.put((driver, date), stops) }
 }
 
@@ -25,11 +33,11 @@ pub fn Rounds.stops(self, _by: Dispatcher, driver: Str, date: Date) -> List<Path
 // entry instructions.
 pub check Round { pub readonly stops: List<Path>, pub readonly is_today: Bool }
 
-pub fn Rounds.own(self, caller: SignedIn<Text>, date: Date, today: Date) -> Round {
-  claim result.stops == (@rows.row((caller.id, date)) else [])
-  claim result.is_today == (date == today)
+pub fn Rounds.own(self, caller: SignedIn<Text>, date: Date, today: Today) -> Round {
+  claim result.stops == @assigned(caller.id, date)
+  claim result.is_today == (date == today.date)
 
-  Round { stops: @rows.get((caller.id, date)) else [], is_today: date == today }
+  Round { stops: @rows.get((caller.id, date)) else [], is_today: date == today.date }
 }
 
 pub fn Rounds.is_allowed_change(self, before: Rounds, tx: Tx) -> Bool {

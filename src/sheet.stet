@@ -25,7 +25,7 @@ pub fn of(notes: Notes, round: Round) -> Sheet {
   without_repeats(List.filled_by(round.stops.size, at => notes.for_stop(round, at)))
 }
 
-spec fn is_listed(sheet: Sheet, advice: Advice, at: Int) -> Bool {
+pub spec fn is_listed(sheet: Sheet, advice: Advice, at: Int) -> Bool {
   sheet.get(advice) is some(stops) and stops.has(at)
 }
 

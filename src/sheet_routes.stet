@@ -1,13 +1,12 @@
 import json { Json }
-import settings
 import time { Date }
-import zone { Zone }
 import server/http { Request, SignedIn }
 import server/verbs { Verbs }
 import ./advice { Advice }
+import ./depot { Today }
 import ./places { PlaceView }
-import ./sheet
-import ./state { database }
+import ./sheet { Sheet }
+import ./state { database, State }
 
 pub fn add_routes(edit router: http.Router<Text>) {
   router.read("GET /sheets/today", for_today)
@@ -17,30 +16,64 @@ pub fn add_routes(edit router: http.Router<Text>) {
 // Stops are numbered from 1.
 data StopView is Json { number: Int, place: PlaceView }
 data AdviceView is Json { advice: Advice, stops: List<Int> }
-data SheetView is Json { date: Date, stops: List<StopView>, notes: List<AdviceView> }
+pub data SheetView is Json { date: Date, stops: List<StopView>, notes: List<AdviceView> }
 
 fn for_today(caller: SignedIn<Text>, request: Request) -> SheetView {
-  today = today_at_depot()
-  view(caller, request, today, today)
+  claim before view(_, driver, day, at_depot) { driver.id == caller.id and day == at_depot.date }
+
+  today = depot.today()
+  database.read(request, state => view(state, caller, today.date, today))
 }
 
 fn for_date(caller: SignedIn<Text>, request: Request, date: Date) -> SheetView {
-  view(caller, request, date, today_at_depot())
+  claim before view(_, driver, day, _) { driver.id == caller.id and day == date }
+
+  today = depot.today()
+  database.read(request, state => view(state, caller, date, today))
 }
 
-fn today_at_depot() -> Date { settings.Given<Zone>.get().to_local(Clock.now()).date }
-
-fn view(caller: SignedIn<Text>, request: Request, date: Date, today: Date) -> SheetView {
-  database.read(request, state => {
-    round = state.rounds.own(caller, date, today)
-    SheetView {
-      date,
-      stops: List.filled_by(round.stops.size, at => StopView {
-        number: at + 1,
-        place: state.places.view(round.stops[at]),
-      }),
-      notes: sheet.of(state.notes, round)
-        .map((advice, stops) => AdviceView { advice, stops: stops.map(at => at + 1) }),
+pub fn view(state: State, caller: SignedIn<Text>, date: Date, today: Today) -> SheetView {
+  // Any entry instructions are those of a stop that's assigned to the caller today.
+  claim every listed in result.notes {
+    if listed.advice is :entry(_) {
+      any stop in state.rounds.assigned(caller.id, today.date) {
+        state.notes.applies(listed.advice, stop)
+      }
     }
-  })
+  }
+
+  // Each stop's number is listed with just the advice that applies there.
+  claim every at, stop in state.rounds.assigned(caller.id, date) {
+    every advice: Advice {
+      is_listed(result.notes, advice, at + 1)
+        == (state.notes.applies(advice, stop) and (date == today.date or advice is not :entry(_)))
+    }
+  }
+
+  // Nothing is said twice.
+  claim result.notes.all_distinct(listed => listed.advice)
+
+  round = state.rounds.own(caller, date, today)
+  SheetView {
+    date,
+    stops: List.filled_by(round.stops.size, at => StopView {
+      number: at + 1,
+      place: state.places.view(round.stops[at]),
+    }),
+    notes: numbered(sheet.of(state.notes, round)),
+  }
+}
+
+spec fn is_listed(notes: [AdviceView], advice: Advice, number: Int) -> Bool {
+  any listed in notes { listed.advice == advice and listed.stops.has(number) }
+}
+
+fn numbered(by_advice: Sheet) -> List<AdviceView> {
+  claim every at: Int {
+    every advice: Advice {
+      is_listed(result, advice, at + 1) == sheet.is_listed(by_advice, advice, at)
+    }
+  }
+
+  by_advice.map((advice, stops) => AdviceView { advice, stops: stops.map(at => at + 1) })
 }
