@@ -7,3 +7,10 @@ limits src/main.stet
   // `including` lets an operator link a subfolder to another disk, which they name in MORE_DATA.
   may edit ($DATA or data) including $MORE_DATA
   nobody may use saved_state.Tx.skip_proof
+  // These need no dispatcher's permission. Before another module uses one to make a reply, add that
+  // reply to src/privacy.stet.
+  only src/note_routes, src/privacy may use src/notes.Notes.public
+  only src/sheet, src/privacy may use src/notes.Notes.for_stop
+  only src/sheet_routes, src/privacy may use src/sheet.of
+  only src/tip_routes may use src/tips.Tips.own, src/tips.Tips.expiries
+  only src/state may use src/tips.Tips.count_from

@@ -16,6 +16,7 @@ import ./accounts
 import ./depot
 import ./note_routes
 import ./place_routes
+import ./privacy  // so that its claims are proved
 import ./review_routes
 import ./round_routes
 import ./rounds

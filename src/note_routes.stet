@@ -28,6 +28,8 @@ pub fn view(places: Places, found: PlacedNote) -> NoteView {
 pub data NotesView is Json { place: PlaceView, notes: List<NoteView> }
 
 fn list(caller: MaybeStaff<Text>, request: Request, id: Str) -> NotesView {
+  claim before look_up(_, asker, asked) { identical(asker, caller) and asked == id }
+
   database.read(request, state => look_up(state, caller, id))
 }
 

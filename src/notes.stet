@@ -105,6 +105,27 @@ pub fn Notes.for_stop(self, round: Round, at: Int) -> List<Advice> {
     .filter(advice => round.is_today or not advice.is_private())
 }
 
+// What a stop gets depends only on the notes at it and around it, and on the entry notes among
+// those only if the round is today's.
+pub proof fn stop_ignores_other_notes(one: Notes, other: Notes, round: Round, at: Int) {
+  require 0 <= at < round.stops.size, one.is_filed_by_topic(), other.is_filed_by_topic()
+  require every place: Path {
+    every topic: Topic {
+      if place.covers(round.stops[at]) and (round.is_today or topic != :entry) {
+        one.own(place, topic) == other.own(place, topic)
+      }
+    }
+  }
+
+  claim one.for_stop(round, at) == other.for_stop(round, at)
+
+  prove every topic: Topic {
+    if round.is_today or topic != :entry {
+      one.nearest(round.stops[at], topic) == other.nearest(round.stops[at], topic)
+    }
+  }
+}
+
 // The notes further inside a place, which win there over whatever it says.
 pub fn Notes.exceptions(self, _by: Dispatcher, place: Path, topic: Topic) -> List<PlacedNote> {
   var found = List<PlacedNote>()

@@ -39,11 +39,19 @@ pub fn Tips.new() -> Tips { Tips {} }
 
 // Saves a tip from whoever the change is for.
 pub fn Tips.submit(edit self, tx: Tx, place: Path, advice: Advice) {
+  claim @rows.row((place, advice.topic().name, tx.user_id))
+    == some(Tip { advice, reported_at: tx.now, dismissed_for: none })
+  claim @rows.differs_only_at(old @rows, (place, advice.topic().name, tx.user_id))
+
   @rows.put((place, advice.topic().name, tx.user_id), Tip { advice, reported_at: tx.now })
 }
 
 // Returns false if whoever the change is for has no such tip.
 pub fn Tips.retract(edit self, tx: Tx, place: Path, topic: Topic) -> Bool {
+  // The answer says nothing about anyone else's tips.
+  claim result == ((old @rows).row((place, topic.name, tx.user_id)) is not none)
+  claim @rows.row((place, topic.name, tx.user_id)) is none
+
   key = (place, topic.name, tx.user_id)
   if not @rows.has(key) { return false }
   @rows.remove(key)
@@ -71,6 +79,13 @@ fn Tip.as_own(self, place: Path) -> OwnTip {
 
 pub fn Tips.own(self, caller: SignedIn<Text>, wanted: Wanted) -> Page<OwnTip> {
   claim every tip in result.items { tip.advice is not some(:entry(_)) }
+
+  // Each item is made from one of the caller's own tips, and from nothing else.
+  claim every tip in result.items {
+    any key: TipKey {
+      key.2 == caller.id and @rows.row(key) is some(stored) and tip == stored.as_own(key.0)
+    }
+  }
 
   rows = @rows.all_with_key(it => it.driver, caller.id)
   paging.reply(rows.page<OwnTip>(wanted.from, wanted.limit, (key, tip) => tip.as_own(key.0)))

@@ -1,0 +1,78 @@
+// Proves that a driver learns nothing about entry instructions that aren't theirs to read. Nothing
+// calls this code.
+import error
+import time { Date }
+import server/http { MaybeStaff, SignedIn }
+import ./advice { Topic }
+import ./depot { Today }
+import ./note_routes { NotesView }
+import ./notes
+import ./paths { Path }
+import ./sheet
+import ./sheet_routes
+import ./state { State }
+
+// Whether two states differ only in their tips, and in entry notes that aren't at or around any of
+// these stops. Such a note may say something else in one state, or not be there at all.
+spec fn differ_only_in_secrets(one: State, other: State, stops: [Path]) -> Bool {
+  identical(one.places, other.places)
+    and identical(one.rounds, other.rounds)
+    and every place: Path {
+      every topic: Topic {
+        if topic != :entry or stops.any(stop => place.covers(stop)) {
+          one.notes.own(place, topic) == other.notes.own(place, topic)
+        }
+      }
+    }
+}
+
+// A driver's sheet, for any date, is the same whatever the tips say, and whatever the entry notes
+// say away from that driver's stops for today.
+pub proof fn sheet_keeps_secrets(
+  one: State,
+  other: State,
+  caller: SignedIn<Text>,
+  date: Date,
+  today: Today,
+) {
+  require one.notes.is_filed_by_topic(), other.notes.is_filed_by_topic()
+  require differ_only_in_secrets(one, other, one.rounds.assigned(caller.id, today.date))
+
+  claim if sheet_routes.view(one, caller, date, today) returns first
+      and sheet_routes.view(other, caller, date, today) returns second {
+    first == second
+  }
+
+  round = one.rounds.own(caller, date, today)
+  prove every at in 0..round.stops.size {
+    one.notes.for_stop(round, at) == other.notes.for_stop(round, at)
+  } by {
+    notes.stop_ignores_other_notes(one.notes, other.notes, round, at)
+  }
+
+  prove identical(sheet.of(one.notes, round), sheet.of(other.notes, round))
+}
+
+type Outcome = replied(NotesView) | refused(error.Error)
+
+fn looked_up(state: State, caller: MaybeStaff<Text>, id: Str) -> Outcome {
+  :replied(note_routes.look_up(state, caller, id) catch refusal { return :refused(refusal) })
+}
+
+// Looking up a place gives a driver the same reply, or the same refusal, whatever any tip or any
+// entry note says.
+pub proof fn lookup_keeps_secrets(one: State, other: State, caller: MaybeStaff<Text>, id: Str) {
+  require one.notes.is_filed_by_topic(), other.notes.is_filed_by_topic()
+  require caller.staff is none, differ_only_in_secrets(one, other, [])
+
+  claim if looked_up(one, caller, id) returns first
+      and looked_up(other, caller, id) returns second {
+    identical(first, second)
+  }
+
+  prove every place: Path {
+    every topic: Topic {
+      one.notes.public(place, topic) == other.notes.public(place, topic)
+    }
+  }
+}
