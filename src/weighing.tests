@@ -32,6 +32,12 @@ test "two drivers outweigh one, but a tie or a narrow lead settles nothing" {
   expect agreed(reports) is none
 }
 
+test "advice leads at exactly twice the weight of all the rest, and not just short of it" {
+  rest = [report("cy", "", "front", 2), report("di", "", "garden", 1)]
+  expect leading(rest + [report("ann", "", "rear"), report("bo", "", "rear")]) == use("rear")
+  expect leading(rest + [report("ann", "", "rear"), report("bo", "", "rear", 2)]) is none
+}
+
 test "two fresh reports outweigh three old ones" {
   stale = ["ann", "bo", "cy"].map(driver => report(driver, "", "front", 1))
   expect agreed_advice(stale + [report("di", "", "rear"), report("ed", "", "rear")]) == use("rear")
