@@ -12,9 +12,64 @@ pub type Shared {
   pub readonly dissenting_doors: List<Path>,
 }
   claim @support.sources.size >= 2 and @doors.size >= 3
+  // Two thirds of the doors agree.
+  claim 3 * @doors.size >= 2 * (@doors.size + @dissenting_doors.size)
+
+pub spec fn reports_at(reports: [Report], place: Path) -> List<Report> {
+  reports.filter(report => report.place == place)
+}
+
+pub proof fn filtering_keeps_doors_whole(reports: [Report], keeps: fn(Path) -> Bool) {
+  claim every door: Path {
+    if keeps(door) {
+      reports_at(reports.filter(report => keeps(report.place)), door) == reports_at(reports, door)
+    }
+  }
+
+  if not reports.is_empty() {
+    filtering_keeps_doors_whole(reports[..reports.size - 1], keeps)
+  }
+}
+
+// Whether a report speaks for `outer`: it's about a door inside, its advice leads at that door, and
+// it hasn't been dismissed for `outer` or for anywhere nearer.
+pub spec fn speaks_for(report: Report, outer: Path, reports: [Report]) -> Bool {
+  report.place != outer
+    and outer.covers(report.place)
+    and weighing.leads(reports_at(reports, report.place), report.advice)
+    and not (report.dismissed_for is some(level) and Int(level) >= Int(outer.level()))
+}
+
+// Whether the doors and the drivers that it names are what the reports say.
+pub spec fn Shared.is_true_to(self, outer: Path, reports: [Report]) -> Bool {
+  // Each agreeing door, and each driver, has a report that speaks for the place.
+  (every door in @doors {
+    any report in reports {
+      report.place == door
+        and report.advice == @support.advice
+        and speaks_for(report, outer, reports)
+    }
+  })
+    and (every driver, weight in @support.sources {
+      any report in reports {
+        report.driver == driver
+          and report.weight == weight
+          and report.advice == @support.advice
+          and speaks_for(report, outer, reports)
+      }
+    })
+    // No door that has a report is left out of the count.
+    and every report in reports {
+      if report.place != outer and outer.covers(report.place) {
+        @doors.has(report.place) or @dissenting_doors.has(report.place)
+      }
+    }
+}
 
 // The advice that leads at three or more doors inside `outer`, and at two thirds of all its doors.
 pub fn shared_inside(outer: Path, reports: [Report]) -> Shared? {
+  claim if result is some(found) { found.is_true_to(outer, reports) }
+
   // One driver can't speak for a building by reporting on every door.
   claim if result is some(found) { has_two_drivers(reports, found.support.advice) }
 
@@ -27,6 +82,11 @@ pub fn shared_inside(outer: Path, reports: [Report]) -> Shared? {
   }
 
   inside = reports.filter(report => report.place != outer and outer.covers(report.place))
+  proof filtering_keeps_doors_whole(reports, door => door != outer and outer.covers(door))
+  prove every report in inside {
+    reports_at(inside, report.place) == reports_at(reports, report.place)
+  }
+
   leads = lead_at_each_door(inside)
   advice = try commonest(leads)
   backing = inside.filter(
@@ -36,20 +96,53 @@ pub fn shared_inside(outer: Path, reports: [Report]) -> Shared? {
       and report.may_be_lifted_to(outer)
   )
   doors = Set.of(backing.map(report => report.place))
-  if doors.size < fewest_doors or 3 * doors.size < 2 * leads.size { return none }
+  dissenting_doors = doors_other_than(doors, leads)
+  if doors.size < fewest_doors or doors.size < 2 * dissenting_doors.size { return none }
 
   support = weighing.support_for(advice, backing)
   if not support.is_independent() { return none }
   prove has_two_drivers(backing, advice)
   prove every report in backing { reports.has(report) }
-  Shared { support, doors, dissenting_doors: leads.keys().filter(door => not doors.has(door)) }
+  prove every report in backing {
+    report.advice == advice and speaks_for(report, outer, reports)
+  }
+
+  prove every door in doors {
+    any report in backing { report.place == door }
+  }
+
+  prove every report in inside {
+    doors.has(report.place) or dissenting_doors.has(report.place)
+  }
+
+  Shared { support, doors, dissenting_doors }
 }
 
 // A door whose reports are split has no lead, and so counts against any advice.
 fn lead_at_each_door(reports: [Report]) -> Map<Path, Advice?> {
+  claim every door: Path {
+    result.has(door) == reports.any(report => report.place == door)
+  }
+
+  claim every door, lead in result {
+    every advice: Advice {
+      (lead == some(advice)) == weighing.leads(reports_at(reports, door), advice)
+    }
+  }
+
   var leads = Map<Path, Advice?>()
   for door, own in reports.group_by(report => report.place) { leads[door] = weighing.leading(own) }
   leads
+}
+
+fn doors_other_than(doors: Set<Path>, leads: Map<Path, Advice?>) -> List<Path> {
+  claim every door: Path {
+    result.has(door) == (leads.has(door) and not doors.has(door))
+  }
+
+  claim result.all_distinct(door => door)
+
+  leads.keys().filter(door => not doors.has(door))
 }
 
 fn commonest(leads: Map<Path, Advice?>) -> Advice? {

@@ -77,6 +77,7 @@ pub proof fn repeating_adds_nothing(reports: [Report], driver: Str, advice: Advi
 }
 
 pub spec fn leads(reports: [Report], advice: Advice) -> Bool {
+  opaque
   weight_for(reports, advice) > 0
     and weight_for(reports, advice) >= 2 * weight_against(reports, advice)
 }
