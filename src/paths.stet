@@ -84,6 +84,17 @@ pub fn Path.parent(self) -> Path? {
 // The building that this place is or is in, or else the street. Tips are reviewed a site at a time.
 pub fn Path.site(self) -> Path { Path { street: @street, building: @building } }
 
+// In sorted order a site's places come together, starting with the site itself. So a walk from
+// there can stop at the first place that's elsewhere.
+pub proof fn sites_are_unbroken(site: Path, elsewhere: Path) {
+  require site.site() == site
+  claim every place: Path {
+    if place.site() == site {
+      site <= place and if site <= elsewhere and elsewhere.site() != site { place < elsewhere }
+    }
+  }
+}
+
 // This place and all those around it, nearest first.
 pub fn Path.lineage(self) -> List<Path> {
   decreases Int(@level())

@@ -15,6 +15,8 @@ pub const max_tips_per_driver = 20_000
 pub data Tip { advice: Advice, reported_at: Moment, dismissed_for: Level? = none }
 
 pub fn Tip.counts_at(self, level: Level) -> Bool {
+  claim result == not (@dismissed_for is some(dismissed) and Int(dismissed) >= Int(level))
+
   (@dismissed_for else return true).is_wider_than(level)
 }
 
@@ -105,10 +107,72 @@ fn Tip.report(self, driver: Str, place: Path, now: Moment) -> Report? {
   Report { driver, place, advice: @advice, weight, dismissed_for: @dismissed_for }
 }
 
+// Whether the tip under this key should count at the site: it's about that building or street, is
+// under 90 days old, and hasn't been dismissed at its own place.
+pub spec fn Tips.is_live(self, key: TipKey, site: Path, now: Moment) -> Bool {
+  @rows.row(key) is some(tip)
+    and key.0.street == site.street
+    and key.0.building == site.building
+    and now - tip.reported_at < 24h * 90
+    and tip.counts_at(key.0.level())
+}
+
+// Whether the report says just what the tip under this key does, with the weight for its age.
+pub spec fn Tips.is_reported_as(self, key: TipKey, report: Report, now: Moment) -> Bool {
+  @rows.row(key) is some(tip)
+    and report.place == key.0
+    and report.driver == key.2
+    and report.advice == tip.advice
+    and report.dismissed_for == tip.dismissed_for
+    and weighing.weight_at(now - tip.reported_at) == some(report.weight)
+}
+
+// Whether `from(place)` skips just the keys whose places sort before it. The store promises that,
+// but the prover can't show it of a key that holds a record, so it's a condition here and is
+// tested.
+pub spec fn walk_starts_at(place: Path) -> Bool {
+  start: store.Prefix<TipKey> = place
+  every key: TipKey { start.follows(key) == (key.0 < place) }
+}
+
 // The recent tips about anywhere in a building, or about a street itself.
 pub fn Tips.reports(self, _by: Dispatcher, site: Path, now: Moment) -> List<Report> {
+  require site.entrance == "" and site.apartment == ""
+
+  // Every report is a live tip.
+  claim every report in result {
+    any key: TipKey {
+      @is_live(key, site, now) and @is_reported_as(key, report, now)
+    }
+  }
+
+  // No live tip is missed, so none that disagrees is left out of a majority.
+  claim if walk_starts_at(site) {
+    every key: TipKey {
+      if @is_live(key, site, now) {
+        any report in result { @is_reported_as(key, report, now) }
+      }
+    }
+  }
+
+  proof paths.sites_are_unbroken(site, site)
   var reports = List<Report>()
   for row in @rows.all().from(site) {
+    invariant every report in reports {
+      any key: TipKey {
+        @is_live(key, site, now) and @is_reported_as(key, report, now)
+      }
+    }
+
+    invariant if walk_starts_at(site) {
+      every key: TipKey {
+        if @is_live(key, site, now) and not _rest.rows_left().has(key) {
+          any report in reports { @is_reported_as(key, report, now) }
+        }
+      }
+    }
+
+    proof paths.sites_are_unbroken(site, row.key().0)
     (place, _, driver) = row.key()
     if place.site() != site { break }
     if row.value().report(driver, place, now) is some(report) { reports.push(report) }
