@@ -97,6 +97,8 @@ pub proof fn sites_are_unbroken(site: Path, elsewhere: Path) {
 
 // This place and all those around it, nearest first.
 pub fn Path.lineage(self) -> List<Path> {
+  claim every place: Path { result.has(place) == place.covers(self) }
+  claim result.all_distinct(place => place)
   decreases Int(@level())
 
   var lineage: List<Path> = [self]

@@ -27,14 +27,48 @@ pub type Proposal {
     :doors(shared) => shared.support.sources.size >= 2 and shared.doors.size >= 3
   }
 
+// Whether the reports, which are all on one topic, bear the proposal out.
+pub spec fn Proposal.is_true_to(self, reports: [Report]) -> Bool {
+  match @grounds {
+    :own_tips(support) => {
+      own = lifting.reports_at(reports, @place)
+      weighing.leads(own, support.advice) and support.is_drawn_from(own)
+    }
+    :doors(shared) => @place.level() != :street and shared.is_true_to(@place, reports)
+  }
+}
+
 // All that's known about one place on one topic.
 pub data Evidence { place: Path, note: PlacedNote?, own: List<Report>, shared: Shared? }
 
+pub spec fn Evidence.is_true_to(self, reports: [Report]) -> Bool {
+  @own == lifting.reports_at(reports, @place)
+    and if @shared is some(shared) {
+      @place.level() != :street and shared.is_true_to(@place, reports)
+    }
+}
+
+// Whether this advice is in one of its tips, is shared by its doors, or is in its note.
+pub spec fn Evidence.says(self, advice: Advice) -> Bool {
+  @own.any(report => report.advice == advice)
+    or @shared?.support.advice == some(advice)
+    or @note?.note.advice == some(advice)
+}
+
+pub spec fn Evidence.has_two_sides(self) -> Bool {
+  any one: Advice {
+    any other: Advice { one != other and @says(one) and @says(other) }
+  }
+}
+
 // Whether its own tips, its doors and the note that applies to it don't all say the same.
 fn Evidence.is_contradictory(self) -> Bool {
+  claim result == @has_two_sides()
+
   var said = Set.of(@own.map(report => report.advice))
   if @shared is some(shared) { said.add(shared.support.advice) }
   if @note is some(current) { said.add(current.note.advice) }
+  prove every advice: Advice { said.has(advice) == @says(advice) }
   said.size > 1
 }
 
@@ -56,20 +90,66 @@ fn Evidence.proposal(self) -> Proposal? {
 
 pub data Review { proposals: List<Proposal> = [], contradictions: List<Evidence> = [] }
 
+pub spec fn Review.lists_contradiction_at(self, place: Path) -> Bool {
+  @contradictions.any(evidence => evidence.place == place)
+}
+
+pub spec fn is_disputed(report: Report, reports: [Report], note: PlacedNote?) -> Bool {
+  (note is some(current) and current.note.advice != report.advice)
+    or reports.any(other => other.place == report.place and other.advice != report.advice)
+}
+
 // Reviews the reports on one topic in one building, or on a street itself. `note_at` gives the note
 // that applies at a place, and `has_one_entrance` says that all the building's doors share one.
 pub fn of(reports: [Report], has_one_entrance: Bool, note_at: fn(Path) -> PlacedNote?) -> Review {
+  claim every proposal in result.proposals { proposal.is_true_to(reports) }
+  claim every evidence in result.contradictions {
+    evidence.is_true_to(reports) and evidence.has_two_sides()
+  }
+
+  claim every proposal in result.proposals { proposal.replaces == note_at(proposal.place) }
+  claim every evidence in result.contradictions { evidence.note == note_at(evidence.place) }
+
+  // Nothing is proposed where it already applies.
+  claim every proposal in result.proposals {
+    proposal.replaces?.note.advice != some(proposal.grounds.support().advice)
+  }
+
+  // No report that disagrees with another at its place, or with the note there, goes unnoticed.
+  claim every report in reports {
+    if is_disputed(report, reports, note_at(report.place)) {
+      result.lists_contradiction_at(report.place)
+    }
+  }
+
   var review = Review {}, proposed = Map<Path, Advice>()
   nearby = by_place_around(reports)
 
   // A place sorts before those inside it, which need to know what's been proposed for it.
-  for place in nearby.keys().sorted() {
+  places = nearby.keys().sorted()
+  prove every report in reports {
+    reports_around(reports, report.place).has(report) and places.has(report.place)
+  }
+
+  for done, place in places {
+    invariant every report in reports {
+      if places[..done].has(report.place) and is_disputed(report, reports, note_at(report.place)) {
+        review.lists_contradiction_at(report.place)
+      }
+    }
+
+    invariant every proposal in review.proposals { proposal.is_true_to(reports) }
+    invariant every evidence in review.contradictions {
+      evidence.is_true_to(reports) and evidence.has_two_sides()
+    }
+
     within = nearby.get(place) else panic("it's one of the keys")
-    evidence = Evidence {
-      place,
-      note: note_at(place),
-      own: within.filter(report => report.place == place),
-      shared: liftable(place, within, has_one_entrance),
+    evidence = evidence_at(place, within, has_one_entrance, note_at(place))
+    proof evidence_holds_for_all(evidence, reports)
+    prove every report in reports {
+      if report.place == place and is_disputed(report, reports, evidence.note) {
+        evidence.says(report.advice) and evidence.has_two_sides()
+      }
     }
 
     if evidence.proposal() is some(proposal) and not proposal.repeats(proposed) {
@@ -83,11 +163,64 @@ pub fn of(reports: [Report], has_one_entrance: Bool, note_at: fn(Path) -> Placed
   review
 }
 
+spec fn bears_on(door: Path, place: Path) -> Bool {
+  place == door or (place.covers(door) and place.level() != :street)
+}
+
+spec fn reports_around(reports: [Report], place: Path) -> List<Report> {
+  reports.filter(report => bears_on(report.place, place))
+}
+
+// What's true to the reports in and at a place is true to all of them.
+proof fn evidence_holds_for_all(evidence: Evidence, reports: [Report]) {
+  require evidence.own
+    == lifting.reports_at(reports_around(reports, evidence.place), evidence.place)
+  require if evidence.shared is some(shared) {
+    shared.is_true_to(evidence.place, reports_around(reports, evidence.place))
+  }
+
+  claim evidence.is_true_to(reports)
+
+  lifting.filtering_keeps_doors_whole(reports, door => bears_on(door, evidence.place))
+}
+
+fn evidence_at(
+  place: Path,
+  within: [Report],
+  has_one_entrance: Bool,
+  take note: PlacedNote?,
+) -> Evidence {
+  claim result.place == place and result.note == note
+  claim result.own == lifting.reports_at(within, place)
+  claim if result.shared is some(shared) { shared.is_true_to(place, within) }
+
+  Evidence {
+    place,
+    note,
+    own: within.filter(report => report.place == place),
+    shared: liftable(place, within, has_one_entrance),
+  }
+}
+
 // Lists each report under its own place, and under the entrance and the building around it.
 fn by_place_around(reports: [Report]) -> Map<Path, List<Report>> {
+  claim every place: Path {
+    (result.get(place) else []) == reports_around(reports, place)
+  }
+
   var nearby = Map<Path, List<Report>>()
-  for report in reports {
-    for place in report.place.lineage() {
+  for at, report in reports {
+    invariant every place: Path {
+      (nearby.get(place) else []) == reports_around(reports[..at], place)
+    }
+
+    lineage = report.place.lineage()
+    for done, place in lineage {
+      invariant every other: Path {
+        (nearby.get(other) else [])
+          == reports_around(reports[..if lineage[..done].has(other) { at + 1 } else { at }], other)
+      }
+
       if place == report.place or place.level() != :street {
         nearby.get_or_insert(place, []).push(report)
       }

@@ -89,6 +89,15 @@ pub fn Support.weight(self) -> Int { @sources.values().sum() }
 
 pub fn Support.is_independent(self) -> Bool { @sources.size >= 2 }
 
+// Whether each of its drivers has made such a report, with that weight.
+pub spec fn Support.is_drawn_from(self, reports: [Report]) -> Bool {
+  every driver, weight in @sources {
+    any report in reports {
+      report.driver == driver and report.advice == @advice and report.weight == weight
+    }
+  }
+}
+
 pub fn support_for(advice: Advice, reports: [Report]) -> Support {
   claim result.advice == advice
   claim result.sources.values().sum() == weight_for(reports, advice)
@@ -173,6 +182,7 @@ pub spec fn has_two_drivers(reports: [Report], advice: Advice) -> Bool {
 // The leading advice, if more than one driver backs it.
 pub fn agreed(reports: [Report]) -> Support? {
   claim if result is some(support) { has_two_drivers(reports, support.advice) }
+  claim if result is some(support) { support.is_drawn_from(reports) }
   claim every advice: Advice {
     (result?.advice == some(advice))
       == (leads(reports, advice) and has_two_drivers(reports, advice))
