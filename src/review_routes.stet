@@ -3,14 +3,15 @@ import json { Json }
 import server/http { Request, Response, Staff }
 import server/members { Members }
 import server/verbs { Verbs }
-import ./access { Dispatcher }
-import ./advice { Advice, Topic }
+import ./access
+import ./advice { Advice }
 import ./note_routes { NoteView }
 import ./paging { Page, Wanted }
 import ./paths { Path }
 import ./places { Places, PlaceView }
 import ./review { Evidence, Proposal, Review }
-import ./state { database, State }
+import ./site_review
+import ./state { database }
 import ./weighing { Support }
 
 pub fn add_routes(edit router: http.Router<Text>) {
@@ -28,30 +29,41 @@ data SiteView is Json {
 
 // Lists the streets and buildings that have something to decide.
 fn list(caller: Staff<Text>, request: Request, wanted: Wanted) -> Page<SiteView> {
+  // Tips are aged by a time that this request has read off the clock.
+  claim before site_review.of(_, _, _, at) {
+    any Clock.now() returned time { at == time }
+  }
+
   (dispatcher, people, now) = (access.dispatcher(caller), database.members(), Clock.now())
   database.read(request, state => state.places.sites(wanted, site => {
-    found = review_site(state, dispatcher, site, now)
-    if found.proposals.is_empty() and found.contradictions.is_empty() { return none }
-    SiteView {
-      site: state.places.view(site),
-      proposals: found.proposals.map(it => proposal_view(state.places, people, it)),
-      contradictions: found.contradictions.map(it => contradiction_view(state.places, people, it)),
-    }
+    site_view(state.places, people, site, site_review.of(state, dispatcher, site, now))
   }))
 }
 
-fn review_site(state: State, dispatcher: Dispatcher, site: Path, now: Moment) -> Review {
-  var all = Review {}
-  has_one_entrance = state.places.count_directly_inside(site) == 1
-  for topic, reports in state.tips.reports(dispatcher, site, now)
-      .group_by(it => it.advice.topic()) {
-    found =
-      review.of(reports, has_one_entrance, place => state.notes.applying(dispatcher, place, topic))
-    all.proposals.extend(found.proposals)
-    all.contradictions.extend(found.contradictions)
+fn site_view(places: Places, people: Members, site: Path, found: Review) -> SiteView? {
+  claim (result is none) == (found.proposals.is_empty() and found.contradictions.is_empty())
+
+  // The dispatcher is shown each proposal and each contradiction, and no others.
+  claim if result is some(shown) {
+    shown.proposals.size == found.proposals.size and every at, proposal in found.proposals {
+      shown.proposals[at].place == places.view(proposal.place)
+        and shown.proposals[at].proposed.advice == proposal.grounds.support().advice
+    }
   }
 
-  all
+  claim if result is some(shown) {
+    shown.contradictions.size == found.contradictions.size
+      and every at, evidence in found.contradictions {
+        shown.contradictions[at].place == places.view(evidence.place)
+      }
+  }
+
+  if found.proposals.is_empty() and found.contradictions.is_empty() { return none }
+  SiteView {
+    site: places.view(site),
+    proposals: found.proposals.map(it => proposal_view(places, people, it)),
+    contradictions: found.contradictions.map(it => contradiction_view(places, people, it)),
+  }
 }
 
 data SupportView is Json { advice: Advice, drivers: List<Text>, weight: Int }

@@ -127,6 +127,20 @@ pub spec fn Tips.is_reported_as(self, key: TipKey, report: Report, now: Moment) 
     and weighing.weight_at(now - tip.reported_at) == some(report.weight)
 }
 
+// Whether the driver has a stored tip with this advice, at or inside the place and in the same
+// building, that's under 90 days old and hasn't been dismissed for that place.
+pub spec fn Tips.backs(self, driver: Str, advice: Advice, place: Path, now: Moment) -> Bool {
+  any key: TipKey {
+    @rows.row(key) is some(tip)
+      and key.2 == driver
+      and tip.advice == advice
+      and place.covers(key.0)
+      and key.0.building == place.building
+      and now - tip.reported_at < 24h * 90
+      and tip.counts_at(place.level())
+  }
+}
+
 // Whether `from(place)` skips just the keys whose places sort before it. The store promises that,
 // but the prover can't show it of a key that holds a record, so it's a condition here and is
 // tested.

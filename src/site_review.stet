@@ -1,0 +1,141 @@
+// Reviews the stored tips about one building, or about a street itself.
+import ./access { Dispatcher }
+import ./advice { Topic }
+import ./notes { Notes }
+import ./paths { Path }
+import ./review { Evidence, Proposal, Review }
+import ./state { State }
+import ./weighing { Report }
+
+pub fn of(state: State, dispatcher: Dispatcher, site: Path, now: Moment) -> Review {
+  require site.site() == site
+
+  // Every proposal is about this site, and has two drivers or more. Each of those has a stored tip
+  // that says just that, about that place or a door in it, which is recent and isn't dismissed.
+  claim every proposal in result.proposals {
+    support = proposal.grounds.support()
+    proposal.place.site() == site
+      and support.sources.size >= 2
+      and every driver, _ in support.sources {
+        state.tips.backs(driver, support.advice, proposal.place, now)
+      }
+  }
+
+  // Weights and majorities are taken among the site's live tips on one topic.
+  claim is_right(result, state.tips.reports(dispatcher, site, now), state.notes, dispatcher)
+
+  reports = state.tips.reports(dispatcher, site, now)
+  all = by_topic(reports, state.places.count_directly_inside(site) == 1, state.notes, dispatcher)
+  prove every proposal in all.proposals { is_backed(proposal, reports) } by {
+    backed_if_true(proposal, reports)
+  }
+
+  all
+}
+
+spec fn on_topic(reports: [Report], topic: Topic) -> List<Report> {
+  reports.filter(report => report.advice.topic() == topic)
+}
+
+spec fn is_backed(proposal: Proposal, reports: [Report]) -> Bool {
+  support = proposal.grounds.support()
+  every driver, _ in support.sources {
+    any report in reports {
+      report.driver == driver
+        and report.advice == support.advice
+        and (report.place == proposal.place
+          or (proposal.place.covers(report.place)
+            and proposal.place.level() != :street
+            and report.may_be_lifted_to(proposal.place)))
+    }
+  }
+}
+
+proof fn backed_if_true(proposal: Proposal, reports: [Report]) {
+  require any topic: Topic { proposal.is_true_to(on_topic(reports, topic)) }
+  claim is_backed(proposal, reports)
+}
+
+spec fn is_right_proposal(
+  proposal: Proposal,
+  reports: [Report],
+  notes: Notes,
+  dispatcher: Dispatcher,
+) -> Bool {
+  any topic: Topic {
+    proposal.is_true_to(on_topic(reports, topic))
+      and proposal.replaces == notes.applying(dispatcher, proposal.place, topic)
+      and proposal.replaces?.note.advice != some(proposal.grounds.support().advice)
+  }
+}
+
+spec fn is_real_contradiction(
+  evidence: Evidence,
+  reports: [Report],
+  notes: Notes,
+  dispatcher: Dispatcher,
+) -> Bool {
+  evidence.has_two_sides() and any topic: Topic {
+    evidence.is_true_to(on_topic(reports, topic))
+      and evidence.note == notes.applying(dispatcher, evidence.place, topic)
+  }
+}
+
+spec fn is_noticed(
+  report: Report,
+  found: Review,
+  reports: [Report],
+  notes: Notes,
+  dispatcher: Dispatcher,
+) -> Bool {
+  topic = report.advice.topic()
+  if review.is_disputed(
+    report,
+    on_topic(reports, topic),
+    notes.applying(dispatcher, report.place, topic),
+  ) {
+    found.lists_contradiction_at(report.place)
+  }
+}
+
+spec fn is_right(found: Review, reports: [Report], notes: Notes, dispatcher: Dispatcher) -> Bool {
+  found.proposals.all(proposal => is_right_proposal(proposal, reports, notes, dispatcher))
+    and found.contradictions.all(
+      evidence => is_real_contradiction(evidence, reports, notes, dispatcher)
+    )
+    and reports.all(report => is_noticed(report, found, reports, notes, dispatcher))
+}
+
+fn by_topic(
+  reports: [Report],
+  has_one_entrance: Bool,
+  notes: Notes,
+  dispatcher: Dispatcher,
+) -> Review {
+  claim is_right(result, reports, notes, dispatcher)
+
+  var all = Review {}
+  groups = reports.group_by(report => report.advice.topic())
+  for topic, alike in groups {
+    invariant every proposal in all.proposals {
+      is_right_proposal(proposal, reports, notes, dispatcher)
+    }
+
+    invariant every evidence in all.contradictions {
+      is_real_contradiction(evidence, reports, notes, dispatcher)
+    }
+
+    invariant every report in reports {
+      if not _rest.has(report.advice.topic()) {
+        is_noticed(report, all, reports, notes, dispatcher)
+      }
+    }
+
+    prove alike == on_topic(reports, topic)
+    found = review.of(alike, has_one_entrance, place => notes.applying(dispatcher, place, topic))
+    all.proposals.extend(found.proposals)
+    all.contradictions.extend(found.contradictions)
+  }
+
+  all
+}
