@@ -42,6 +42,8 @@ pub spec fn speaks_for(report: Report, outer: Path, reports: [Report]) -> Bool {
 
 // Whether the doors and the drivers that it names are what the reports say.
 pub spec fn Shared.is_true_to(self, outer: Path, reports: [Report]) -> Bool {
+  opaque
+
   // Each agreeing door, and each driver, has a report that speaks for the place.
   (every door in @doors {
     any report in reports {

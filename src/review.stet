@@ -29,6 +29,7 @@ pub type Proposal {
 
 // Whether the reports, which are all on one topic, bear the proposal out.
 pub spec fn Proposal.is_true_to(self, reports: [Report]) -> Bool {
+  opaque
   match @grounds {
     :own_tips(support) => {
       own = lifting.reports_at(reports, @place)
@@ -74,6 +75,15 @@ fn Evidence.is_contradictory(self) -> Bool {
 
 // What drivers agree on about the place itself comes before what its doors suggest.
 fn Evidence.proposal(self) -> Proposal? {
+  claim if result is some(proposal) {
+    proposal.place == @place
+      and proposal.replaces == @note
+      and @note?.note.advice != some(proposal.grounds.support().advice)
+      and every reports: List<Report> {
+        if @is_true_to(reports) { proposal.is_true_to(reports) }
+      }
+  }
+
   claim if result is some(proposal) and proposal.grounds is :own_tips(support) {
     weighing.has_two_drivers(@own, support.advice)
   }
@@ -101,7 +111,13 @@ pub spec fn is_disputed(report: Report, reports: [Report], note: PlacedNote?) ->
 
 // Reviews the reports on one topic in one building, or on a street itself. `note_at` gives the note
 // that applies at a place, and `has_one_entrance` says that all the building's doors share one.
-pub fn of(reports: [Report], has_one_entrance: Bool, note_at: fn(Path) -> PlacedNote?) -> Review {
+// `on_street` is what's proposed on that topic for the building's street.
+pub fn of(
+  reports: [Report],
+  has_one_entrance: Bool,
+  note_at: fn(Path) -> PlacedNote?,
+  on_street: [Proposal] = [],
+) -> Review {
   claim every proposal in result.proposals { proposal.is_true_to(reports) }
   claim every evidence in result.contradictions {
     evidence.is_true_to(reports) and evidence.has_two_sides()
@@ -122,7 +138,8 @@ pub fn of(reports: [Report], has_one_entrance: Bool, note_at: fn(Path) -> Placed
     }
   }
 
-  var review = Review {}, proposed = Map<Path, Advice>()
+  var review = Review {}
+  var proposed = Map.of(on_street, it => (it.place, it.grounds.support().advice))
   nearby = by_place_around(reports)
 
   // A place sorts before those inside it, which need to know what's been proposed for it.
@@ -139,6 +156,11 @@ pub fn of(reports: [Report], has_one_entrance: Bool, note_at: fn(Path) -> Placed
     }
 
     invariant every proposal in review.proposals { proposal.is_true_to(reports) }
+    invariant every proposal in review.proposals {
+      proposal.replaces == note_at(proposal.place)
+        and proposal.replaces?.note.advice != some(proposal.grounds.support().advice)
+    }
+
     invariant every evidence in review.contradictions {
       evidence.is_true_to(reports) and evidence.has_two_sides()
     }

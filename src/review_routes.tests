@@ -67,6 +67,20 @@ test "advice stays at its entrance if the building has another, and never reache
   })
 }
 
+test "a building doesn't repeat its street's proposal, until that's dismissed" {
+  with_depot((Depot { admin, ann, bo, building, .. }) => {
+    street = add_place(admin, "Elm")
+    for driver in [ann, bo] {
+      for place in [street, building] { tip(driver, place, entrance("rear")) }
+      tip(driver, building, entry("1111"))
+    }
+
+    expect proposed(admin) == [(street, entrance("rear")), (building, entry("1111"))]
+    _ = admin.post("/places/{street}/dismissals", entrance("rear"))
+    expect proposed(admin) == [(building, entrance("rear")), (building, entry("1111"))]
+  })
+}
+
 test "a contradiction shows each side, topic by topic, until a driver changes their mind" {
   with_depot((Depot { admin, ann, bo, building, .. }) => {
     tip(ann, building, entrance("rear"))

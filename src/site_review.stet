@@ -25,12 +25,36 @@ pub fn of(state: State, dispatcher: Dispatcher, site: Path, now: Moment) -> Revi
   claim is_right(result, state.tips.reports(dispatcher, site, now), state.notes, dispatcher)
 
   reports = state.tips.reports(dispatcher, site, now)
-  all = by_topic(reports, state.places.count_directly_inside(site) == 1, state.notes, dispatcher)
+  on_street = if reports.is_empty() { [] } else { proposed_outside(state, dispatcher, site, now) }
+  all = by_topic(
+    reports,
+    state.places.count_directly_inside(site) == 1,
+    on_street,
+    state.notes,
+    dispatcher,
+  )
   prove every proposal in all.proposals { is_backed(proposal, reports) } by {
     backed_if_true(proposal, reports)
   }
 
   all
+}
+
+// The proposals for a building's street, which the building shouldn't repeat.
+fn proposed_outside(
+  state: State,
+  dispatcher: Dispatcher,
+  site: Path,
+  now: Moment,
+) -> List<Proposal> {
+  street = site.parent() else return []
+  by_topic(
+    state.tips.reports(dispatcher, street, now),
+    false,
+    [],
+    state.notes,
+    dispatcher,
+  ).proposals
 }
 
 spec fn on_topic(reports: [Report], topic: Topic) -> List<Report> {
@@ -109,6 +133,7 @@ spec fn is_right(found: Review, reports: [Report], notes: Notes, dispatcher: Dis
 fn by_topic(
   reports: [Report],
   has_one_entrance: Bool,
+  on_street: [Proposal],
   notes: Notes,
   dispatcher: Dispatcher,
 ) -> Review {
@@ -132,7 +157,12 @@ fn by_topic(
     }
 
     prove alike == on_topic(reports, topic)
-    found = review.of(alike, has_one_entrance, place => notes.applying(dispatcher, place, topic))
+    found = review.of(
+      alike,
+      has_one_entrance,
+      place => notes.applying(dispatcher, place, topic),
+      on_street.filter(proposal => proposal.grounds.support().advice.topic() == topic),
+    )
     all.proposals.extend(found.proposals)
     all.contradictions.extend(found.contradictions)
   }

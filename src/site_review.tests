@@ -1,0 +1,283 @@
+// Runs generated histories on the stored data and on a plain model of NOTES.md, which shares no
+// code with it. The proofs say that what's proposed is justified, and this also says that nothing
+// is missed.
+import server/saved_state { Tx }
+import ./access
+import ./advice { Advice, Entrance, Entry }
+import ./paths { Address, Level }
+import ./names
+
+// Number 12 has two entrances and a door on the street, and number 14 has one entrance. Each place
+// comes after the one that it's in.
+table Spot | level: Level | label: Str | inside: Str {
+  elm      | :street      | "Elm"      | ""
+  n12      | :building    | "12"       | "elm"
+  n12_a    | :entrance    | "A"        | "n12"
+  n12_a1   | :apartment   | "1"        | "n12_a"
+  n12_a2   | :apartment   | "2"        | "n12_a"
+  n12_a3   | :apartment   | "3"        | "n12_a"
+  n12_b    | :entrance    | "B"        | "n12"
+  n12_b1   | :apartment   | "1"        | "n12_b"
+  n12_1    | :apartment   | "1"        | "n12"
+  n14      | :building    | "14"       | "elm"
+  n14_a    | :entrance    | "A"        | "n14"
+  n14_a1   | :apartment   | "1"        | "n14_a"
+  n14_a2   | :apartment   | "2"        | "n14_a"
+  n14_a3   | :apartment   | "3"        | "n14_a"
+}
+
+// This place and those around it, nearest first.
+fn Spot.outward(self) -> List<Spot> {
+  outer = Spot.from_name(@inside) else return [self]
+  [self] + outer.outward()
+}
+
+fn Spot.part(self, level: Level) -> Text? {
+  "{(try @outward().first_where(it => it.level == level)).label}"
+}
+
+fn Spot.address(self) -> Address {
+  Address {
+    street: "Elm",
+    building: @part(:building).map(it => names.Name.of(it) else panic("a name")),
+    entrance: @part(:entrance).map(it => names.Name.of(it) else panic("a name")),
+    apartment: @part(:apartment).map(it => names.Name.of(it) else panic("a name")),
+  }
+}
+
+fn Spot.path(self) -> Path { @address().path() }
+
+// The places whose tips may be lifted to this one.
+fn Spot.doors(self) -> List<Spot> {
+  Spot.all.filter(it => @level != :street and it != self and it.outward().has(self))
+}
+
+table Said | topic: Topic {
+  front    | :entrance
+  rear     | :entrance
+  side     | :entrance
+  knock    | :entry
+}
+
+fn Said.advice(self) -> Advice {
+  if @topic == :entry {
+    :entry(Entry { instructions: "knock" })
+  } else {
+    :entrance(Entrance { use: @name })
+  }
+}
+
+type Driver = ann | bo | cy
+
+table Pause    | days: Int {
+  day          | 1
+  almost_month | 29
+  month        | 30
+}
+
+type Step =
+  | tip(Driver, Spot, Said)
+  | tip_every_door(Driver, Spot, Said)
+  | retract(Driver, Spot, Said)
+  | publish(Spot, Said)
+  | withdraw(Spot, Said)
+  | dismiss(Spot, Said)
+  | wait(Pause)
+
+data ModelTip { driver: Driver, at: Spot, said: Said, age: Int = 0, dismissed_at: List<Spot> = [] }
+data Model { tips: List<ModelTip> = [], notes: Map<(Spot, Topic), Said> = Map() }
+
+fn Model.retract(edit self, driver: Driver, at: Spot, topic: Topic) {
+  @tips.retain(tip => (tip.driver, tip.at, tip.said.topic) != (driver, at, topic))
+}
+
+fn Model.dismiss(edit self, at: Spot, said: Said) {
+  for edit tip in @tips {
+    if tip.said == said and (tip.at == at or at.doors().has(tip.at)) {
+      tip.dismissed_at += at.outward()
+    }
+  }
+}
+
+fn Model.withdraw(edit self, at: Spot, topic: Topic) {
+  said = @notes.swap_remove((at, topic)) else return
+  for inner in Spot.all.filter(it => it.outward().has(at)) { @dismiss(inner, said) }
+}
+
+fn Model.apply(edit self, step: Step) {
+  match step {
+    :tip(driver, at, said) => {
+      @retract(driver, at, said.topic)
+      @tips.push(ModelTip { driver, at, said })
+    }
+    :tip_every_door(driver, at, said) => for door in at.doors() { @apply(:tip(driver, door, said)) }
+    :retract(driver, at, said) => @retract(driver, at, said.topic)
+    :publish(at, said) => {
+      if @notes.get((at, said.topic)) != said { @withdraw(at, said.topic) }
+      @notes[(at, said.topic)] = said
+      for rival in Said.all.filter(it => it.topic == said.topic and it != said) {
+        @dismiss(at, rival)
+      }
+    }
+    :withdraw(at, said) => @withdraw(at, said.topic)
+    :dismiss(at, said) => @dismiss(at, said)
+    :wait(pause) => {
+      for edit tip in @tips { tip.age += pause.days }
+      @tips.retain(tip => tip.age < 90)
+    }
+  }
+}
+
+fn Model.tips_at(self, at: Spot, topic: Topic) -> List<ModelTip> {
+  @tips.filter(tip => tip.at == at and tip.said.topic == topic and not tip.dismissed_at.has(at))
+}
+
+fn drivers_of(tips: [ModelTip]) -> List<Driver> {
+  Driver.all.filter(driver => tips.any(tip => tip.driver == driver))
+}
+
+fn weight_of(tips: [ModelTip]) -> Int {
+  Driver.all.sum(
+    driver => tips.filter(tip => tip.driver == driver).map(tip => 3 - tip.age / 30).max() else 0
+  )
+}
+
+// The tips that agree and outweigh the others two to one, if there are any.
+fn winners(tips: [ModelTip]) -> List<ModelTip> {
+  tips.filter(tip => {
+    weight_of(tips.filter(it => it.said == tip.said))
+      >= 2 * weight_of(tips.filter(it => it.said != tip.said))
+  })
+}
+
+// The tips that lift advice to a place, if there are any.
+fn Model.lifters(self, at: Spot, topic: Topic) -> List<ModelTip> {
+  doors = at.doors().filter(door => not @tips_at(door, topic).is_empty())
+  votes = doors
+    .flat_map(door => winners(@tips_at(door, topic)))
+    .filter(tip => not tip.dismissed_at.has(at))
+  for said in Said.all {
+    backing = votes.filter(tip => tip.said == said)
+    agreeing = doors.count(door => backing.any(tip => tip.at == door))
+    if agreeing < 3 or 3 * agreeing < 2 * doors.size or drivers_of(backing).size < 2 { continue }
+    is_one_entrance = [Spot.n12_a, :n12_b].any(it => backing.all(tip => tip.at.outward().has(it)))
+    if at != :n12 or not is_one_entrance { return backing }
+  }
+
+  []
+}
+
+fn nearest(notes: Map<(Spot, Topic), Said>, at: Spot, topic: Topic) -> Said? {
+  at.outward().filter_map(it => notes.get((it, topic))).first()
+}
+
+data Proposed { place: Path, advice: Advice, drivers: List<Text>, weight: Int }
+data Findings { proposed: List<Proposed> = [], disputed: List<Path> = [] }
+
+fn Model.findings(self, topic: Topic) -> Findings {
+  var found = Findings {}, if_published = copy @notes
+  for at in Spot.all {
+    (own, lifters, note) = (@tips_at(at, topic), @lifters(at, topic), nearest(@notes, at, topic))
+    sides = Said.all.count(said => note == said or (own + lifters).any(tip => tip.said == said))
+    if sides > 1 { found.disputed.push(at.path()) }
+
+    backing = if drivers_of(winners(own)).size >= 2 { winners(own) } else { lifters }
+    said = backing.first()?.said else continue
+    if note == said or nearest(if_published, at, topic) == said { continue }
+    if_published[(at, topic)] = said
+    drivers = drivers_of(backing).map(driver => "{driver.name}")
+    found.proposed.push(Proposed {
+      place: at.path(),
+      advice: said.advice(),
+      drivers,
+      weight: weight_of(backing),
+    })
+  }
+
+  found.sorted()
+}
+
+fn Findings.sorted(self) -> Findings {
+  Findings { proposed: @proposed.sorted_by(it => it.place), disputed: @disputed.sorted() }
+}
+
+// Expired tips are never removed here, so the review has to pass over them by itself.
+type Depot { state: State = State {}, now: Moment = Moment.epoch() }
+
+fn dee() -> Tx { saved_state.fake_tx("dee", Moment.epoch(), 1) }
+
+fn Depot.new() -> Depot {
+  var depot = Depot {}, tx = dee()
+  for spot in Spot.all {
+    _ = depot.state.places.add(access.dispatcher_in(tx), edit tx, spot.address())
+  }
+
+  depot
+}
+
+fn Depot.apply(edit self, step: Step) {
+  dispatcher = access.dispatcher_in(dee())
+  match step {
+    :tip(driver, at, said) =>
+      @state.tips.submit(saved_state.fake_tx(driver.name, @now), at.path(), said.advice())
+    :tip_every_door(driver, at, said) => for door in at.doors() { @apply(:tip(driver, door, said)) }
+    :retract(driver, at, said) =>
+      _ = @state.tips.retract(saved_state.fake_tx(driver.name, @now), at.path(), said.topic)
+    :publish(at, said) => @state.publish(dispatcher, at.path(), said.advice(), @now)
+    :withdraw(at, said) => _ = @state.withdraw(dispatcher, at.path(), said.topic)
+    :dismiss(at, said) => @state.tips.dismiss(dispatcher, at.path(), told => told == said.advice())
+    :wait(pause) => @now += 24h * pause.days
+  }
+}
+
+fn Depot.findings(self, topic: Topic) -> Findings {
+  var found = Findings {}
+  for site in [Spot.elm, :n12, :n14] {
+    listed = of(@state, access.dispatcher_in(dee()), site.path(), @now)
+    for proposal in listed.proposals {
+      support = proposal.grounds.support()
+      if support.advice.topic() != topic { continue }
+      drivers = support.sources.keys().sorted()
+      found.proposed.push(Proposed {
+        place: proposal.place,
+        advice: support.advice,
+        drivers,
+        weight: support.weight(),
+      })
+    }
+
+    for evidence in listed.contradictions {
+      said = evidence.own.first()?.advice else evidence.shared?.support.advice
+      if said?.topic() == topic { found.disputed.push(evidence.place) }
+    }
+  }
+
+  found.sorted()
+}
+
+fn expect_agreement(steps: [Step]) {
+  var depot = Depot(), model = Model {}
+  for step in steps {
+    depot.apply(step)
+    model.apply(step)
+    for topic in [Topic.entrance, :entry] { expect depot.findings(topic) == model.findings(topic) }
+  }
+}
+
+type Steps = List<Step> where it.size <= 20
+
+test "the review agrees with a plain model" (steps: Steps) { expect_agreement(steps) }
+
+// A short history seldom gets as far as lifting anything, so these begin there.
+test "the review agrees with a plain model, once drivers have been to every door" (
+  around: Spot,
+  steps: Steps,
+) {
+  expect_agreement(
+    [:tip_every_door(:ann, around, :rear), :tip_every_door(:bo, around, :rear)] + steps
+  )
+}
+
+test "the review agrees with a plain model, once drivers agree about the street" (steps: Steps) {
+  expect_agreement([Step.tip(:ann, :elm, :rear), :tip(:bo, :elm, :rear)] + steps)
+}
