@@ -95,6 +95,15 @@ pub proof fn sites_are_unbroken(site: Path, elsewhere: Path) {
   }
 }
 
+// The same is true of the places at and inside any one.
+pub proof fn insides_are_unbroken(outer: Path, elsewhere: Path) {
+  claim every place: Path {
+    if outer.covers(place) {
+      outer <= place and if outer <= elsewhere and not outer.covers(elsewhere) { place < elsewhere }
+    }
+  }
+}
+
 // This place and all those around it, nearest first.
 pub fn Path.lineage(self) -> List<Path> {
   claim every place: Path { result.has(place) == place.covers(self) }

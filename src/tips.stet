@@ -202,12 +202,44 @@ spec fn Tips.says_the_same_as(self, before: Tips) -> Bool {
   }
 }
 
+// Whether the tip under this key counts at that level.
+spec fn Tips.counts(self, key: TipKey, level: Level) -> Bool {
+  @rows.row(key) is some(tip) and tip.counts_at(level)
+}
+
+// Whether there's a tip under this key that's at or inside the place, and that `is_meant` picks.
+spec fn Tips.is_picked(self, key: TipKey, place: Path, is_meant: fn(Advice) -> Bool) -> Bool {
+  @rows.row(key) is some(tip) and place.covers(key.0) and is_meant(tip.advice)
+}
+
 // Stops the tips that `is_meant` picks from counting for a place. Those that are about a door
 // inside it still count for that door.
 pub fn Tips.dismiss(edit self, _by: Dispatcher, place: Path, is_meant: fn(Advice) -> Bool) {
   claim @says_the_same_as(old self)
 
-  for key in @keys_within(place, is_meant) {
+  // Those tips stop counting there and further out, and nothing else changes.
+  claim if walk_starts_at(place) {
+    every key: TipKey {
+      every level: Level {
+        is_dismissed = (old self).is_picked(key, place, is_meant)
+          and key.0.building == place.building
+          and Int(level) <= Int(place.level())
+        @counts(key, level) == ((old self).counts(key, level) and not is_dismissed)
+      }
+    }
+  }
+
+  keys = @keys_within(place, is_meant)
+  for done, key in keys {
+    invariant every other: TipKey {
+      every level: Level {
+        is_dismissed = keys[..done].has(other)
+          and other.0.building == place.building
+          and Int(level) <= Int(place.level())
+        @counts(other, level) == ((old self).counts(other, level) and not is_dismissed)
+      }
+    }
+
     // A street takes no account of its buildings' tips.
     if key.0.site() == place.site() { @dismiss_one(key, place.level()) }
   }
@@ -217,13 +249,50 @@ pub fn Tips.dismiss(edit self, _by: Dispatcher, place: Path, is_meant: fn(Advice
 pub fn Tips.retire(edit self, _by: Dispatcher, place: Path, advice: Advice) {
   claim @says_the_same_as(old self)
 
-  for key in @keys_within(place, told => told == advice) { @dismiss_one(key, key.0.level()) }
+  // Those tips stop counting even at their own doors, and nothing else changes.
+  claim if walk_starts_at(place) {
+    every key: TipKey {
+      every level: Level {
+        is_retired = (old self).is_picked(key, place, told => told == advice)
+          and Int(level) <= Int(key.0.level())
+        @counts(key, level) == ((old self).counts(key, level) and not is_retired)
+      }
+    }
+  }
+
+  keys = @keys_within(place, told => told == advice)
+  for done, key in keys {
+    invariant every other: TipKey {
+      every level: Level {
+        is_retired = keys[..done].has(other) and Int(level) <= Int(other.0.level())
+        @counts(other, level) == ((old self).counts(other, level) and not is_retired)
+      }
+    }
+
+    @dismiss_one(key, key.0.level())
+  }
 }
 
 fn Tips.keys_within(self, place: Path, is_meant: fn(Advice) -> Bool) -> List<TipKey> {
+  claim every key in result { @is_picked(key, place, is_meant) }
+  claim if walk_starts_at(place) {
+    every key: TipKey {
+      if @is_picked(key, place, is_meant) { result.has(key) }
+    }
+  }
+
+  proof paths.insides_are_unbroken(place, place)
   var keys = List<TipKey>()
   for row in @rows.all().from(place) {
+    invariant every key in keys { @is_picked(key, place, is_meant) }
+    invariant if walk_starts_at(place) {
+      every key: TipKey {
+        if @is_picked(key, place, is_meant) and not _rest.rows_left().has(key) { keys.has(key) }
+      }
+    }
+
     key = row.key()
+    proof paths.insides_are_unbroken(place, key.0)
     if not place.covers(key.0) { break }
     if is_meant(row.value().advice) { keys.push(key) }
   }
