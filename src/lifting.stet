@@ -1,4 +1,6 @@
 // Finds advice that several doors share, so that it can be lifted to their entrance or building.
+part proofs/lifting
+
 import ./advice { Advice }
 import ./paths { Path }
 import ./weighing { Report, Support, has_two_drivers }
@@ -72,6 +74,11 @@ pub spec fn Shared.is_true_to(self, outer: Path, reports: [Report]) -> Bool {
 pub fn shared_inside(outer: Path, reports: [Report]) -> Shared? {
   claim if result is some(found) { found.is_true_to(outer, reports) }
 
+  // Whenever enough doors and drivers could be named for some advice, that advice is found.
+  claim every other: Shared {
+    if other.is_true_to(outer, reports) { result?.support.advice == some(other.support.advice) }
+  }
+
   // One driver can't speak for a building by reporting on every door.
   claim if result is some(found) { has_two_drivers(reports, found.support.advice) }
 
@@ -83,41 +90,61 @@ pub fn shared_inside(outer: Path, reports: [Report]) -> Shared? {
     }
   }
 
-  inside = reports.filter(report => report.place != outer and outer.covers(report.place))
-  proof filtering_keeps_doors_whole(reports, door => door != outer and outer.covers(door))
-  prove every report in inside {
-    reports_at(inside, report.place) == reports_at(reports, report.place)
-  }
-
-  leads = lead_at_each_door(inside)
+  leads = lead_at_each_door_inside(outer, reports)
+  proof only_the_commonest_can_win(outer, reports, leads)
   advice = try commonest(leads)
-  backing = inside.filter(
-    report => report.advice == advice
-      and leads.get(report.place) is some(some(lead))
-      and lead == advice
-      and report.may_be_lifted_to(outer)
-  )
+  backing = reports_backing(advice, outer, reports, leads)
   doors = Set.of(backing.map(report => report.place))
   dissenting_doors = doors_other_than(doors, leads)
+  prove every door: Path {
+    doors.has(door) == backing.any(report => report.place == door)
+  }
+
+  prove every other: Shared {
+    if other.is_true_to(outer, reports) {
+      other.support.advice == advice
+        and doors.size >= other.doors.size
+        and dissenting_doors.size <= other.dissenting_doors.size
+        and has_two_drivers(backing, advice)
+    }
+  } by {
+    none_has_more_backing(other, outer, reports, leads, backing, doors, dissenting_doors)
+  }
+
   if doors.size < fewest_doors or doors.size < 2 * dissenting_doors.size { return none }
 
   support = weighing.support_for(advice, backing)
   if not support.is_independent() { return none }
   prove has_two_drivers(backing, advice)
-  prove every report in backing { reports.has(report) }
   prove every report in backing {
-    report.advice == advice and speaks_for(report, outer, reports)
-  }
-
-  prove every door in doors {
-    any report in backing { report.place == door }
-  }
-
-  prove every report in inside {
-    doors.has(report.place) or dissenting_doors.has(report.place)
+    reports.has(report) and report.advice == advice and speaks_for(report, outer, reports)
   }
 
   Shared { support, doors, dissenting_doors }
+}
+
+fn reports_backing(
+  advice: Advice,
+  outer: Path,
+  reports: [Report],
+  leads: Map<Path, Advice?>,
+) -> List<Report> {
+  proved require are_leads_inside(leads, outer, reports)
+  claim is_all_backing(result, advice, outer, reports)
+
+  reports.filter(
+    report => report.advice == advice
+      and leads.get(report.place) is some(some(lead))
+      and lead == advice
+      and report.may_be_lifted_to(outer)
+  )
+}
+
+fn lead_at_each_door_inside(outer: Path, reports: [Report]) -> Map<Path, Advice?> {
+  claim are_leads_inside(result, outer, reports)
+
+  proof filtering_keeps_doors_whole(reports, door => door != outer and outer.covers(door))
+  lead_at_each_door(reports.filter(report => report.place != outer and outer.covers(report.place)))
 }
 
 // A door whose reports are split has no lead, and so counts against any advice.
@@ -148,11 +175,18 @@ fn doors_other_than(doors: Set<Path>, leads: Map<Path, Advice?>) -> List<Path> {
 }
 
 fn commonest(leads: Map<Path, Advice?>) -> Advice? {
+  claim every advice: Advice {
+    if doors_for(advice, leads) > 0 {
+      result is some(best) and doors_for(best, leads) >= doors_for(advice, leads)
+    }
+  }
+
   var counts = Map<Advice, Int>()
   for _, lead in leads {
     if lead is some(advice) { counts.increment(advice) }
   }
 
+  prove every advice: Advice { (counts.get(advice) else 0) == doors_for(advice, leads) }
   counts.entry_list().max_by(entry => entry.value)?.key
 }
 
