@@ -96,9 +96,6 @@ pub fn shared_inside(outer: Path, reports: [Report]) -> Shared? {
   backing = reports_backing(advice, outer, reports, leads)
   doors = Set.of(backing.map(report => report.place))
   dissenting_doors = doors_other_than(doors, leads)
-  prove every door: Path {
-    doors.has(door) == backing.any(report => report.place == door)
-  }
 
   prove every other: Shared {
     if other.is_true_to(outer, reports) {

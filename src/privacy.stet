@@ -49,8 +49,6 @@ pub proof fn sheet_keeps_secrets(
   } by {
     notes.stop_ignores_other_notes(one.notes, other.notes, round, at)
   }
-
-  prove identical(sheet.of(one.notes, round), sheet.of(other.notes, round))
 }
 
 type Outcome = replied(NotesView) | refused(error.Error)

@@ -142,14 +142,6 @@ fn by_topic(
   var all = Review {}
   groups = reports.group_by(report => report.advice.topic())
   for topic, alike in groups {
-    invariant every proposal in all.proposals {
-      is_right_proposal(proposal, reports, notes, dispatcher)
-    }
-
-    invariant every evidence in all.contradictions {
-      is_real_contradiction(evidence, reports, notes, dispatcher)
-    }
-
     invariant every report in reports {
       if not _rest.has(report.advice.topic()) {
         is_noticed(report, all, reports, notes, dispatcher)

@@ -169,7 +169,6 @@ pub fn Tips.reports(self, _by: Dispatcher, site: Path, now: Moment) -> List<Repo
     }
   }
 
-  proof paths.sites_are_unbroken(site, site)
   var reports = List<Report>()
   for row in @rows.all().from(site) {
     invariant every report in reports {
@@ -186,8 +185,8 @@ pub fn Tips.reports(self, _by: Dispatcher, site: Path, now: Moment) -> List<Repo
       }
     }
 
-    proof paths.sites_are_unbroken(site, row.key().0)
     (place, _, driver) = row.key()
+    proof paths.sites_are_unbroken(site, place)  // This is why it can stop at another site.
     if place.site() != site { break }
     if row.value().report(driver, place, now) is some(report) { reports.push(report) }
   }

@@ -66,7 +66,6 @@ proof fn only_the_commonest_can_win(outer: Path, reports: [Report], leads: Map<P
   claim every shared: Shared {
     if shared.is_true_to(outer, reports) { has_most_doors(shared.support.advice, leads) }
   } by {
-    prove is_majority(shared, leads)
     majority_has_most_doors(shared, leads)
   }
 }
@@ -90,12 +89,8 @@ proof fn none_has_more_backing(
   claim dissenting.size <= other.dissenting_doors.size
   claim has_two_drivers(backing, other.support.advice)
 
-  prove is_majority(other, leads)
   prove every door in other.doors { doors.has(door) }
 
-  pigeonhole(other.doors.keys(), door => door, doors.keys())
-  prove every door in dissenting { other.dissenting_doors.has(door) }
   pigeonhole(dissenting, door => door, other.dissenting_doors)
-  prove other.support.is_drawn_from(backing)
   two_sources_are_two_drivers(other.support, backing)
 }
