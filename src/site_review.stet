@@ -25,14 +25,12 @@ pub fn of(state: State, dispatcher: Dispatcher, site: Path, now: Moment) -> Revi
   claim is_right(result, state.tips.reports(dispatcher, site, now), state.notes, dispatcher)
 
   reports = state.tips.reports(dispatcher, site, now)
-  on_street = if reports.is_empty() { [] } else { proposed_outside(state, dispatcher, site, now) }
-  all = by_topic(
-    reports,
-    state.places.count_directly_inside(site) == 1,
-    on_street,
-    state.notes,
-    dispatcher,
-  )
+  all = without_repeats(state, dispatcher, site, now, reports)
+  prove every report in reports { report.place.site() == site }
+  prove every proposal in all.proposals { proposal.place.site() == site } by {
+    backed_if_true(proposal, reports)
+  }
+
   prove every proposal in all.proposals { is_backed(proposal, reports) } by {
     backed_if_true(proposal, reports)
   }
@@ -40,21 +38,31 @@ pub fn of(state: State, dispatcher: Dispatcher, site: Path, now: Moment) -> Revi
   all
 }
 
-// The proposals for a building's street, which the building shouldn't repeat.
-fn proposed_outside(
+// Reviews a site's reports, leaving out what would repeat a proposal for its street.
+fn without_repeats(
   state: State,
   dispatcher: Dispatcher,
   site: Path,
   now: Moment,
-) -> List<Proposal> {
-  street = site.parent() else return []
-  by_topic(
+  reports: [Report],
+) -> Review {
+  claim is_right(result, reports, state.notes, dispatcher)
+
+  has_one_entrance = state.places.count_directly_inside(site) == 1
+  alone = by_topic(reports, has_one_entrance, [], state.notes, dispatcher)
+
+  // Most buildings have nothing to propose, and so needn't have their street reviewed too.
+  if alone.proposals.is_empty() { return alone }
+  street = site.parent() else return alone
+  on_street = by_topic(
     state.tips.reports(dispatcher, street, now),
     false,
     [],
     state.notes,
     dispatcher,
   ).proposals
+  if on_street.is_empty() { return alone }
+  by_topic(reports, has_one_entrance, on_street, state.notes, dispatcher)
 }
 
 spec fn on_topic(reports: [Report], topic: Topic) -> List<Report> {
@@ -78,6 +86,7 @@ spec fn is_backed(proposal: Proposal, reports: [Report]) -> Bool {
 proof fn backed_if_true(proposal: Proposal, reports: [Report]) {
   require any topic: Topic { proposal.is_true_to(on_topic(reports, topic)) }
   claim is_backed(proposal, reports)
+  claim any report in reports { report.place.site() == proposal.place.site() }
 }
 
 spec fn is_right_proposal(
