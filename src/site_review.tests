@@ -281,3 +281,17 @@ test "the review agrees with a plain model, once drivers have been to every door
 test "the review agrees with a plain model, once drivers agree about the street" (steps: Steps) {
   expect_agreement([Step.tip(:ann, :elm, :rear), :tip(:bo, :elm, :rear)] + steps)
 }
+
+// Generated steps seldom decide about places that are inside one another.
+test "the review agrees with a plain model, after any three decisions on the way to one door" {
+  set_time_limit(120s)
+  decisions = [Spot.n12, :n12_a, :n12_a1].flat_map(at => [
+    Step.publish(at, :rear),
+    :publish(at, :front),
+    :withdraw(at, :rear),
+    :dismiss(at, :rear),
+  ])
+
+  tips = [Step.tip_every_door(:ann, :n12, :rear), :tip_every_door(:bo, :n12, :rear)]
+  expect_agreement(tips + [each(decisions), each(decisions), each(decisions)] + tips)
+}
