@@ -49,7 +49,8 @@ Weighing
 Deciding
 - A dispatcher may publish advice that nobody proposed. The last to publish wins.
 - Dismissing advice at a place stops the tips for it from counting there or further out. Tips about
-  a door inside it still count for that door. A tip that's sent again counts afresh.
+  a door inside it still count for that door, so it still counts against lifting other advice. A tip
+  that's sent again counts afresh.
 - Publishing dismisses, for that place, the tips on that topic that disagree.
 - Replacing or withdrawing a note also dismisses the tips that backed it, at every door inside.
 - A door's note stays until it's withdrawn, even while its building's says the same.

@@ -75,30 +75,66 @@ A write may carry an `Idempotency-Key`.
 
 ## What's proved, and what's tested
 
-Proved:
+The proofs are about calls that return, and take the store and the server library on trust.
+`stet prove --list-claims` prints the claims themselves.
+
+### Proved
+
+Notes and sheets
 - A place's own note on a topic wins there. Otherwise the nearest note around it does, and never a
-  neighbor's.
-- A sheet lists for each stop exactly the advice that applies to it, apart from entry instructions,
-  which it has only if it's for today. Its stops are those assigned to the caller for that date.
-- The notes that a driver gets by looking up a place, and the list of their own tips, have no entry
-  instructions.
-- Among those who back some advice, a driver weighs as much as their freshest report of it, however
-  many they made. A tip that's 90 days old is given no weight.
-- Every proposal is backed by at least two different drivers. One that's lifted also has reports
-  from at least three different doors inside that place.
+  neighbor's. Looking up a place finds just those notes, less the entry instructions for a driver.
+- Publishing or withdrawing a note leaves every other note as it was.
+- A sheet lists with each stop's number exactly the advice that applies there, and no advice twice.
+  The stops are those assigned to the caller for that date.
+
+Entry instructions and tips
+- A sheet has entry instructions only for today, and only for the caller's own stops. "Today" is the
+  date in the depot's zone at a time that the same request read off the clock.
+- Nothing in a driver's sheet, for any date, depends on any tip, or on an entry note that isn't at
+  or around one of their stops today. Nothing in their lookup of a place, or its refusal, depends on
+  any tip or entry note.
+- Each item in a driver's list of tips comes from a tip of their own, and has no entry instructions.
+
+The review
+- Every proposal has two drivers or more. Each has a stored tip that says just that, about that
+  place or a door in it, in that building, under 90 days old and not dismissed for that place.
+- A tip weighs 3, 2 or 1 by its age, and a driver counts once for each piece of advice, at their
+  freshest. Advice leads at a place exactly when it weighs at least twice as much as all the rest.
+- A proposal on a place's own tips leads there. One that's lifted leads at three doors or more, and
+  at two thirds of the doors with tips. Both are counted on one topic, among the building's recent,
+  undismissed tips, and all of those are counted (†). Nothing is lifted to a street, or proposed
+  where it already applies.
+- Advice that leads with two drivers, or has enough doors and drivers to be lifted, is always found.
+  Whether it's then listed, or left to another proposal, is only tested.
+- Every contradiction has two sides. A tip that counts, and that disagrees with another at its place
+  or with the note there, always gets that place listed (†).
+- A dismissal stops just the tips that it picks, for that place and further out. Retiring a note's
+  tips stops them at their own doors too (†). Which tips each decision picks is only tested.
+
+Changes
 - No route or job lets anyone but a dispatcher change a note, a round or a place, or lets anyone
   write or reword a tip in another's name. These are checked at every change too.
+- Every note is stored under its own topic. The proofs about lookups and secrets rely on that.
+
+† These hold if the store's walk from a place starts where it says it does. The prover can't show
+that for keys like ours, so it's tested, on awkward names.
 
 The tables are private to their modules, so reading other drivers' tips, or entry instructions other
-than on a sheet, doesn't compile without a dispatcher's permission.
+than on a sheet, takes a dispatcher's permission. package.stet says which modules may use the reads
+that need none.
 
-Only tested:
-- That what should be proposed is proposed, including the weights and the majorities; gathering a
-  building's tips; contradictions; and dismissals.
-- Which spellings count as the same, which places are inside which, which date is today, and
-  turning each answer into JSON.
-- That drivers learn nothing of each other's tips, and the accounts and roles.
+### Only tested
+- That a driver's other replies, such as those to writes, and the order and paging of their tips,
+  give nothing away. Each route is tried in two worlds that differ in an entry note or a tip. How
+  long a reply takes isn't checked at all.
+- That the review lists exactly what NOTES.md says, against a plain model. That covers the rule
+  about one entrance, leaving out repeats, and which tips publishing and withdrawing dismiss.
+- That the review's pages reach every building, and the names, weights and addresses in replies.
+- Which spellings count as the same, reading `TIME_ZONE`, and that each route sends the reply that
+  was worked out for it, as JSON.
+- Accounts and roles, and that signing in finds the right member.
 - That acknowledged changes survive races, crashes, power cuts and full disks.
 - A building of 1,000 doors, and a round of 1,000 stops, with the longest texts allowed.
 
-The limits on sizes, and a driver's quota of tips, are checked at run time.
+### Checked at run time
+The limits on sizes, and a driver's quota of tips.
