@@ -33,6 +33,12 @@ fn for_date(caller: SignedIn<Text>, request: Request, date: Date) -> SheetView {
 }
 
 pub fn view(state: State, caller: SignedIn<Text>, date: Date, today: Today) -> SheetView {
+  // The stops are the caller's for that date, in order.
+  claim result.date == date and result.stops.size == state.rounds.assigned(caller.id, date).size
+  claim every at, stop in state.rounds.assigned(caller.id, date) {
+    result.stops[at].number == at + 1 and result.stops[at].place == state.places.view(stop)
+  }
+
   // Any entry instructions are those of a stop that's assigned to the caller today.
   claim every listed in result.notes {
     if listed.advice is :entry(_) {
