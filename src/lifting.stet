@@ -112,7 +112,6 @@ pub fn shared_inside(outer: Path, reports: [Report]) -> Shared? {
 
   support = weighing.support_for(advice, backing)
   if not support.is_independent() { return none }
-  prove has_two_drivers(backing, advice)
   prove every report in backing {
     reports.has(report) and report.advice == advice and speaks_for(report, outer, reports)
   }

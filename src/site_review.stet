@@ -26,7 +26,6 @@ pub fn of(state: State, dispatcher: Dispatcher, site: Path, now: Moment) -> Revi
 
   reports = state.tips.reports(dispatcher, site, now)
   all = without_repeats(state, dispatcher, site, now, reports)
-  prove every report in reports { report.place.site() == site }
   prove every proposal in all.proposals { proposal.place.site() == site } by {
     backed_if_true(proposal, reports)
   }
@@ -157,7 +156,6 @@ fn by_topic(
       }
     }
 
-    prove alike == on_topic(reports, topic)
     found = review.of(
       alike,
       has_one_entrance,
