@@ -171,3 +171,48 @@ test "a code that's been replaced or withdrawn isn't proposed again on the old t
     expect sites(admin).is_empty()
   })
 }
+
+// Ann and Bo are for the rear, and outweigh Cy, who's for the front.
+fn outvote_cy(depot: Depot, place: Str) {
+  for driver in [depot.ann, depot.bo] { tip(driver, place, entrance("rear")) }
+  tip(hire(depot.admin, "cy").client, place, entrance("front"))
+}
+
+fn sides(dispatcher: TestClient) -> List<List<Text>> {
+  sites(dispatcher)
+    .flat_map(site => site.contradictions.flat_map(it => it.tips.map(side => side.drivers)))
+}
+
+test "changing a street's note leaves the tips that back a building's own" {
+  with_depot(depot => {
+    Depot { admin, building, .. } = depot
+    street = add_place(admin, "Elm")
+    for place in [street, building] { publish(admin, place, entrance("rear")) }
+    outvote_cy(depot, building)
+
+    publish(admin, street, entrance("side"))
+    expect sides(admin) == [["ann", "bo"], ["cy"]]
+  })
+}
+
+test "withdrawing a door's note leaves the tips that back the same note on its building" {
+  with_depot(depot => {
+    Depot { admin, building, doors, .. } = depot
+    for place in [building, doors[0]] { publish(admin, place, entrance("rear")) }
+    outvote_cy(depot, doors[0])
+
+    expect admin.delete("/places/{doors[0]}/notes/entrance").status() == 204
+    expect sides(admin) == [["ann", "bo"], ["cy"]]
+  })
+}
+
+test "withdrawing a building's note leaves a proposal to correct a door's own" {
+  with_depot((Depot { admin, ann, bo, building, doors }) => {
+    publish(admin, building, entrance("rear"))
+    publish(admin, doors[0], entrance("garden"))
+    for driver in [ann, bo] { tip(driver, doors[0], entrance("rear")) }
+
+    expect admin.delete("/places/{building}/notes/entrance").status() == 204
+    expect proposed(admin) == [(doors[0], entrance("rear"))] and disputed(admin) == [doors[0]]
+  })
+}
