@@ -52,7 +52,8 @@ Deciding
   a door inside it still count for that door, so it still counts against lifting other advice. A tip
   that's sent again counts afresh.
 - Publishing dismisses, for that place, the tips on that topic that disagree.
-- Replacing or withdrawing a note also dismisses the tips that backed it, at every door inside.
+- Replacing or withdrawing a note also dismisses its advice at each place where that applied and no
+  longer does. So a door that has a nearer note, or inherits the same advice, keeps its tips.
 - A door's note stays until it's withdrawn, even while its building's says the same.
 
 Rounds and accounts

@@ -83,6 +83,10 @@ pub fn Notes.public(self, place: Path, topic: Topic) -> PlacedNote? {
   if found.note.advice.is_private() { none } else { found }
 }
 
+pub spec fn Notes.advice_at(self, place: Path, topic: Topic) -> Advice? {
+  @nearest(place, topic)?.note.advice
+}
+
 pub spec fn Notes.applies(self, advice: Advice, place: Path) -> Bool {
   any topic in Topic.all {
     @nearest(place, topic) is some(found) and found.note.advice == advice

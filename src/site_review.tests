@@ -99,9 +99,17 @@ fn Model.dismiss(edit self, at: Spot, said: Said) {
   }
 }
 
-fn Model.withdraw(edit self, at: Spot, topic: Topic) {
-  said = @notes.swap_remove((at, topic)) else return
-  for inner in Spot.all.filter(it => it.outward().has(at)) { @dismiss(inner, said) }
+// Replaces a place's own note, or withdraws it if there's no new one.
+fn Model.set_note(edit self, at: Spot, topic: Topic, new: Said?) {
+  before = copy @notes
+  if new is some(said) { @notes[(at, topic)] = said } else { _ = @notes.swap_remove((at, topic)) }
+
+  replaced = before.get((at, topic)) else return
+  for spot in Spot.all {
+    if nearest(before, spot, topic) == replaced and nearest(@notes, spot, topic) != replaced {
+      @dismiss(spot, replaced)
+    }
+  }
 }
 
 fn Model.apply(edit self, step: Step) {
@@ -113,13 +121,12 @@ fn Model.apply(edit self, step: Step) {
     :tip_every_door(driver, at, said) => for door in at.doors() { @apply(:tip(driver, door, said)) }
     :retract(driver, at, said) => @retract(driver, at, said.topic)
     :publish(at, said) => {
-      if @notes.get((at, said.topic)) != said { @withdraw(at, said.topic) }
-      @notes[(at, said.topic)] = said
+      @set_note(at, said.topic, said)
       for rival in Said.all.filter(it => it.topic == said.topic and it != said) {
         @dismiss(at, rival)
       }
     }
-    :withdraw(at, said) => @withdraw(at, said.topic)
+    :withdraw(at, said) => @set_note(at, said.topic, none)
     :dismiss(at, said) => @dismiss(at, said)
     :wait(pause) => {
       for edit tip in @tips { tip.age += pause.days }

@@ -8,7 +8,7 @@ import ./notes { Notes }
 import ./paths { Path }
 import ./places { Places }
 import ./rounds { Rounds }
-import ./tips { Tips, max_tips_per_driver }
+import ./tips { TipKey, Tips, max_tips_per_driver, walk_starts_at }
 
 pub type State {
   pub places: Places = Places(),
@@ -19,11 +19,47 @@ pub type State {
 
 pub State is store.Tables
 
+// Whether a door's tip counts for it just as before, if drivers are told the same there as before.
+spec fn State.spares(self, before: State, key: TipKey, topic: Topic) -> Bool {
+  if @notes.advice_at(key.0, topic) == before.notes.advice_at(key.0, topic) {
+    @tips.counts(key, key.0.level()) == before.tips.counts(key, key.0.level())
+  }
+}
+
+// Whether a tip is for advice that applied at `at` before, and no longer does.
+spec fn State.outdates(self, before: State, key: TipKey, at: Path, topic: Topic) -> Bool {
+  was = before.notes.advice_at(at, topic)
+  before.tips.advice_in(key) == was and @notes.advice_at(at, topic) != was
+}
+
 // Publishing settles the topic at that place, so the tips that disagree are dismissed there.
 pub fn State.publish(edit self, by: Dispatcher, place: Path, advice: Advice, now: Moment) {
   // The note is saved, and no other is touched, so a building's note never erases a door's.
   claim @notes.own(place, advice.topic())?.advice == some(advice)
   claim @notes.differs_only_at(old @notes, place, advice.topic())
+
+  // No tip about another place is lost unless the advice there has changed.
+  claim if walk_starts_at(place) {
+    every key: TipKey { key.0 == place or @spares(old self, key, advice.topic()) }
+  }
+
+  // At the place and inside it, just the outdated and the disagreeing tips stop counting.
+  claim if walk_starts_at(place) {
+    every key: TipKey {
+      every at: Path {
+        if place.covers(at) and at.covers(key.0) and at.building == key.0.building {
+          is_outdated = (old @notes).own(place, advice.topic()) is not none
+            and @outdates(old self, key, at, advice.topic())
+          disagrees = at == place
+            and (old @tips).advice_in(key) is some(told)
+            and told.topic() == advice.topic()
+            and told != advice
+          @tips.counts(key, at.level())
+            == ((old @tips).counts(key, at.level()) and not is_outdated and not disagrees)
+        }
+      }
+    }
+  }
 
   if @notes.applying(by, place, advice.topic()) is some(current)
       and current.place == place
@@ -42,6 +78,23 @@ pub fn State.withdraw(edit self, by: Dispatcher, place: Path, topic: Topic) -> B
   claim result == ((old @notes).own(place, topic) is not none)
   claim @notes.own(place, topic) is none
   claim @notes.differs_only_at(old @notes, place, topic)
+
+  // No tip is lost unless the advice at its place has changed.
+  claim if walk_starts_at(place) {
+    every key: TipKey { @spares(old self, key, topic) }
+  }
+
+  // At the place and inside it, just the outdated tips stop counting.
+  claim if walk_starts_at(place) {
+    every key: TipKey {
+      every at: Path {
+        if place.covers(at) and at.covers(key.0) {
+          @tips.counts(key, at.level())
+            == ((old @tips).counts(key, at.level()) and not @outdates(old self, key, at, topic))
+        }
+      }
+    }
+  }
 
   note = @notes.withdraw(by, place, topic) else return false
   @tips.retire(by, place, note.advice)

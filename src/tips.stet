@@ -202,9 +202,11 @@ spec fn Tips.says_the_same_as(self, before: Tips) -> Bool {
 }
 
 // Whether the tip under this key counts at that level.
-spec fn Tips.counts(self, key: TipKey, level: Level) -> Bool {
+pub spec fn Tips.counts(self, key: TipKey, level: Level) -> Bool {
   @rows.row(key) is some(tip) and tip.counts_at(level)
 }
+
+pub spec fn Tips.advice_in(self, key: TipKey) -> Advice? { @rows.row(key)?.advice }
 
 // Whether there's a tip under this key that's at or inside the place, and that `is_meant` picks.
 spec fn Tips.is_picked(self, key: TipKey, place: Path, is_meant: fn(Advice) -> Bool) -> Bool {
