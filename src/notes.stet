@@ -3,7 +3,7 @@ import server/saved_state { Tx }
 import server/store
 import ./access { Dispatcher }
 import ./advice { Advice, Topic }
-import ./paths { Path }
+import ./paths { Level, Path }
 import ./rounds { Round }
 
 pub data Note { advice: Advice, published_by: Text, published_at: Moment }
@@ -127,6 +127,33 @@ pub proof fn stop_ignores_other_notes(one: Notes, other: Notes, round: Round, at
     if round.is_today or topic != :entry {
       one.nearest(round.stops[at], topic) == other.nearest(round.stops[at], topic)
     }
+  }
+}
+
+// The narrowest level that a place's note reaches on the way in to a door, before another note
+// takes over.
+pub fn Notes.reach(self, by: Dispatcher, place: Path, door: Path, topic: Topic) -> Level {
+  claim Int(result) <= Int(door.level())
+  claim if place.covers(door) {
+    every at: Path {
+      if place.covers(at) and at.covers(door) {
+        (Int(at.level()) <= Int(result)) == not @is_overridden(place, at, topic)
+      }
+    }
+  }
+
+  decreases Int(door.level())
+
+  if door == place { return door.level() }
+  parent = door.parent() else return door.level()
+  so_far = @reach(by, place, parent, topic)
+  if so_far == parent.level() and not @rows.has((door, topic.name)) { door.level() } else { so_far }
+}
+
+// Whether a note further inside the place wins at `at`.
+pub spec fn Notes.is_overridden(self, place: Path, at: Path, topic: Topic) -> Bool {
+  any inner: Path {
+    inner != place and place.covers(inner) and inner.covers(at) and @own(inner, topic) is not none
   }
 }
 

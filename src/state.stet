@@ -61,19 +61,13 @@ pub fn State.publish(edit self, by: Dispatcher, place: Path, advice: Advice, now
     }
   }
 
-  if @notes.applying(by, place, advice.topic()) is some(current)
-      and current.place == place
-      and current.note.advice != advice {
-    _ = @withdraw(by, place, advice.topic())
-  }
-
+  replaced = @notes.withdraw(by, place, advice.topic())
   @notes.publish(by, place, advice, now)
+  if replaced is some(note) { @retire(by, place, advice.topic(), note.advice) }
   @tips.dismiss(by, place, told => told.topic() == advice.topic() and told != advice)
 }
 
-// The tips that backed the note go with it. Otherwise an old door code would come back as a
-// proposed exception at every door that had reported it. Returns false if the place has no such
-// note.
+// Returns false if the place has no such note.
 pub fn State.withdraw(edit self, by: Dispatcher, place: Path, topic: Topic) -> Bool {
   claim result == ((old @notes).own(place, topic) is not none)
   claim @notes.own(place, topic) is none
@@ -97,8 +91,15 @@ pub fn State.withdraw(edit self, by: Dispatcher, place: Path, topic: Topic) -> B
   }
 
   note = @notes.withdraw(by, place, topic) else return false
-  @tips.retire(by, place, note.advice)
+  @retire(by, place, topic, note.advice)
   true
+}
+
+// Dismisses what a place's last note said, wherever that no longer applies. Otherwise an old door
+// code would come back as a proposed exception at every door that had reported it.
+fn State.retire(edit self, by: Dispatcher, place: Path, topic: Topic, advice: Advice) {
+  if @notes.applying(by, place, topic)?.note.advice == some(advice) { return }
+  @tips.retire(by, place, advice, door => @notes.reach(by, place, door, topic))
 }
 
 pub proof fn new_notes_are_filed_by_topic() { claim State {}.notes.is_filed_by_topic() }

@@ -246,16 +246,23 @@ pub fn Tips.dismiss(edit self, _by: Dispatcher, place: Path, is_meant: fn(Advice
   }
 }
 
-// Stops the tips for some advice from counting anywhere at or inside a place.
-pub fn Tips.retire(edit self, _by: Dispatcher, place: Path, advice: Advice) {
+// Stops the tips for some advice, at or inside a place, from counting at the level that `reach`
+// gives for their door, and further out.
+pub fn Tips.retire(
+  edit self,
+  _by: Dispatcher,
+  place: Path,
+  advice: Advice,
+  reach: fn(Path) -> Level,
+) {
   claim @says_the_same_as(old self)
 
-  // Those tips stop counting even at their own doors, and nothing else changes.
+  // Those tips stop counting that far in, and nothing else changes.
   claim if walk_starts_at(place) {
     every key: TipKey {
       every level: Level {
         is_retired = (old self).is_picked(key, place, told => told == advice)
-          and Int(level) <= Int(key.0.level())
+          and Int(level) <= Int(reach(key.0))
         @counts(key, level) == ((old self).counts(key, level) and not is_retired)
       }
     }
@@ -265,12 +272,12 @@ pub fn Tips.retire(edit self, _by: Dispatcher, place: Path, advice: Advice) {
   for done, key in keys {
     invariant every other: TipKey {
       every level: Level {
-        is_retired = keys[..done].has(other) and Int(level) <= Int(other.0.level())
+        is_retired = keys[..done].has(other) and Int(level) <= Int(reach(other.0))
         @counts(other, level) == ((old self).counts(other, level) and not is_retired)
       }
     }
 
-    @dismiss_one(key, key.0.level())
+    @dismiss_one(key, reach(key.0))
   }
 }
 
