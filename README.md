@@ -84,8 +84,8 @@ Notes and sheets
 - A place's own note on a topic wins there. Otherwise the nearest note around it does, and never a
   neighbor's. Looking up a place finds just those notes, less the entry instructions for a driver.
 - Publishing or withdrawing a note leaves every other note as it was.
-- A sheet lists with each stop's number exactly the advice that applies there, and no advice twice.
-  The stops are those assigned to the caller for that date.
+- A sheet lists with each stop's number exactly the advice that applies there, less the entry
+  instructions on other days, and no advice twice. The stops are the caller's for that date.
 
 Entry instructions and tips
 - A sheet has entry instructions only for today, and only for the caller's own stops. "Today" is the
@@ -94,26 +94,33 @@ Entry instructions and tips
   or around one of their stops today. Nothing in their lookup of a place, or its refusal, depends on
   any tip or entry note.
 - Each item in a driver's list of tips comes from a tip of their own, and has no entry instructions.
+  That the list has all of their tips is only tested.
 
 The review
 - Every proposal has two drivers or more. Each has a stored tip that says just that, about that
   place or a door in it, in that building, under 90 days old and not dismissed for that place.
-- A tip weighs 3, 2 or 1 by its age, and a driver counts once for each piece of advice, at their
+- A tip weighs 3, 2 or 1 by its age, and a driver adds to the weight of some advice once, at their
   freshest. Advice leads at a place exactly when it weighs at least twice as much as all the rest.
 - A proposal on a place's own tips leads there. One that's lifted leads at three doors or more, and
   at two thirds of the doors with tips. Both are counted on one topic, among the building's recent,
-  undismissed tips, and all of those are counted (†). Nothing is lifted to a street, or proposed
-  where it already applies.
-- Advice that leads with two drivers, or has enough doors and drivers to be lifted, is always found.
-  Whether it's then listed, or left to another proposal, is only tested.
+  undismissed tips, and all of those are counted (†). Lifting counts doors and not drivers, so one
+  driver's tips may decide any number of the doors.
+- Nothing is lifted to a street, or proposed where it already applies.
+- Weighing and lifting find any advice that has enough support. That the dispatcher is then shown a
+  proposal for it is only tested.
 - Every contradiction has two sides. A tip that counts, and that disagrees with another at its place
   or with the note there, always gets that place listed (†).
-- A dismissal stops just the tips that it picks, for that place and further out. Retiring a note's
-  tips stops them at their own doors too (†). Which tips each decision picks is only tested.
+- Publishing or withdrawing a note never stops a tip about another place from counting there, unless
+  the advice there has changed. At the note's place and inside it, the tips that stop counting are
+  just those for the old note's advice, where that no longer applies, and those that disagree with
+  the new note, for its own place (†).
+- A dismissal stops just the tips that it picks, for that place and further out (†). That it picks
+  those with the advice that the dispatcher sent is only tested.
 
 Changes
 - No route or job lets anyone but a dispatcher change a note, a round or a place, or lets anyone
-  write or reword a tip in another's name. These are checked at every change too.
+  write or reword a tip from another account. These are checked at every change too. A dispatcher
+  can still reset a driver's password, and then log in as them.
 - Every note is stored under its own topic. The proofs about lookups and secrets rely on that.
 
 † These hold if the store's walk from a place starts where it says it does. The prover can't show
@@ -128,10 +135,11 @@ that need none.
   give nothing away. Each route is tried in two worlds that differ in an entry note or a tip. How
   long a reply takes isn't checked at all.
 - That the review lists exactly what NOTES.md says, against a plain model. That covers the rule
-  about one entrance, leaving out repeats, and which tips publishing and withdrawing dismiss.
+  about one entrance, and leaving out repeats.
 - That the review's pages reach every building, and the names, weights and addresses in replies.
-- Which spellings count as the same, reading `TIME_ZONE`, and that each route sends the reply that
-  was worked out for it, as JSON.
+- That a write is applied to the place, driver and date that it names, and that each route sends the
+  reply that was worked out for it, as JSON.
+- Which spellings count as the same, and reading `TIME_ZONE`.
 - Accounts and roles, and that signing in finds the right member.
 - That acknowledged changes survive races, crashes, power cuts and full disks.
 - A building of 1,000 doors, and a round of 1,000 stops, with the longest texts allowed.
