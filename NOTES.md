@@ -13,6 +13,24 @@ SPEC.md is a short brief. These are the answers that the program gives until the
   was reported, and by whom, to settle a contradiction.
 - **Who may join?** Only people whom a dispatcher adds. With open sign-up, one person could be many
   "independent" sources.
+- **May one driver outvote several, by reporting on more doors?** Yes, since lifting counts doors.
+  If eight drivers say "front" at a door each, one who says "rear" at five more doors stops that
+  proposal, and no contradiction is shown. Weighing drivers too would prevent it, but would count
+  against the round's regular driver.
+- **Does a door keep the old advice when its building's changes?** Only if it has a note of its own.
+  Its tips for the old advice are dismissed, however fresh, so that an old code doesn't come back.
+  The only warning is the proposal's `dissenting_doors`. They could be proposed as an exception.
+- **Should a first note at an entrance dismiss its doors' tips for what they inherited?** It doesn't,
+  so each door that reported the building's code is proposed that code as an exception.
+- **Do doors with published exceptions count toward lifting?** Yes. So three garden flats can get
+  "garden" proposed for a building whose other doors have no recent tips. They could be left out.
+- **How alike must two entry instructions be?** The same but for spacing. "Code 4711" contradicts
+  "code 4711", and so does an accent that's typed as two characters instead of one.
+- **Is apartment 4 the same door with and without its entrance?** No, so an exception on one doesn't
+  apply to the other, and they can't be merged.
+- **How long are past rounds kept?** For good, in memory. Fifty drivers with 150 stops a day add
+  about 500 MB a year, and writes are refused once memory is short. Old rounds could be deleted, or
+  kept on disk.
 
 ## Rules that must always hold
 1. A door's own exception always beats advice from its entrance, building or street.
@@ -29,8 +47,9 @@ SPEC.md is a short brief. These are the answers that the program gives until the
 Places and advice
 - Only dispatchers add places, and none is renamed or removed. Names that differ only in case or
   spacing are the same, and the first spelling is shown. "Elm St" isn't "Elm Street".
-- Tips agree if they're equal once tidied. An entrance's name is put in lower case, desk hours are
-  sorted and merged, and entry instructions keep their case. A shift past midnight is written as two.
+- Tips agree if they're equal once tidied. An entrance's name is put in lower case, with "ß" as
+  "ss". Desk hours are sorted and merged, and entry instructions keep their case but not their line
+  breaks. A shift past midnight is written as two.
 - Any member, even a dispatcher, may tip about any place, assigned to them or not.
 
 Weighing
@@ -68,4 +87,5 @@ Limits
 - A name takes up to 200 bytes, entry instructions 1,000, desk hours 50 shifts and a round 1,000
   stops. A driver may have 20,000 tips.
 - A building is reviewed whole, and a decision is one change. With the longest texts, that has room
-  for about 10,000 doors with four tips each. Far past that, those requests fail and save nothing.
+  for about 10,000 doors with four tips each. Far past that, those requests fail and save nothing,
+  and the review's pages can't get past that building.
