@@ -3,34 +3,10 @@
 ## Open questions
 SPEC.md is a short brief. These are the answers that the program gives until the owner says otherwise.
 
-- **How many is "several", and how old is "recent"?** Three doors, and 90 days. A proposal also needs
-  two different drivers.
-- **When is "that day"?** The calendar day in the depot's time zone, so a night shift needs its stops
-  on both dates.
-- **May drivers read back entry instructions that they wrote themselves?** No. The spec makes no
-  exception for them, and a list of one's own tips would be a list of door codes.
-- **Are tips private from dispatchers too?** No, only from other drivers. A dispatcher has to see what
-  was reported, and by whom, to settle a contradiction.
-- **Who may join?** Only people whom a dispatcher adds. With open sign-up, one person could be many
-  "independent" sources.
-- **May one driver outvote several, by reporting on more doors?** Yes, since lifting counts doors.
-  If eight drivers say "front" at a door each, one who says "rear" at five more doors stops that
-  proposal, and no contradiction is shown. Weighing drivers too would prevent it, but would count
-  against the round's regular driver.
-- **Does a door keep the old advice when its building's changes?** Only if it has a note of its own.
-  Its tips for the old advice are dismissed, however fresh, so that an old code doesn't come back.
-  The only warning is the proposal's `dissenting_doors`. They could be proposed as an exception.
 - **Should a first note at an entrance dismiss its doors' tips for what they inherited?** It doesn't,
   so each door that reported the building's code is proposed that code as an exception.
 - **Do doors with published exceptions count toward lifting?** Yes. So three garden flats can get
   "garden" proposed for a building whose other doors have no recent tips. They could be left out.
-- **How alike must two entry instructions be?** The same but for spacing. "Code 4711" contradicts
-  "code 4711", and so does an accent that's typed as two characters instead of one.
-- **Is apartment 4 the same door with and without its entrance?** No, so an exception on one doesn't
-  apply to the other, and they can't be merged.
-- **How long are past rounds kept?** For good, in memory. Fifty drivers with 150 stops a day add
-  about 500 MB a year, and writes are refused once memory is short. Old rounds could be deleted, or
-  kept on disk.
 
 ## Rules that must always hold
 1. A door's own exception always beats advice from its entrance, building or street.
@@ -41,16 +17,25 @@ SPEC.md is a short brief. These are the answers that the program gives until the
    itself or from several of its doors that agree.
 5. No other driver sees a tip, and only a dispatcher can publish a note or assign a stop.
 6. A driver's sheet has all the advice that applies to each stop, and says nothing twice.
-7. What the service has acknowledged is never lost.
+7. What the service has acknowledged is never lost. A tip's or a round's expiry isn't a loss.
+8. Publishing or withdrawing a note never stops a tip about another place from counting there, unless
+   the advice there has changed.
+9. No round is deleted for its age before it's 90 days old.
 
 ## Other rules
 Places and advice
 - Only dispatchers add places, and none is renamed or removed. Names that differ only in case or
   spacing are the same, and the first spelling is shown. "Elm St" isn't "Elm Street".
+- Apartment 4 with its entrance and without it are two doors. An exception on one doesn't apply to
+  the other, and they can't be merged.
 - Tips agree if they're equal once tidied. An entrance's name is put in lower case, with "ß" as
   "ss". Desk hours are sorted and merged, and entry instructions keep their case but not their line
   breaks. A shift past midnight is written as two.
+- Entry instructions have to be the same but for spacing. "Code 4711" contradicts "code 4711", and so
+  does an accent that's typed as two characters instead of one.
 - Any member, even a dispatcher, may tip about any place, assigned to them or not.
+- Dispatchers see every tip, and who sent it.
+- Drivers can't read back the entry instructions in their own tips.
 
 Weighing
 - A tip weighs 3 for 30 days, then 2, and then 1. At 90 days it's deleted. Notes never expire.
@@ -59,6 +44,9 @@ Weighing
 - A door is an apartment or an entrance with tips of its own. Advice is lifted to an entrance or a
   building if it leads at three doors or more, and at two thirds of the doors that have tips on that
   topic, with two drivers among those doors. A place's own agreed tips come before that.
+- Lifting counts doors and not drivers, since reports on different doors aren't repeats. If eight
+  drivers say "front" at a door each, one who says "rear" at five more doors stops that proposal, and
+  no contradiction is shown.
 - Doors that are all behind one entrance lift advice only to it, unless the building has nothing
   else. Nothing is lifted to a street, though a street may have tips and notes of its own.
 - Advice isn't proposed where it already applies, or would through a proposal further out.
@@ -73,12 +61,20 @@ Deciding
 - Publishing dismisses, for that place, the tips on that topic that disagree.
 - Replacing or withdrawing a note also dismisses its advice at each place where that applied and no
   longer does. So a door that has a nearer note, or inherits the same advice, keeps its tips.
+- A door without a note of its own follows its building when that changes. Its tips for the old
+  advice are dismissed, however fresh, and aren't proposed as an exception.
 - A door's note stays until it's withdrawn, even while its building's says the same.
 
 Rounds and accounts
 - A stop is a building, an entrance or an apartment. It gets the advice of the places around it, and
   not of those inside it. It may be on several rounds, or twice on one.
+- A day is a calendar day in the depot's time zone, so a night shift needs its stops on both dates.
+- A round is too old once its date is 90 days or more before today. It then reads as a day with no
+  stops, to dispatchers and on the driver's sheet, and the service deletes it within a day of running.
+- Setting a round for such a date, even an empty one, gets 400 `round_too_old`. Any other refusal
+  comes first.
 - A sheet for another day shows today's notes, without entry instructions.
+- Only people whom a dispatcher adds may join.
 - The admin is a dispatcher who also manages dispatchers. Dispatchers manage only drivers, and know
   a driver's password until the driver changes it.
 - A disabled driver's tips count until they expire or are dismissed.
