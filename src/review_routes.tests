@@ -216,3 +216,45 @@ test "withdrawing a building's note leaves a proposal to correct a door's own" {
     expect proposed(admin) == [(doors[0], entrance("rear"))] and disputed(admin) == [doors[0]]
   })
 }
+
+fn Depot.both_report(self, places: [Text], advice: Str) {
+  for place in places {
+    for driver in [@ann, @bo] { tip(driver, place, advice) }
+  }
+}
+
+test "an entrance's first code doesn't bring the building's back as a proposal" {
+  with_depot(depot => {
+    Depot { admin, ann, building, doors, .. } = depot
+    behind_b: List<Text> = [add_place(admin, "Elm/12/B/1"), add_place(admin, "Elm/12/B/2")]
+    publish(admin, building, entry("Code 1111"))
+    depot.both_report(doors[1..3] + behind_b, entry("Code 1111"))
+    publish(admin, add_place(admin, "Elm/12/A"), entry("Code 2222"))
+    expect proposed(admin) == [] and disputed(admin) == []
+
+    tip(ann, behind_b[0], entry("Code 3333"))
+    expect disputed(admin) == [behind_b[0]]
+    expect sites(admin)[0].contradictions[0].tips
+      .any(side => side.drivers == ["bo"] and json.encode(side.advice) == entry("Code 1111"))
+
+    depot.both_report([doors[1]], entry("Code 1111"))
+    expect proposed(admin) == [(doors[1], entry("Code 1111"))]
+  })
+}
+
+test "a building's first note dismisses its doors' tips for the street's, if there was one" {
+  with_depot(depot => {
+    Depot { admin, building, .. } = depot
+    (flat, curb) = (add_place(admin, "Elm/12//1"), `{"topic":"parking","spot":"front_curb"}`)
+    street_has_note = each(true, false)
+    if street_has_note { publish(admin, add_place(admin, "Elm"), curb) }
+    depot.both_report([flat], curb)
+
+    publish(admin, building, `{"topic":"parking","spot":"garage"}`)
+    if street_has_note {
+      expect proposed(admin) == [] and disputed(admin) == []
+    } else {
+      expect proposed(admin) == [(flat, curb)] and disputed(admin) == [flat]
+    }
+  })
+}
