@@ -99,15 +99,14 @@ fn Model.dismiss(edit self, at: Spot, said: Said) {
   }
 }
 
-// Replaces a place's own note, or withdraws it if there's no new one.
+// Sets a place's own note, or withdraws it if there's no new one.
 fn Model.set_note(edit self, at: Spot, topic: Topic, new: Said?) {
   before = copy @notes
   if new is some(said) { @notes[(at, topic)] = said } else { _ = @notes.swap_remove((at, topic)) }
 
-  replaced = before.get((at, topic)) else return
   for spot in Spot.all {
-    if nearest(before, spot, topic) == replaced and nearest(@notes, spot, topic) != replaced {
-      @dismiss(spot, replaced)
+    if nearest(before, spot, topic) is some(was) and nearest(@notes, spot, topic) != was {
+      @dismiss(spot, was)
     }
   }
 }
@@ -289,16 +288,26 @@ test "the review agrees with a plain model, once drivers agree about the street"
   expect_agreement([Step.tip(:ann, :elm, :rear), :tip(:bo, :elm, :rear)] + steps)
 }
 
-// Generated steps seldom decide about places that are inside one another.
-test "the review agrees with a plain model, after any three decisions on the way to one door" {
-  set_time_limit(120s)
-  decisions = [Spot.n12, :n12_a, :n12_a1].flat_map(at => [
+fn decisions_about(spots: [Spot]) -> List<Step> {
+  spots.flat_map(at => [
     Step.publish(at, :rear),
     :publish(at, :front),
     :withdraw(at, :rear),
     :dismiss(at, :rear),
   ])
+}
 
+// Generated steps seldom decide about places that are inside one another.
+test "the review agrees with a plain model, after any three decisions on the way to one door" {
+  set_time_limit(120s)
+  decisions = decisions_about([:n12, :n12_a, :n12_a1])
   tips = [Step.tip_every_door(:ann, :n12, :rear), :tip_every_door(:bo, :n12, :rear)]
   expect_agreement(tips + [each(decisions), each(decisions), each(decisions)] + tips)
+}
+
+test "the review agrees with a plain model, after any two decisions under a street's note" {
+  decisions = decisions_about([:elm, :n12, :n12_a, :n12_a1])
+  tips = [Step.tip_every_door(:ann, :n12, :rear), :tip_every_door(:bo, :n12, :rear)]
+  on_street = Step.publish(:elm, each(Said.rear, Said.front))
+  expect_agreement(tips + [on_street, each(decisions), each(decisions)] + tips)
 }

@@ -48,8 +48,7 @@ pub fn State.publish(edit self, by: Dispatcher, place: Path, advice: Advice, now
     every key: TipKey {
       every at: Path {
         if place.covers(at) and at.covers(key.0) and at.building == key.0.building {
-          is_outdated = (old @notes).own(place, advice.topic()) is not none
-            and @outdates(old self, key, at, advice.topic())
+          is_outdated = @outdates(old self, key, at, advice.topic())
           disagrees = at == place
             and (old @tips).advice_in(key) is some(told)
             and told.topic() == advice.topic()
