@@ -3,8 +3,6 @@
 ## Open questions
 SPEC.md is a short brief. These are the answers that the program gives until the owner says otherwise.
 
-- **Should a first note at an entrance dismiss its doors' tips for what they inherited?** It doesn't,
-  so each door that reported the building's code is proposed that code as an exception.
 - **Do doors with published exceptions count toward lifting?** Yes. So three garden flats can get
   "garden" proposed for a building whose other doors have no recent tips. They could be left out.
 
@@ -61,6 +59,7 @@ Deciding
 - Publishing dismisses, for that place, the tips on that topic that disagree.
 - Replacing or withdrawing a note also dismisses its advice at each place where that applied and no
   longer does. So a door that has a nearer note, or inherits the same advice, keeps its tips.
+- A place's first note on a topic does the same to any advice that the place inherited.
 - A door without a note of its own follows its building when that changes. Its tips for the old
   advice are dismissed, however fresh, and aren't proposed as an exception.
 - A door's note stays until it's withdrawn, even while its building's says the same.

@@ -112,8 +112,8 @@ The review
   or with the note there, always gets that place listed (†).
 - Publishing or withdrawing a note never stops a tip about another place from counting there, unless
   the advice there has changed. At the note's place and inside it, the tips that stop counting are
-  just those for the old note's advice, where that no longer applies, and those that disagree with
-  the new note, for its own place (†).
+  just those for the advice that the place had or inherited, where that no longer applies, and those
+  that disagree with the new note, for its own place (†).
 - A dismissal stops just the tips that it picks, for that place and further out (†). That it picks
   those with the advice that the dispatcher sent is only tested.
 

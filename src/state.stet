@@ -60,9 +60,9 @@ pub fn State.publish(edit self, by: Dispatcher, place: Path, advice: Advice, now
     }
   }
 
-  replaced = @notes.withdraw(by, place, advice.topic())
+  replaced = @notes.applying(by, place, advice.topic())
   @notes.publish(by, place, advice, now)
-  if replaced is some(note) { @retire(by, place, advice.topic(), note.advice) }
+  if replaced is some(found) { @retire(by, place, advice.topic(), found.note.advice) }
   @tips.dismiss(by, place, told => told.topic() == advice.topic() and told != advice)
 }
 
@@ -94,8 +94,8 @@ pub fn State.withdraw(edit self, by: Dispatcher, place: Path, topic: Topic) -> B
   true
 }
 
-// Dismisses what a place's last note said, wherever that no longer applies. Otherwise an old door
-// code would come back as a proposed exception at every door that had reported it.
+// Dismisses the advice that used to apply at a place, wherever it no longer does. Otherwise an old
+// door code would come back as a proposed exception at every door that had reported it.
 fn State.retire(edit self, by: Dispatcher, place: Path, topic: Topic, advice: Advice) {
   if @notes.applying(by, place, topic)?.note.advice == some(advice) { return }
   @tips.retire(by, place, advice, door => @notes.reach(by, place, door, topic))
