@@ -258,3 +258,66 @@ test "a building's first note dismisses its doors' tips for the street's, if the
     }
   })
 }
+
+// Adds flats to the building, behind no entrance.
+fn Depot.flats(self, numbers: [Int]) -> List<Text> {
+  numbers.map(n => add_place(@admin, "Elm/12//{n}"))
+}
+
+test "doors with published exceptions neither speak for their building nor block its other doors" {
+  with_depot(depot => {
+    Depot { admin, building, .. } = depot
+    (garden, ordinary) = (depot.flats([1, 2, 3]), depot.flats([4, 5, 6]))
+    publish(
+      admin,
+      if each(true, false) { building } else { add_place(admin, "Elm") },
+      entrance("front"),
+    )
+    for flat in garden { publish(admin, flat, entrance("garden")) }
+    depot.both_report(garden, entrance("garden"))
+    expect proposed(admin) == [] and disputed(admin) == []
+
+    depot.both_report(ordinary, entrance("rear"))
+    expect proposed(admin) == [(building, entrance("rear"))]
+    proposal = sites(admin)[0].proposals[0]
+    expect proposal.doors.map(door => door.id) == ordinary and proposal.dissenting_doors.is_empty()
+  })
+}
+
+test "a tip at a door with a published exception isn't a second driver for the building" {
+  with_depot(depot => {
+    Depot { admin, ann, bo, building, .. } = depot
+    flats = depot.flats([1, 2, 3, 4])
+    publish(admin, building, entrance("front"))
+    publish(admin, flats[0], entrance("garden"))
+    for flat in flats[1..] { tip(ann, flat, entrance("rear")) }
+    tip(bo, flats[0], entrance("rear"))
+    expect proposed(admin) == [] and disputed(admin) == flats
+  })
+}
+
+test "notes that were published door by door can grow into a building's first" {
+  with_depot(depot => {
+    Depot { admin, building, .. } = depot
+    flats = depot.flats([1, 2, 3])
+    for flat in flats[..2] { publish(admin, flat, entrance("rear")) }
+    depot.both_report(flats, entrance("rear"))
+    expect proposed(admin) == [(building, entrance("rear"))]
+    expect sites(admin)[0].proposals[0].doors.map(door => door.id) == flats
+  })
+}
+
+test "the doors behind an entrance with a published exception speak only for that entrance" {
+  with_depot(depot => {
+    Depot { admin, building, doors, .. } = depot
+    stairs = add_place(admin, "Elm/12/A")
+    publish(admin, building, entrance("front"))
+    publish(admin, stairs, entrance("side"))
+    depot.both_report(doors[1..], entrance("rear"))
+    expect proposed(admin) == [(stairs, entrance("rear"))] and not disputed(admin).has(building)
+
+    proposal = sites(admin)[0].proposals[0]
+    expect proposal.doors.map(door => door.id) == doors[1..]
+    expect proposal.replaces is some(note) and json.encode(note.advice) == entrance("side")
+  })
+}
