@@ -62,6 +62,8 @@ pub spec fn Shared.is_true_to(self, outer: Path, reports: [Report]) -> Bool {
           and speaks_for(report, outer, reports)
       }
     })
+    // No door counts against it without a report.
+    and (every door in @dissenting_doors { reports.any(report => report.place == door) })
     // No door that has a report is left out of the count.
     and every report in reports {
       if report.place != outer and outer.covers(report.place) {

@@ -109,6 +109,20 @@ pub spec fn is_disputed(report: Report, reports: [Report], note: PlacedNote?) ->
     or reports.any(other => other.place == report.place and other.advice != report.advice)
 }
 
+// The reports that have a say at a place. If a note applies there, that leaves out each door where
+// drivers are told something else.
+pub spec fn with_a_say(
+  reports: [Report],
+  place: Path,
+  note_at: fn(Path) -> PlacedNote?,
+) -> List<Report> {
+  reports.filter(report => has_a_say(report.place, place, note_at))
+}
+
+spec fn has_a_say(door: Path, place: Path, note_at: fn(Path) -> PlacedNote?) -> Bool {
+  note_at(place) is none or note_at(door)?.note.advice == note_at(place)?.note.advice
+}
+
 // Reviews the reports on one topic in one building, or on a street itself. `note_at` gives the note
 // that applies at a place, and `has_one_entrance` says that all the building's doors share one.
 // `on_street` is what's proposed on that topic for the building's street.
@@ -118,9 +132,12 @@ pub fn of(
   note_at: fn(Path) -> PlacedNote?,
   on_street: [Proposal] = [],
 ) -> Review {
-  claim every proposal in result.proposals { proposal.is_true_to(reports) }
+  claim every proposal in result.proposals {
+    proposal.is_true_to(with_a_say(reports, proposal.place, note_at))
+  }
+
   claim every evidence in result.contradictions {
-    evidence.is_true_to(reports) and evidence.has_two_sides()
+    evidence.is_true_to(with_a_say(reports, evidence.place, note_at)) and evidence.has_two_sides()
   }
 
   claim every proposal in result.proposals { proposal.replaces == note_at(proposal.place) }

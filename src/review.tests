@@ -20,6 +20,13 @@ fn Review.proposed(self) -> List<(Path, Advice)> {
 
 fn Review.disputed(self) -> List<Path> { @contradictions.map(evidence => evidence.place) }
 
+fn Review.about(self, place: Path) -> Review {
+  Review {
+    proposals: @proposals.filter(it => it.place == place),
+    contradictions: @contradictions.filter(it => it.place == place),
+  }
+}
+
 // Ann and Bo both say so at each of the doors.
 fn both(doors: [Str], entrance: Str) -> List<Report> {
   doors.flat_map(door => ["ann", "bo"].map(driver => report(driver, door, entrance)))
@@ -87,4 +94,16 @@ test "once every proposal is published, each door has what its drivers agree on"
   for door, side in sides {
     expect at(door).lineage().filter_map(place => published.get(place)).first() == use(side.name)
   }
+}
+
+test "no tip at a door with a published exception changes what's listed for its building" (
+  told: List<(Door, Side, Bool)>,
+) {
+  published = [("a", "side"), ("b/1", "garden"), ("/1", "rear"), ("", "front")]
+  ordinary = both(["/2", "/3", "/4"][..each(2, 3)], "rear")
+  excepted = told
+    .filter(((door, _, _)) => door != :building)
+    .map(((door, side, is_cy)) => report(if is_cy { "cy" } else { "di" }, door.path(), side.name))
+  expect reviewed(excepted + ordinary, published).about(at(""))
+    == reviewed(ordinary, published).about(at(""))
 }

@@ -21,7 +21,8 @@ pub fn of(state: State, dispatcher: Dispatcher, site: Path, now: Moment) -> Revi
       }
   }
 
-  // Weights and majorities are taken among the site's live tips on one topic.
+  // Weights and majorities are taken among the site's live tips on one topic, less those at doors
+  // with a published exception to the place.
   claim is_right(result, state.tips.reports(dispatcher, site, now), state.notes, dispatcher)
 
   reports = state.tips.reports(dispatcher, site, now)
@@ -95,7 +96,13 @@ spec fn is_right_proposal(
   dispatcher: Dispatcher,
 ) -> Bool {
   any topic: Topic {
-    proposal.is_true_to(on_topic(reports, topic))
+    proposal.is_true_to(
+      review.with_a_say(
+        on_topic(reports, topic),
+        proposal.place,
+        place => notes.applying(dispatcher, place, topic),
+      )
+    )
       and proposal.replaces == notes.applying(dispatcher, proposal.place, topic)
       and proposal.replaces?.note.advice != some(proposal.grounds.support().advice)
   }
@@ -108,8 +115,13 @@ spec fn is_real_contradiction(
   dispatcher: Dispatcher,
 ) -> Bool {
   evidence.has_two_sides() and any topic: Topic {
-    evidence.is_true_to(on_topic(reports, topic))
-      and evidence.note == notes.applying(dispatcher, evidence.place, topic)
+    evidence.is_true_to(
+      review.with_a_say(
+        on_topic(reports, topic),
+        evidence.place,
+        place => notes.applying(dispatcher, place, topic),
+      )
+    ) and evidence.note == notes.applying(dispatcher, evidence.place, topic)
   }
 }
 

@@ -156,9 +156,16 @@ fn winners(tips: [ModelTip]) -> List<ModelTip> {
   })
 }
 
+// The doors that count for or against lifting to a place.
+fn Model.voters(self, at: Spot, topic: Topic) -> List<Spot> {
+  with_tips = at.doors().filter(door => not @tips_at(door, topic).is_empty())
+  note = nearest(@notes, at, topic) else return with_tips
+  with_tips.filter(door => nearest(@notes, door, topic) == note)
+}
+
 // The tips that lift advice to a place, if there are any.
 fn Model.lifters(self, at: Spot, topic: Topic) -> List<ModelTip> {
-  doors = at.doors().filter(door => not @tips_at(door, topic).is_empty())
+  doors = @voters(at, topic)
   votes = doors
     .flat_map(door => winners(@tips_at(door, topic)))
     .filter(tip => not tip.dismissed_at.has(at))
@@ -177,7 +184,15 @@ fn nearest(notes: Map<(Spot, Topic), Said>, at: Spot, topic: Topic) -> Said? {
   at.outward().filter_map(it => notes.get((it, topic))).first()
 }
 
-data Proposed { place: Path, advice: Advice, drivers: List<Text>, weight: Int }
+data Proposed {
+  place: Path,
+  advice: Advice,
+  drivers: List<Text>,
+  weight: Int,
+  doors: List<Path>,
+  dissenting_doors: List<Path>,
+}
+
 data Findings { proposed: List<Proposed> = [], disputed: List<Path> = [] }
 
 fn Model.findings(self, topic: Topic) -> Findings {
@@ -187,16 +202,24 @@ fn Model.findings(self, topic: Topic) -> Findings {
     sides = Said.all.count(said => note == said or (own + lifters).any(tip => tip.said == said))
     if sides > 1 { found.disputed.push(at.path()) }
 
-    backing = if drivers_of(winners(own)).size >= 2 { winners(own) } else { lifters }
+    is_lifted = drivers_of(winners(own)).size < 2
+    backing = if is_lifted { lifters } else { winners(own) }
     said = backing.first()?.said else continue
     if note == said or nearest(if_published, at, topic) == said { continue }
     if_published[(at, topic)] = said
     drivers = drivers_of(backing).map(driver => "{driver.name}")
+    voters: List<Spot> = if is_lifted { @voters(at, topic) } else { [] }
+    agreeing = voters.filter(door => backing.any(tip => tip.at == door))
     found.proposed.push(Proposed {
       place: at.path(),
       advice: said.advice(),
       drivers,
       weight: weight_of(backing),
+      doors: agreeing.map(door => door.path()).sorted(),
+      dissenting_doors: voters
+        .filter(door => not agreeing.has(door))
+        .map(door => door.path())
+        .sorted(),
     })
   }
 
@@ -244,11 +267,14 @@ fn Depot.findings(self, topic: Topic) -> Findings {
       support = proposal.grounds.support()
       if support.advice.topic() != topic { continue }
       drivers = support.sources.keys().sorted()
+      lifted = if proposal.grounds is :doors(shared) { some(shared) } else { none }
       found.proposed.push(Proposed {
         place: proposal.place,
         advice: support.advice,
         drivers,
         weight: support.weight(),
+        doors: lifted?.doors.keys().sorted() else [],
+        dissenting_doors: lifted?.dissenting_doors.sorted() else [],
       })
     }
 
@@ -310,4 +336,19 @@ test "the review agrees with a plain model, after any two decisions under a stre
   tips = [Step.tip_every_door(:ann, :n12, :rear), :tip_every_door(:bo, :n12, :rear)]
   on_street = Step.publish(:elm, each(Said.rear, Said.front))
   expect_agreement(tips + [on_street, each(decisions), each(decisions)] + tips)
+}
+
+// Whatever the odd door's tips say, they'd show in a lifted proposal's drivers or in its doors.
+test "the review agrees with a plain model, under any notes on the way to one odd door" {
+  var steps = List<Step>()
+  for at in [Spot.elm, :n12, :n12_a, :n12_a1] {
+    if each(true, false) { steps.push(:publish(at, each(Said.front, Said.side))) }
+  }
+
+  odd = each(Spot.n12_a, Spot.n12_a1)
+  for door in Spot.n12.doors().filter(it => it != odd) {
+    steps += [:tip(:ann, door, :rear), :tip(:bo, door, :rear)]
+  }
+
+  expect_agreement(steps + [:tip(:cy, odd, each(Said.front, Said.rear, Said.side))])
 }
