@@ -1,10 +1,7 @@
 # Notes
 
 ## Open questions
-SPEC.md is a short brief. These are the answers that the program gives until the owner says otherwise.
-
-- **Do doors with published exceptions count toward lifting?** Yes. So three garden flats can get
-  "garden" proposed for a building whose other doors have no recent tips. They could be left out.
+None.
 
 ## Rules that must always hold
 1. A door's own exception always beats advice from its entrance, building or street.
@@ -19,6 +16,7 @@ SPEC.md is a short brief. These are the answers that the program gives until the
 8. Publishing or withdrawing a note never stops a tip about another place from counting there, unless
    the advice there has changed.
 9. No round is deleted for its age before it's 90 days old.
+10. A door with a published exception has no say in lifting to the place that it's an exception to.
 
 ## Other rules
 Places and advice
@@ -45,8 +43,13 @@ Weighing
 - Lifting counts doors and not drivers, since reports on different doors aren't repeats. If eight
   drivers say "front" at a door each, one who says "rear" at five more doors stops that proposal, and
   no contradiction is shown.
+- Where a note applies at a building or an entrance, even an inherited one, lifting to it leaves out
+  each door that gets different advice from a nearer note. Such a door counts neither for nor against,
+  in a proposal or in a contradiction, and its tips still count for the door itself. A door whose
+  nearer note says the same does count, and so does every door where no note applies at the place.
 - Doors that are all behind one entrance lift advice only to it, unless the building has nothing
-  else. Nothing is lifted to a street, though a street may have tips and notes of its own.
+  else. That goes by the building's places, whatever tips or notes they have.
+- Nothing is lifted to a street, though a street may have tips and notes of its own.
 - Advice isn't proposed where it already applies, or would through a proposal further out.
 - There's a contradiction wherever a place's tips, its doors' shared advice and the note that applies
   there don't all agree. One tip is enough. Doors may differ from each other without one.

@@ -102,9 +102,12 @@ The review
 - A tip weighs 3, 2 or 1 by its age, and a driver adds to the weight of some advice once, at their
   freshest. Advice leads at a place exactly when it weighs at least twice as much as all the rest.
 - A proposal on a place's own tips leads there. One that's lifted leads at three doors or more, and
-  at two thirds of the doors with tips. Both are counted on one topic, among the building's recent,
-  undismissed tips, and all of those are counted (†). Lifting counts doors and not drivers, so one
-  driver's tips may decide any number of the doors.
+  at two thirds of the doors that have tips and a say. Both are counted on one topic, among the
+  building's recent, undismissed tips, and all of those are counted (†). Lifting counts doors and not
+  drivers, so one driver's tips may decide any number of the doors.
+- Where a note applies, a door that gets different advice has no say. It's not among the agreeing or
+  the dissenting doors, and adds no driver or weight, in a proposal or a contradiction for that place.
+  That it never keeps one from being listed is only tested.
 - Nothing is lifted to a street, or proposed where it already applies.
 - Weighing and lifting find any advice that has enough support. That the dispatcher is then shown a
   proposal for it is only tested.

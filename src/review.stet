@@ -157,7 +157,7 @@ pub fn of(
 
   var review = Review {}
   var proposed = Map.of(on_street, it => (it.place, it.grounds.support().advice))
-  nearby = by_place_around(reports)
+  var nearby = by_place_around(reports)
 
   // A place sorts before those inside it, which need to know what's been proposed for it.
   places = nearby.keys().sorted()
@@ -165,6 +165,8 @@ pub fn of(
     reports_around(reports, report.place).has(report) and places.has(report.place)
   }
 
+  applying = Map.of(places, place => (place, note_at(place)))  // so that each is looked up once
+  prove every report in reports { applying.get(report.place) == some(note_at(report.place)) }
   for done, place in places {
     invariant every report in reports {
       if places[..done].has(report.place) and is_disputed(report, reports, note_at(report.place)) {
@@ -172,19 +174,28 @@ pub fn of(
       }
     }
 
-    invariant every proposal in review.proposals { proposal.is_true_to(reports) }
+    invariant every other, listed in nearby { listed == reports_around(reports, other) }
+    invariant every proposal in review.proposals {
+      proposal.is_true_to(with_a_say(reports, proposal.place, note_at))
+    }
+
     invariant every proposal in review.proposals {
       proposal.replaces == note_at(proposal.place)
         and proposal.replaces?.note.advice != some(proposal.grounds.support().advice)
     }
 
     invariant every evidence in review.contradictions {
-      evidence.is_true_to(reports) and evidence.has_two_sides()
+      evidence.is_true_to(with_a_say(reports, evidence.place, note_at)) and evidence.has_two_sides()
     }
 
-    within = nearby.get(place) else panic("it's one of the keys")
-    evidence = evidence_at(place, within, has_one_entrance, note_at(place))
-    proof evidence_holds_for_all(evidence, reports)
+    var within = nearby.swap_remove(place) else panic("it's one of the keys")
+    note = applying.get(place) else panic("it's one of the keys")
+    within.retain(report => follows(applying, report.place, note))  // Exceptions have no say.
+    evidence = evidence_at(place, within, has_one_entrance, note)
+    proof keeps_those_with_a_say(reports, place, applying, note_at)
+    proof evidence_holds_for_all(evidence, with_a_say(reports, place, note_at))
+    proof lifting.filtering_keeps_doors_whole(reports, door => has_a_say(door, place, note_at))
+    prove evidence.own == lifting.reports_at(reports, place)
     prove every report in reports {
       if report.place == place and is_disputed(report, reports, evidence.note) {
         evidence.says(report.advice) and evidence.has_two_sides()
@@ -221,6 +232,28 @@ proof fn evidence_holds_for_all(evidence: Evidence, reports: [Report]) {
   claim evidence.is_true_to(reports)
 
   lifting.filtering_keeps_doors_whole(reports, door => bears_on(door, evidence.place))
+}
+
+// Whether drivers are told the same at the door as `note` says, if there is such a note.
+fn follows(applying: Map<Path, PlacedNote?>, door: Path, note: PlacedNote?) -> Bool {
+  current = note else return true
+  applying.get(door) is some(some(nearest)) and nearest.note.advice == current.note.advice
+}
+
+proof fn keeps_those_with_a_say(
+  reports: [Report],
+  place: Path,
+  applying: Map<Path, PlacedNote?>,
+  note_at: fn(Path) -> PlacedNote?,
+) {
+  require every report in reports { applying.get(report.place) == some(note_at(report.place)) }
+  claim reports_around(reports, place)
+      .filter(report => follows(applying, report.place, note_at(place)))
+    == reports_around(with_a_say(reports, place, note_at), place)
+
+  if not reports.is_empty() {
+    keeps_those_with_a_say(reports[..reports.size - 1], place, applying, note_at)
+  }
 }
 
 fn evidence_at(

@@ -28,11 +28,11 @@ pub fn of(state: State, dispatcher: Dispatcher, site: Path, now: Moment) -> Revi
   reports = state.tips.reports(dispatcher, site, now)
   all = without_repeats(state, dispatcher, site, now, reports)
   prove every proposal in all.proposals { proposal.place.site() == site } by {
-    backed_if_true(proposal, reports)
+    backed_if_right(proposal, reports, state.notes, dispatcher)
   }
 
   prove every proposal in all.proposals { is_backed(proposal, reports) } by {
-    backed_if_true(proposal, reports)
+    backed_if_right(proposal, reports, state.notes, dispatcher)
   }
 
   all
@@ -69,6 +69,16 @@ spec fn on_topic(reports: [Report], topic: Topic) -> List<Report> {
   reports.filter(report => report.advice.topic() == topic)
 }
 
+spec fn counted_at(
+  place: Path,
+  topic: Topic,
+  reports: [Report],
+  notes: Notes,
+  dispatcher: Dispatcher,
+) -> List<Report> {
+  review.with_a_say(on_topic(reports, topic), place, at => notes.applying(dispatcher, at, topic))
+}
+
 spec fn is_backed(proposal: Proposal, reports: [Report]) -> Bool {
   support = proposal.grounds.support()
   every driver, _ in support.sources {
@@ -83,10 +93,30 @@ spec fn is_backed(proposal: Proposal, reports: [Report]) -> Bool {
   }
 }
 
-proof fn backed_if_true(proposal: Proposal, reports: [Report]) {
-  require any topic: Topic { proposal.is_true_to(on_topic(reports, topic)) }
+proof fn backed_if_true(proposal: Proposal, counted: [Report], reports: [Report]) {
+  require proposal.is_true_to(counted), every report in counted { reports.has(report) }
   claim is_backed(proposal, reports)
   claim any report in reports { report.place.site() == proposal.place.site() }
+}
+
+proof fn backed_if_right(
+  proposal: Proposal,
+  reports: [Report],
+  notes: Notes,
+  dispatcher: Dispatcher,
+) {
+  require is_right_proposal(proposal, reports, notes, dispatcher)
+  claim is_backed(proposal, reports)
+  claim any report in reports { report.place.site() == proposal.place.site() }
+
+  prove every topic: Topic {
+    if proposal.is_true_to(counted_at(proposal.place, topic, reports, notes, dispatcher)) {
+      is_backed(proposal, reports)
+        and any report in reports { report.place.site() == proposal.place.site() }
+    }
+  } by {
+    backed_if_true(proposal, counted_at(proposal.place, topic, reports, notes, dispatcher), reports)
+  }
 }
 
 spec fn is_right_proposal(
@@ -96,13 +126,7 @@ spec fn is_right_proposal(
   dispatcher: Dispatcher,
 ) -> Bool {
   any topic: Topic {
-    proposal.is_true_to(
-      review.with_a_say(
-        on_topic(reports, topic),
-        proposal.place,
-        place => notes.applying(dispatcher, place, topic),
-      )
-    )
+    proposal.is_true_to(counted_at(proposal.place, topic, reports, notes, dispatcher))
       and proposal.replaces == notes.applying(dispatcher, proposal.place, topic)
       and proposal.replaces?.note.advice != some(proposal.grounds.support().advice)
   }
@@ -115,13 +139,8 @@ spec fn is_real_contradiction(
   dispatcher: Dispatcher,
 ) -> Bool {
   evidence.has_two_sides() and any topic: Topic {
-    evidence.is_true_to(
-      review.with_a_say(
-        on_topic(reports, topic),
-        evidence.place,
-        place => notes.applying(dispatcher, place, topic),
-      )
-    ) and evidence.note == notes.applying(dispatcher, evidence.place, topic)
+    evidence.is_true_to(counted_at(evidence.place, topic, reports, notes, dispatcher))
+      and evidence.note == notes.applying(dispatcher, evidence.place, topic)
   }
 }
 
