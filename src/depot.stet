@@ -11,5 +11,8 @@ pub fn today() -> Today {
     any Clock.now() returned now { result.date == depot_zone.to_local(now).date }
   }
 
-  Today { date: settings.Given<Zone>.get().to_local(Clock.now()).date }
+  Today { date: date_at(Clock.now()) }
 }
+
+// Inside a change, pass `tx.now`.
+pub fn date_at(now: Moment) -> Date { settings.Given<Zone>.get().to_local(now).date }

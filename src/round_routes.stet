@@ -4,8 +4,10 @@ import time { Date }
 import server/http { Request, Response, Staff }
 import server/verbs { Verbs }
 import ./access
+import ./depot
 import ./paths { Path }
 import ./places { Places, PlaceView }
+import ./rounds
 import ./state { database }
 
 pub fn add_routes(edit router: http.Router<Text>) {
@@ -21,9 +23,14 @@ fn view(places: Places, date: Date, stops: [Path]) -> RoundView {
 
 fn show(caller: Staff<Text>, request: Request, id: Str, date: Date) -> RoundView {
   _ = error.found(database.members().get(id))
+  today = depot.today()
   database.read(
     request,
-    state => view(state.places, date, state.rounds.stops(access.dispatcher(caller), id, date)),
+    state => view(
+      state.places,
+      date,
+      state.rounds.stops(access.dispatcher(caller), id, date, today),
+    ),
   )
 }
 
@@ -34,7 +41,12 @@ fn assign(caller: Staff<Text>, request: Request, id: Str, date: Date, new: NewRo
   database.write(request, caller, (state, tx) => {
     _ = error.found(tx.members.get(id))
     stops = new.stops.map(place => stop_at(state.places, place))
-    state.rounds.assign(access.dispatcher_in(tx), id, date, stops)
+    dispatcher = access.dispatcher_in(tx)
+    if rounds.is_too_old(date, depot.date_at(tx.now)) {
+      fail error.bad_request("rounds are only kept for 90 days", code: "round_too_old")
+    }
+
+    state.rounds.assign(dispatcher, id, date, stops)
     http.json_of(200, view(state.places, date, stops))
   })
 }

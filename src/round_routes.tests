@@ -1,5 +1,6 @@
-import server/scenarios
-import ./scenes { add_place, assign_stops, hire, logged_in, with_server }
+import time
+import server/scenarios { TestClient, checkpoint, kill, move_clock, start }
+import ./scenes { add_place, assign_stops, entrance, hire, logged_in, publish, with_server }
 
 with scenarios
 
@@ -23,5 +24,62 @@ test "a round keeps its order, and is replaced whole or not at all" {
 
     expect assign_stops(admin, ann, []).status() == 200
     expect admin.get(monday).int_at("stops.size") == 0
+  })
+}
+
+fn set_clock(to: Moment) { move_clock(to - Moment.from_ms(checkpoint().at)) }
+
+// Restarts the server in each of a few zones, and returns the time when 2027-04-01 ends there.
+fn midnight_in_each_zone() -> Moment {
+  (name, midnight) = each(
+    ("UTC", "2027-04-02T00:00:00Z"),
+    ("Europe/Berlin", "2027-04-01T22:00:00Z"),
+    ("Pacific/Kiritimati", "2027-04-01T10:00:00Z"),
+    ("Pacific/Pago_Pago", "2027-04-02T11:00:00Z"),
+  )
+  kill()
+  start(["TIME_ZONE={name}"])
+  time.parse(midnight) else panic("a time")
+}
+
+// How many stops the dispatcher and the driver are each shown.
+fn stop_counts(admin: TestClient, driver: TestClient, id: Str, date: Str) -> (Int, Int) {
+  (
+    admin.get("/members/{id}/rounds/{date}").int_at("stops.size"),
+    driver.get("/sheets/{date}").int_at("stops.size"),
+  )
+}
+
+test "a round can't be read or set once it's 90 days old at the depot" {
+  with_server(() => {
+    set_clock(midnight_in_each_zone() - 1m)
+    admin = logged_in("admin")
+    ann = hire(admin, "ann")
+    house = add_place(admin, "Oak/1")
+    publish(admin, house, entrance("rear"))
+    expect assign_stops(admin, ann.id, [house], "2027-01-02").status() == 200
+    expect stop_counts(admin, ann.client, ann.id, "2027-01-02") == (1, 1)
+    refused = assign_stops(admin, ann.id, [house], "2027-01-01")
+    expect refused.status() == 400 and refused.text_at("error") == "round_too_old"
+
+    move_clock(1m)
+    expect stop_counts(admin, ann.client, ann.id, "2027-01-02") == (0, 0)
+    expect ann.client.get("/sheets/2027-01-02").int_at("notes.size") == 0
+    expect assign_stops(admin, ann.id, [house], "2027-01-02").text_at("error") == "round_too_old"
+  })
+}
+
+test "a round's age is checked last, and for any date" {
+  with_server(() => {
+    admin = logged_in("admin")
+    ann = hire(admin, "ann").id
+    house = add_place(admin, "Oak/1")
+    long_ago = each("2026-12-01", "0000-01-01")
+    expect assign_stops(admin, "nobody", [house], long_ago).status() == 404
+    expect assign_stops(admin, ann, ["nowhere"], long_ago).text_at("error") == "unknown_stop"
+    expect assign_stops(admin, ann, [add_place(admin, "Oak")], long_ago).text_at("error")
+      == "street_as_stop"
+    expect assign_stops(admin, ann, [], long_ago).text_at("error") == "round_too_old"
+    expect assign_stops(admin, ann, [house], "9999-12-31").status() == 200
   })
 }

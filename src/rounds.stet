@@ -7,6 +7,14 @@ import ./access { Dispatcher }
 import ./depot { Today }
 import ./paths { Path }
 
+const days_kept = 90
+
+pub fn is_too_old(date: Date, today: Date) -> Bool {
+  claim result == (date.day_number() + 90 <= today.day_number())
+
+  today.day_number() - date.day_number() >= days_kept
+}
+
 // By driver and date. The stops are in the order that they're driven.
 pub type Rounds { rows: store.Table<(Text, Date), List<Path>> = store.Table() }
 pub Rounds is store.Tables
@@ -17,6 +25,11 @@ pub spec fn Rounds.assigned(self, driver: Str, date: Date) -> List<Path> {
   @rows.row((driver, date)) else []
 }
 
+// A round that's too old has no stops, even before it's deleted.
+pub spec fn Rounds.shown(self, driver: Str, date: Date, today: Today) -> List<Path> {
+  if is_too_old(date, today.date) { [] } else { @assigned(driver, date) }
+}
+
 // Replaces the driver's whole round for that day.
 pub fn Rounds.assign(edit self, _by: Dispatcher, driver: Str, date: Date, stops: [Path]) {
   claim @assigned(driver, date) == stops
@@ -25,7 +38,14 @@ pub fn Rounds.assign(edit self, _by: Dispatcher, driver: Str, date: Date, stops:
   if stops.is_empty() { @rows.remove((driver, date)) } else { @rows.put((driver, date), stops) }
 }
 
-pub fn Rounds.stops(self, _by: Dispatcher, driver: Str, date: Date) -> List<Path> {
+pub fn Rounds.stops(self, _by: Dispatcher, driver: Str, date: Date, today: Today) -> List<Path> {
+  claim result == @shown(driver, date, today)
+
+  @read(driver, date, today)
+}
+
+fn Rounds.read(self, driver: Str, date: Date, today: Today) -> List<Path> {
+  if is_too_old(date, today.date) { return [] }
   @rows.get((driver, date)) else []
 }
 
@@ -34,10 +54,10 @@ pub fn Rounds.stops(self, _by: Dispatcher, driver: Str, date: Date) -> List<Path
 pub check Round { pub readonly stops: List<Path>, pub readonly is_today: Bool }
 
 pub fn Rounds.own(self, caller: SignedIn<Text>, date: Date, today: Today) -> Round {
-  claim result.stops == @assigned(caller.id, date)
+  claim result.stops == @shown(caller.id, date, today)
   claim result.is_today == (date == today.date)
 
-  Round { stops: @rows.get((caller.id, date)) else [], is_today: date == today.date }
+  Round { stops: @read(caller.id, date, today), is_today: date == today.date }
 }
 
 pub fn Rounds.is_allowed_change(self, before: Rounds, tx: Tx) -> Bool {

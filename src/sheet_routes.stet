@@ -34,8 +34,8 @@ fn for_date(caller: SignedIn<Text>, request: Request, date: Date) -> SheetView {
 
 pub fn view(state: State, caller: SignedIn<Text>, date: Date, today: Today) -> SheetView {
   // The stops are the caller's for that date, in order.
-  claim result.date == date and result.stops.size == state.rounds.assigned(caller.id, date).size
-  claim every at, stop in state.rounds.assigned(caller.id, date) {
+  claim result.date == date and result.stops.size == state.rounds.shown(caller.id, date, today).size
+  claim every at, stop in state.rounds.shown(caller.id, date, today) {
     result.stops[at].number == at + 1 and result.stops[at].place == state.places.view(stop)
   }
 
@@ -49,7 +49,7 @@ pub fn view(state: State, caller: SignedIn<Text>, date: Date, today: Today) -> S
   }
 
   // Each stop's number is listed with just the advice that applies there.
-  claim every at, stop in state.rounds.assigned(caller.id, date) {
+  claim every at, stop in state.rounds.shown(caller.id, date, today) {
     every advice: Advice {
       is_listed(result.notes, advice, at + 1)
         == (state.notes.applies(advice, stop) and (date == today.date or advice is not :entry(_)))
