@@ -69,7 +69,7 @@ A write may carry an `Idempotency-Key`.
 | `POST /places/:id/notes` | Publish advice. The reply lists the exceptions that still override it |
 | `DELETE /places/:id/notes/:topic` | Withdraw a note |
 | `POST /places/:id/dismissals` | Turn down a proposal, or one side of a contradiction |
-| `PUT`, `GET /members/:id/rounds/:date` | Set or read a driver's `stops`, as place ids in order |
+| `PUT`, `GET /members/:id/rounds/:date` | Set or read a driver's `stops`, as place ids in order. A round is kept until 90 days after its date |
 | `POST`, `GET /members` | Add a member with `name`, `password` and `role`, or list them |
 | `PUT /members/:id/disabled`, `PUT /members/:id/password` | Set their `disabled` or `password` |
 
@@ -85,7 +85,8 @@ Notes and sheets
   neighbor's. Looking up a place finds just those notes, less the entry instructions for a driver.
 - Publishing or withdrawing a note leaves every other note as it was.
 - A sheet lists with each stop's number exactly the advice that applies there, less the entry
-  instructions on other days, and no advice twice. The stops are the caller's for that date.
+  instructions on other days, and no advice twice. The stops are the caller's for that date, or
+  none if it's 90 days ago or more.
 
 Entry instructions and tips
 - A sheet has entry instructions only for today, and only for the caller's own stops. "Today" is the
@@ -120,10 +121,18 @@ The review
 - A dismissal stops just the tips that it picks, for that place and further out (†). That it picks
   those with the advice that the dispatcher sent is only tested.
 
+Old rounds
+- Looking up a round gives no stops once its date is 90 days or more before today, and until then
+  gives those that were set.
+- Nothing but a dispatcher's change removes a round before it's 90 days old in the depot's zone. This
+  is checked at every change too.
+- The search for old rounds finds all of them and no others. That the service runs it by itself, at
+  startup and every minute, and deletes what it finds, is only tested.
+
 Changes
-- No route or job lets anyone but a dispatcher change a note, a round or a place, or lets anyone
-  write or reword a tip from another account. These are checked at every change too. A dispatcher
-  can still reset a driver's password, and then log in as them.
+- No route or job lets anyone but a dispatcher change a note or a place or assign a stop, or lets
+  anyone write or reword a tip from another account. These are checked at every change too. A
+  dispatcher can still reset a driver's password, and then log in as them.
 - Every note is stored under its own topic. The proofs about lookups and secrets rely on that.
 
 † These hold if the store's walk from a place starts where it says it does. The prover can't show
@@ -142,6 +151,8 @@ that need none.
 - That the review's pages reach every building, and the names, weights and addresses in replies.
 - That a write is applied to the place, driver and date that it names, and that each route sends the
   reply that was worked out for it, as JSON.
+- That setting a round that's too old is refused, and that the dispatcher's view of a round goes by
+  today's date.
 - Which spellings count as the same, and reading `TIME_ZONE`.
 - Accounts and roles, and that signing in finds the right member.
 - That acknowledged changes survive races, crashes, power cuts and full disks.

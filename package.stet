@@ -13,4 +13,5 @@ limits src/main.stet
   only src/sheet, src/privacy may use src/notes.Notes.for_stop
   only src/sheet_routes, src/privacy may use src/sheet.of
   only src/tip_routes may use src/tips.Tips.own, src/tips.Tips.expiries
+  only src/round_routes may use src/rounds.Rounds.too_old
   only src/state may use src/tips.Tips.count_from

@@ -2,6 +2,7 @@ import error
 import json { Json }
 import time { Date }
 import server/http { Request, Response, Staff }
+import server/rules
 import server/verbs { Verbs }
 import ./access
 import ./depot
@@ -13,6 +14,14 @@ import ./state { database }
 pub fn add_routes(edit router: http.Router<Text>) {
   router.read("GET /members/:id/rounds/:date", show)
   router.write("PUT /members/:id/rounds/:date", assign)
+
+  // This only frees the space. A round's age is checked whenever it's read.
+  router.background(
+    () => loop {
+      remove_old_rounds()
+      if Timer.sleep(1m) is not :woke { break }
+    }
+  )
 }
 
 data RoundView is Json { date: Date, stops: List<PlaceView> }
@@ -58,4 +67,16 @@ fn stop_at(places: Places, id: Str) -> Path {
 
   error.check(place.level() != :street, "a whole street can't be a stop", code: "street_as_stop")
   place
+}
+
+// `jobs.when_due` won't do here, since an index can't know the depot's zone. And `jobs.every` makes
+// just one change, which years of rounds wouldn't fit in.
+fn remove_old_rounds() {
+  keys = database.state().rounds.too_old(depot.today().date)
+  for batch in keys.chunks(100) {
+    database.change(rules.no_caller(), (state, tx) => {
+      tx.allow_when_full()
+      for key in batch { state.rounds.remove_if_too_old(key, depot.date_at(tx.now)) }
+    })
+  }
 }

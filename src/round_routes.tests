@@ -1,5 +1,8 @@
+import tasks
 import time
-import server/scenarios { TestClient, checkpoint, kill, move_clock, start }
+import server/scenarios {
+  TestClient, becomes_true, checkpoint, day, kill, move_clock, start, stored_rows, wait,
+}
 import ./scenes { add_place, assign_stops, entrance, hire, logged_in, publish, with_server }
 
 with scenarios
@@ -81,5 +84,74 @@ test "a round's age is checked last, and for any date" {
       == "street_as_stop"
     expect assign_stops(admin, ann, [], long_ago).text_at("error") == "round_too_old"
     expect assign_stops(admin, ann, [house], "9999-12-31").status() == 200
+  })
+}
+
+test "a round is deleted once it's 90 days old at the depot, and later ones stay as they were set" {
+  with_server(() => {
+    set_clock(midnight_in_each_zone() - 3m)
+    admin = logged_in("admin")
+    ann = hire(admin, "ann").id
+    (house, flat) = (add_place(admin, "Oak/1"), add_place(admin, "Elm/12/A/4"))
+    later = ["2027-01-03", "2027-04-01", "2027-12-24"]
+    as_set = later.map(date => assign_stops(admin, ann, [house, flat], date).body)
+    kept = stored_rows("rounds.rows")
+    _ = assign_stops(admin, ann, [house], "2027-01-02")
+    wait(2m)
+    expect stored_rows("rounds.rows").size == 4
+
+    wait(3m)
+    expect stored_rows("rounds.rows") == kept
+    kill()
+    start([])
+    expect stored_rows("rounds.rows") == kept
+    expect later.map(date => admin.get("/members/{ann}/rounds/{date}").body) == as_set
+  })
+}
+
+test "all the rounds that grew too old while the service was down are deleted" {
+  with_server(() => {
+    admin = logged_in("admin")
+    house = add_place(admin, "Oak/1")
+    drivers = ["ann", "bo"].map(name => hire(admin, name).id)
+    for driver in drivers {
+      expect assign_stops(admin, driver, [house], "2027-03-02").status() == 200
+    }
+
+    kept = stored_rows("rounds.rows")
+
+    // These take more than one change to remove.
+    first = time.Date { year: 2027, month: 1, day: 1 }
+    for date in first.through(time.Date { ..first, month: 3 }) {
+      for driver in drivers {
+        expect assign_stops(admin, driver, [house], "{date}").status() == 200
+      }
+    }
+
+    kill()
+    move_clock(day * 90)
+    start([])
+    expect becomes_true(5s, () => stored_rows("rounds.rows") == kept)
+  })
+}
+
+test "whatever fails, an old round is deleted, and one that's set meanwhile is kept" {
+  set_time_limit(5m)
+  with_server(() => {
+    admin = logged_in("admin")
+    ann = hire(admin, "ann")
+    house = add_place(admin, "Oak/1")
+    for date in ["2026-12-02", "2026-12-03"] {
+      expect assign_stops(admin, ann.id, [house], date).status() == 200
+    }
+
+    move_clock(day)
+    (assigned, _) =
+      simulate(() => tasks.all(() => assign_stops(admin, ann.id, [house]), () => wait(61s)))
+    wait(3m)
+    (today, _) = stop_counts(admin, ann.client, ann.id, "2027-03-01")
+    if assigned.end is :status(200) { expect today == 1 }
+    expect stop_counts(admin, ann.client, ann.id, "2026-12-03") == (1, 1)
+    expect stored_rows("rounds.rows").size == 1 + today
   })
 }

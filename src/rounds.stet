@@ -15,8 +15,20 @@ pub fn is_too_old(date: Date, today: Date) -> Bool {
   today.day_number() - date.day_number() >= days_kept
 }
 
-// By driver and date. The stops are in the order that they're driven.
-pub type Rounds { rows: store.Table<(Text, Date), List<Path>> = store.Table() }
+// A driver and a date.
+pub type RoundKey = (Text, Date)
+
+data RoundIndexes { day: store.Index<Int> }
+
+RoundIndexes is store.Indexes<RoundKey, List<Path>> {
+  fn add_keys(edit self, key: RoundKey, _stops: List<Path>) { @day.add(key.1.day_number()) }
+}
+
+// The stops are in the order that they're driven.
+pub type Rounds {
+  rows: store.Table<RoundKey, List<Path>, store.InMemory, RoundIndexes> = store.Table(),
+}
+
 pub Rounds is store.Tables
 
 pub fn Rounds.new() -> Rounds { Rounds {} }
@@ -60,6 +72,23 @@ pub fn Rounds.own(self, caller: SignedIn<Text>, date: Date, today: Today) -> Rou
   Round { stops: @read(caller.id, date, today), is_today: date == today.date }
 }
 
+pub fn Rounds.too_old(self, today: Date) -> List<RoundKey> {
+  claim every key: RoundKey {
+    result.has(key) == (@rows.row(key) is not none and is_too_old(key.1, today))
+  }
+
+  @rows.all_by(it => it.day).through(today.day_number() - days_kept).keys()
+}
+
+pub fn Rounds.remove_if_too_old(edit self, key: RoundKey, today: Date) {
+  claim @rows.row(key) == if is_too_old(key.1, today) { none } else { (old @rows).row(key) }
+  claim @rows.differs_only_at(old @rows, key)
+
+  if is_too_old(key.1, today) { @rows.remove(key) }
+}
+
 pub fn Rounds.is_allowed_change(self, before: Rounds, tx: Tx) -> Bool {
-  @rows.all_changes(before.rows, (_, _, _) => access.is_dispatcher(tx.role))
+  @rows.all_changes(before.rows, (key, _, now) => {
+    access.is_dispatcher(tx.role) or (now is none and is_too_old(key.1, depot.date_at(tx.now)))
+  })
 }

@@ -122,8 +122,10 @@ pub State is saved_state.Stored {
       tx.keeps_rule("only a dispatcher changes a note", notes.is_allowed_change(before.notes, tx))
     proved require notes_are_approved
 
-    stops_are_assigned =
-      tx.keeps_rule("only a dispatcher assigns a stop", rounds.is_allowed_change(before.rounds, tx))
+    stops_are_assigned = tx.keeps_rule(
+      "only a dispatcher assigns a stop, or removes a round under 90 days old",
+      rounds.is_allowed_change(before.rounds, tx),
+    )
     proved require stops_are_assigned
 
     tips_are_genuine =

@@ -1,9 +1,13 @@
 // These tests break each rule in `State.rules` on purpose. The routes never do, so nothing else
 // would notice if a rule were weakened.
-import time
+import settings
+import time { Date }
+import tzdata
 import ./access { Role }
 import ./advice { Entrance }
 import ./paths { Address }
+
+with settings.Given = settings.give(tzdata.load("Asia/Tokyo") else panic("a zone"))
 
 const building = Address { street: "Elm Street", building: "12" }
 const rear = Advice.entrance(Entrance { use: "rear" })
@@ -67,4 +71,15 @@ test "only a dispatcher assigns a stop" {
   after.rounds.assign(dispatcher(), "ann", time.date(Moment.epoch()), [building.path()])
   expect allows(tx_of("dee", :dispatcher), State {}, after)
   expect not allows(tx_of("ann", :driver), State {}, after)
+}
+
+test "only a dispatcher removes a round before it's 90 days old at the depot" {
+  var stored = State {}
+  stored.rounds.assign(dispatcher(), "ann", Date { year: 2027, month: 1, day: 2 }, [
+    building.path(),
+  ])
+  midnight = time.parse("2027-04-02T00:00:00+09:00") else panic("a time")
+  expect not allows(saved_state.fake_tx("", midnight - 1ms), stored, State {})
+  expect allows(saved_state.fake_tx("", midnight), stored, State {})
+  expect not allows(saved_state.fake_tx("", midnight), State {}, stored)
 }
