@@ -187,12 +187,29 @@ fn by_topic(
       }
     }
 
+    invariant every proposal in all.proposals {
+      is_right_proposal(proposal, reports, notes, dispatcher)
+    }
+
+    invariant every evidence in all.contradictions {
+      is_real_contradiction(evidence, reports, notes, dispatcher)
+    }
+
+    prove alike == on_topic(reports, topic)
     found = review.of(
       alike,
       has_one_entrance,
       place => notes.applying(dispatcher, place, topic),
       on_street.filter(proposal => proposal.grounds.support().advice.topic() == topic),
     )
+    prove every proposal in found.proposals {
+      proposal.is_true_to(counted_at(proposal.place, topic, reports, notes, dispatcher))
+    }
+
+    prove every evidence in found.contradictions {
+      evidence.is_true_to(counted_at(evidence.place, topic, reports, notes, dispatcher))
+    }
+
     all.proposals.extend(found.proposals)
     all.contradictions.extend(found.contradictions)
   }
