@@ -55,6 +55,11 @@ with Server() as server, ThreadPoolExecutor(8) as pool:
     assert admin("GET", "/review")["items"] == []
     assert len(timed(admin, "POST", f"/places/{tower}/notes", entry("lobby"))["exceptions"]) == DOORS
 
+    # Every door's code is now an exception, and an entrance's first note outdates its doors' hours.
+    stairs = admin("POST", "/places", {**address, "entrance": longest(0)})["id"]
+    timed(admin, "POST", f"/places/{stairs}/notes", {"topic": "front_desk", "hours": []})
+    assert timed(admin, "GET", "/review")["items"] == []
+
     # The stops are assigned for tomorrow too, in case this runs over midnight.
     for ahead in (0, 86400):
         date = time.strftime("%F", time.gmtime(time.time() + ahead))
