@@ -64,7 +64,7 @@ with Server() as server, ThreadPoolExecutor(8) as pool:
     for ahead in (0, 86400):
         date = time.strftime("%F", time.gmtime(time.time() + ahead))
         timed(admin, "PUT", f"/members/{ann_id}/rounds/{date}", {"stops": doors})
-    assert len(timed(ann, "GET", "/sheets/today")["notes"]) == 1 + DOORS
+    assert len(timed(ann, "GET", "/sheets/today")["notes"]) == 2 + DOORS
 
     assert len(timed(ann, "GET", "/tips?limit=200")["items"]) == 200
     timed(admin, "POST", f"/places/{tower}/dismissals", DESK, 204)
