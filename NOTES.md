@@ -1,22 +1,31 @@
 # Notes
 
 ## Open questions
-None.
+- Should publishing a temporary note dismiss a tip that was an echo already? That happens when a
+  street's note was published ahead and has since started, and a building then gets one that says the
+  same. For now it doesn't: the new note didn't make the tip an echo, and the advice at its place
+  hasn't changed (rule 8).
+- Should a note that's published ahead dismiss its echoes when it starts? The ticket says no, so
+  tips for a detour that were sent before its first day can still be proposed for good.
 
 ## Rules that must always hold
-1. A door's own exception always beats advice from its entrance, building or street.
-2. A driver reads entry instructions only for stops that are assigned to them today.
+1. A door's own exception, standing or temporary, always beats advice from its entrance, building or
+   street.
+2. A driver reads entry instructions only for stops that are assigned to them today, and temporary
+   ones only on one of the note's days.
 3. However often a driver reports something, they count as one source, and nothing is proposed on
    one driver's word.
 4. Advice is proposed for a whole building or entrance only on recent tips, either about that place
    itself or from several of its doors that agree.
 5. No other driver sees a tip, and only a dispatcher can publish a note or assign a stop.
 6. A driver's sheet has all the advice that applies to each stop, and says nothing twice.
-7. What the service has acknowledged is never lost. A tip's or a round's expiry isn't a loss.
+7. What the service has acknowledged is never lost. The expiry of a tip, a round or a temporary note
+   isn't a loss.
 8. Publishing or withdrawing a note never stops a tip about another place from counting there, unless
    the advice there has changed.
 9. No round is deleted for its age before it's 90 days old.
-10. A door with a published exception has no say in lifting to the place that it's an exception to.
+10. A door with a standing exception has no say in lifting to the place that it's an exception to.
+11. Temporary advice is never given for a day outside its dates, and never changes a standing note.
 
 ## Other rules
 Places and advice
@@ -33,8 +42,31 @@ Places and advice
 - Dispatchers see every tip, and who sent it.
 - Drivers can't read back the entry instructions in their own tips.
 
+Temporary notes
+- A note is *standing* unless it's published for certain days. Both its first and its last day are
+  included, and are dates at the depot.
+- After the checks of caller, body and place, publishing one gets 400 `bad_period` if its first day
+  is before today, or its last is before its first or more than 365 days after today. Otherwise it
+  gets 409 `overlap` if it shares a day with another at that place on that topic, whatever they say.
+- Its `exceptions` are the standing notes further inside. Temporary ones aren't listed, though they
+  win there too.
+- For a date and a topic, the nearest place with a standing note or a temporary one for that date
+  gives the advice. If it has both, the temporary one wins.
+- It ends at the depot's midnight after its last day. It then shows nowhere, even on sheets for past
+  dates, cancelling it gets 404, and the service deletes it within a day of running.
+- Dispatchers' list has those that haven't ended, by first day and then by order of publishing.
+- A tip is an *echo* if it says the same as the temporary note that applies today at its own place,
+  and the standing advice there is different or missing.
+- A tip that's an echo when it's sent replaces the driver's last one, but is saved as dismissed for
+  its own place, and so further out. The driver can't tell.
+- Publishing a temporary note that starts today dismisses, in the same way, the tips that are echoes
+  afterward and weren't before. Temporary notes dismiss nothing else, and bring no tip back.
+- The review, and publishing or withdrawing a standing note, go by standing notes alone. So under
+  Weighing and Deciding, a note is a standing one.
+
 Weighing
-- A tip weighs 3 for 30 days, then 2, and then 1. At 90 days it's deleted. Notes never expire.
+- A tip weighs 3 for 30 days, then 2, and then 1. At 90 days it's deleted. Standing notes never
+  expire.
 - Advice leads at a place if it weighs at least twice as much as all other advice there together.
   It's proposed for that place if it also has two drivers.
 - A door is an apartment or an entrance with tips of its own. Advice is lifted to an entrance or a
@@ -75,7 +107,11 @@ Rounds and accounts
   stops, to dispatchers and on the driver's sheet, and the service deletes it within a day of running.
 - Setting a round for such a date, even an empty one, gets 400 `round_too_old`. Any other refusal
   comes first.
-- A sheet for another day shows today's notes, without entry instructions.
+- A sheet for another day shows the standing notes as they are now, and the temporary notes for its
+  own date, without entry instructions.
+- Each stop's `temporary` has the topic and last day of each temporary note that applies there, even
+  one that says the same as the standing note. The order is entrance, parking, front desk and entry,
+  which is left out unless the sheet is today's.
 - Only people whom a dispatcher adds may join.
 - The admin is a dispatcher who also manages dispatchers. Dispatchers manage only drivers, and know
   a driver's password until the driver changes it.
