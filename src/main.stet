@@ -22,6 +22,7 @@ import ./round_routes
 import ./rounds
 import ./sheet_routes
 import ./state { database }
+import ./temporary_note_routes
 import ./tip_routes
 
 // Whether a round is today's is decided by a date that the same request has read off the clock.
@@ -33,6 +34,7 @@ fn add_routes(edit router: http.Router<Text>) {
   accounts.add_routes(edit router)
   place_routes.add_routes(edit router)
   note_routes.add_routes(edit router)
+  temporary_note_routes.add_routes(edit router)
   tip_routes.add_routes(edit router)
   review_routes.add_routes(edit router)
   round_routes.add_routes(edit router)

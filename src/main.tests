@@ -6,7 +6,7 @@ import server/request_search
 import server/scenarios { TestClient, anonymous }
 import server/two_worlds
 import ./scenes {
-  add_place, assign_stops, entrance, entry, hire, logged_in, publish, tip, with_server,
+  add_place, assign_stops, entrance, entry, hire, logged_in, publish, publish_for, tip, with_server,
 }
 
 with scenarios
@@ -18,6 +18,8 @@ const dispatchers_only: List<Text> = [
   "POST /places/:id/dismissals",
   "GET /places/:id/tips",
   "POST DELETE /places/:id/notes/*",
+  "POST /places/:id/temporary-notes",
+  "/temporary-notes/*",
 ]
 
 fn set_up_driver(name: Str) -> Customer {
@@ -31,6 +33,7 @@ fn set_up_driver(name: Str) -> Customer {
   desk = `{"topic":"front_desk","hours":[{"day":"mon","from":"08:00","to":"17:00"}]}`
   for advice in [entrance("rear"), parking, desk, entry("{name}'s code")] {
     publish(dispatcher, door, advice)
+    expect publish_for(dispatcher, door, advice, "2027-03-01", "2027-03-02").status() == 201
   }
 
   for advice in [entrance("{name}'s way"), parking, desk, entry("{name}'s knock")] {

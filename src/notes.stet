@@ -5,11 +5,16 @@ import ./access { Dispatcher }
 import ./advice { Advice, Topic }
 import ./paths { Level, Path }
 import ./rounds { Round }
+import ./temporary_notes { TemporaryNotes }
 
 pub data Note { advice: Advice, published_by: Text, published_at: Moment }
 
-// By place and the name of a topic.
-pub type Notes { rows: store.Table<(Path, Text), Note> = store.Table() }
+// `rows` has the standing notes, by place and the name of a topic.
+pub type Notes {
+  rows: store.Table<(Path, Text), Note> = store.Table(),
+  pub temporary: TemporaryNotes = TemporaryNotes(),
+}
+
 pub Notes is store.Tables
 
 pub fn Notes.new() -> Notes { Notes {} }

@@ -36,12 +36,22 @@ pub fn entrance(use: Str) -> Text {
   json.object().put("topic", "entrance").put("use", use).finish()
 }
 
+pub fn parking(spot: Str) -> Text {
+  json.object().put("topic", "parking").put("spot", spot).finish()
+}
+
 pub fn entry(instructions: Str) -> Text {
   json.object().put("topic", "entry").put("instructions", instructions).finish()
 }
 
 pub fn publish(dispatcher: TestClient, place: Str, advice: Str) {
   expect dispatcher.post("/places/{place}/notes", advice).status() == 200
+}
+
+// Asks for a temporary note.
+pub fn publish_for(client: TestClient, place: Str, advice: Str, first: Str, last: Str) -> Reply {
+  body = "\{\"advice\":{advice},\"first_day\":\"{first}\",\"last_day\":\"{last}\"}"
+  client.post("/places/{place}/temporary-notes", body)
 }
 
 pub fn tip(driver: TestClient, place: Str, advice: Str) {

@@ -122,6 +122,12 @@ pub State is saved_state.Stored {
       tx.keeps_rule("only a dispatcher changes a note", notes.is_allowed_change(before.notes, tx))
     proved require notes_are_approved
 
+    temporary_notes_are_approved = tx.keeps_rule(
+      "only a dispatcher changes a temporary note",
+      notes.temporary.is_allowed_change(before.notes.temporary, tx),
+    )
+    proved require temporary_notes_are_approved
+
     stops_are_assigned = tx.keeps_rule(
       "only a dispatcher assigns a stop, or removes a round under 90 days old",
       rounds.is_allowed_change(before.rounds, tx),

@@ -5,7 +5,9 @@ import time { Date }
 import tzdata
 import ./access { Role }
 import ./advice { Entrance }
+import ./notes { Note }
 import ./paths { Address }
+import ./temporary_notes { Period, TemporaryNote }
 
 with settings.Given = settings.give(tzdata.load("Asia/Tokyo") else panic("a zone"))
 
@@ -35,6 +37,28 @@ test "only a dispatcher changes a note" {
   expect allows(tx_of("dee", :dispatcher), State {}, after)
   expect not allows(tx_of("ann", :driver), State {}, after)
   expect not allows(tx_of("ann", :driver), after, State {})
+}
+
+// The note's only day is 2027-04-01.
+fn with_temporary_note() -> State {
+  var state = State {}
+  date = Date { year: 2027, month: 4, day: 1 }
+  new = TemporaryNote {
+    id: "1",
+    place: building.path(),
+    period: Period { first_day: date, last_day: date },
+    note: Note { advice: rear, published_by: "dee", published_at: Moment.epoch() },
+  }
+
+  state.notes.temporary.publish(dispatcher(), new, date)
+  state
+}
+
+test "only a dispatcher changes a temporary note" {
+  stored = with_temporary_note()
+  expect allows(tx_of("dee", :dispatcher), State {}, stored)
+  expect not allows(tx_of("ann", :driver), State {}, stored)
+  expect not allows(tx_of("ann", :driver), stored, State {})
 }
 
 test "nobody tips in another driver's name, or removes their tip before it expires" {

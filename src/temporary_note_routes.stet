@@ -1,0 +1,70 @@
+import format { Flat }
+import json { Json }
+import time { Date }
+import server/http { Request, Response, Staff }
+import server/verbs { Verbs }
+import ./access
+import ./advice { Advice }
+import ./depot
+import ./note_routes { NoteView }
+import ./notes { Note }
+import ./paging { Page, Wanted }
+import ./places { Places, PlaceView }
+import ./state { database }
+import ./temporary_notes { Period, TemporaryNote }
+
+pub fn add_routes(edit router: http.Router<Text>) {
+  router.read("GET /temporary-notes", list)
+  router.write("POST /places/:id/temporary-notes", publish_note)
+}
+
+data TemporaryView is Json {
+  id: Text,
+  place: PlaceView,
+  advice: Advice,
+  first_day: Date,
+  last_day: Date,
+}
+
+fn view(places: Places, found: TemporaryNote) -> TemporaryView {
+  TemporaryView {
+    id: found.id,
+    place: places.view(found.place),
+    advice: found.note.advice,
+    first_day: found.period.first_day,
+    last_day: found.period.last_day,
+  }
+}
+
+fn list(caller: Staff<Text>, request: Request, wanted: Wanted) -> Page<TemporaryView> {
+  (dispatcher, today) = (access.dispatcher(caller), depot.today())
+  database.read(request, state => {
+    page = state.notes.temporary.list(dispatcher, today.date, wanted)
+    Page { items: page.items.map(it => view(state.places, it)), next: page.next }
+  })
+}
+
+data NewNote is Json { advice: Advice, first_day: Date, last_day: Date }
+
+// `exceptions` has the standing notes further inside, which win over the new one.
+data Published is Json { note: Flat<TemporaryView>, exceptions: List<NoteView> }
+
+fn publish_note(caller: Staff<Text>, request: Request, id: Str, sent: NewNote) -> Response {
+  database.write(request, caller, (state, tx) => {
+    (dispatcher, place, advice) =
+      (access.dispatcher_in(tx), state.places.path_of(id), sent.advice.normalized())
+    new = TemporaryNote {
+      id: tx.new_id(),
+      place,
+      period: Period { first_day: sent.first_day, last_day: sent.last_day },
+      note: Note { advice, published_by: dispatcher.id, published_at: tx.now },
+    }
+
+    state.notes.temporary.publish(dispatcher, new, depot.date_at(tx.now))
+    exceptions = state.notes.exceptions(dispatcher, place, advice.topic())
+    http.json_of(201, Published {
+      note: Flat(view(state.places, new)),
+      exceptions: exceptions.map(it => note_routes.view(state.places, it)),
+    })
+  })
+}

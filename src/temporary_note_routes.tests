@@ -1,0 +1,130 @@
+// The cases are the ticket's, which all begin as `with_oak_street` does.
+import tasks
+import server/scenarios { Reply, TestClient, day, kill, move_clock, start }
+import ./scenes {
+  Person, add_place, entrance, entry, hire, logged_in, parking, publish, publish_for, with_server,
+}
+
+with scenarios
+
+// `one` and `two` are buildings.
+data Oak { admin: TestClient, ann: Person, bo: Person, street: Text, one: Text, two: Text }
+
+// It's just after 18:00 on 2027-04-01 at the depot, which is in Tokyo.
+fn with_oak_street(scene: fn(Oak)) {
+  with_server(() => {
+    kill()
+    move_clock(day * 31)
+    restart()
+    admin = logged_in("admin")
+    [street, one, two] = ["Oak Street", "Oak Street/1", "Oak Street/2"].map(
+      it => add_place(admin, it)
+    ) else panic("three places")
+
+    publish(admin, street, parking("front_curb"))
+    publish(admin, two, parking("garage"))
+    scene(Oak { admin, ann: hire(admin, "ann"), bo: hire(admin, "bo"), street, one, two })
+  })
+}
+
+fn restart() { start(["TIME_ZONE=Asia/Tokyo"]) }
+
+// Publishes a temporary note for some days of April, and returns its id.
+fn in_april(admin: TestClient, place: Str, advice: Str, first: Int, last: Int) -> Text {
+  reply = publish_for(admin, place, advice, april(first), april(last))
+  expect reply.status() == 201
+  reply.text_at("id")
+}
+
+fn april(day_of_month: Int) -> Text { "2027-04-{day_of_month.zero_pad(2)}" }
+
+fn refusal(reply: Reply) -> (Int, Text) { (reply.status(), reply.text_at("error")) }
+
+// The ids in the dispatcher's list, which is read two at a time.
+fn listed(admin: TestClient) -> List<Text> {
+  var ids = List<Text>(), from = ""
+  loop {
+    page = json.decode<Page<TemporaryView>>(admin.get("/temporary-notes?limit=2&from={from}").body)
+    ids += page.items.map(it => it.id)
+    from = page.next else return ids
+  }
+}
+
+test "publishing replies with the tidied note, and the standing notes that are its exceptions" {
+  with_oak_street((Oak { admin, street, one, two, .. }) => {
+    publish(admin, two, entrance("front"))
+    _ = in_april(admin, one, entrance("side"), 5, 9)
+    reply = publish_for(admin, street, entrance(" Rear "), april(4), april(9))
+    expect reply.status() == 201 and reply.text_at("place.id") == street
+    expect reply.json_at("advice") == entrance("rear")
+    expect reply.text_at("first_day") == april(4) and reply.text_at("last_day") == april(9)
+    expect reply.json_at("exceptions")
+      == admin.post("/places/{street}/notes", entrance("rear")).json_at("exceptions")
+    expect reply.int_at("exceptions.size") == 1 and reply.text_at("exceptions.0.from.id") == two
+
+    (without_exceptions, _) = reply.body.cut_text(`,"exceptions"`)
+    expect admin.get("/temporary-notes").json_at("items.0") == without_exceptions + "}"
+  })
+}
+
+test "case 4: overlaps and bad periods are refused, and the list is by first day" {
+  with_oak_street((Oak { admin, ann, street, one, .. }) => {
+    detour = parking("side_street")
+    first = in_april(admin, street, detour, 5, 9)
+    expect refusal(publish_for(admin, street, detour, april(9), april(12))) == (409, "overlap")
+    long = publish_for(admin, street, detour, april(10), "2028-03-31").text_at("id")
+    other_topic = in_april(admin, street, entrance("rear"), 5, 9)
+    other_place = in_april(admin, one, detour, 5, 9)
+    expect listed(admin) == [first, other_topic, other_place, long]
+
+    for (from, to) in [
+      ("2027-03-31", "2027-04-06"),
+      ("2027-04-03", "2027-04-02"),
+      ("2027-04-10", "2028-04-01"),
+    ] {
+      expect refusal(publish_for(admin, street, detour, from, to)) == (400, "bad_period")
+    }
+
+    expect publish_for(ann.client, one, detour, april(1), april(2)).status() == 403
+    expect ann.client.get("/temporary-notes").status() == 403
+  })
+}
+
+test "a period is checked after the place and the body, and for any dates" {
+  with_oak_street((Oak { admin, street, .. }) => {
+    rear = entrance("rear")
+    expect publish_for(admin, "nowhere", rear, april(3), april(2)).status() == 404
+    for bad in [
+      publish_for(admin, street, entrance(" "), april(3), april(2)),
+      publish_for(admin, street, rear, april(3), april(31)),
+    ] {
+      expect bad.status() == 400 and bad.text_at("error") != "bad_period"
+    }
+
+    for (from, to) in [("0000-01-01", "9999-12-31"), ("9999-12-31", "9999-12-31")] {
+      expect refusal(publish_for(admin, street, rear, from, to)) == (400, "bad_period")
+    }
+  })
+}
+
+test "a note leaves the list, and its last day can't be published for, at the depot's midnight" {
+  with_oak_street((Oak { admin, one, two, .. }) => {
+    ids = [in_april(admin, one, entry("1"), 1, 1), in_april(admin, one, entry("2"), 2, 2)]
+    move_clock(5h + 55m)
+    expect listed(admin) == ids
+    move_clock(5m)
+    expect listed(admin) == ids[1..]
+    expect refusal(publish_for(admin, two, entry("3"), april(1), april(2))) == (400, "bad_period")
+  })
+}
+
+test "of two dispatchers who publish for the same day together, just one succeeds" {
+  with_oak_street((Oak { admin, street, .. }) => {
+    both = [admin, hire(admin, "dee", "dispatcher").client]
+    statuses = simulate(only: [], () => tasks.map_index(2, n => {
+      publish_for(both[n], street, entrance("rear"), april(1 + n), april(2 + n)).status()
+    }))
+
+    expect statuses.sorted() == [201, 409] and listed(admin).size == 1
+  })
+}

@@ -1,0 +1,94 @@
+// Notes for certain days. src/notes.stet decides whether one applies at a place.
+import error
+import time { Date }
+import server/saved_state { Tx }
+import server/store
+import ./access { Dispatcher }
+import ./advice { Advice, Topic }
+import ./notes { Note }
+import ./paging { Page, Wanted }
+import ./paths { Path }
+
+const max_days_ahead = 365
+
+// Both days are included.
+pub data Period { first_day: Date, last_day: Date }
+
+pub fn Period.overlaps(self, other: Period) -> Bool {
+  @first_day <= other.last_day and other.first_day <= @last_day
+}
+
+fn Period.may_be_published(self, today: Date) -> Bool {
+  today <= @first_day <= @last_day and @last_day.day_number() - today.day_number() <= max_days_ahead
+}
+
+fn has_ended(last_day: Date, today: Date) -> Bool { last_day < today }
+
+pub data TemporaryNote { id: Text, place: Path, period: Period, note: Note }
+
+// A place, the name of a topic, and a last day. Notes there never overlap, so the only one that can
+// be for some day is the first that doesn't end before it.
+pub type TemporaryKey = (Path, Text, Date)
+
+data Row { id: Text, first_day: Date, note: Note }
+
+fn Row.with_key(self, key: TemporaryKey) -> TemporaryNote {
+  period = Period { first_day: @first_day, last_day: key.2 }
+  TemporaryNote { id: @id, place: key.0, period, note: @note }
+}
+
+data TemporaryIndexes { start: store.Index<(Date, Text)> }
+
+TemporaryIndexes is store.Indexes<TemporaryKey, Row> {
+  fn add_keys(edit self, _key: TemporaryKey, row: Row) {
+    @start.add((row.first_day, row.id))  // Ids sort in the order that they were made.
+  }
+}
+
+pub type TemporaryNotes {
+  rows: store.Table<TemporaryKey, Row, store.InMemory, TemporaryIndexes> = store.Table(),
+}
+
+pub TemporaryNotes is store.Tables
+
+pub fn TemporaryNotes.new() -> TemporaryNotes { TemporaryNotes {} }
+
+// The first of a place's own notes on a topic that shares a day with the period.
+fn TemporaryNotes.during(self, place: Path, topic: Topic, period: Period) -> TemporaryNote? {
+  row = try @rows.all().from((place, topic.name, period.first_day)).next()
+  key = row.key()
+  if key.0 != place or key.1 != topic.name { return none }
+  found = row.value().with_key(key)
+  if found.period.overlaps(period) { found } else { none }
+}
+
+// Fails with 400 `bad_period` or 409 `overlap`.
+pub fn TemporaryNotes.publish(edit self, _by: Dispatcher, new: TemporaryNote, today: Date) {
+  error.check(
+    new.period.may_be_published(today),
+    "the days must be in order, from today on, and within 365 days of today",
+    code: "bad_period",
+  )
+
+  topic = new.note.advice.topic()
+  if @during(new.place, topic, new.period) is not none { fail error.conflict(code: "overlap") }
+  row = Row { id: new.id, first_day: new.period.first_day, note: new.note }
+  @rows.insert((new.place, topic.name, new.period.last_day), row)
+}
+
+// Those that haven't ended, by first day and then in the order that they were published.
+pub fn TemporaryNotes.list(
+  self,
+  _by: Dispatcher,
+  today: Date,
+  wanted: Wanted,
+) -> Page<TemporaryNote> {
+  rows = @rows.all_by(it => it.start)
+  paging.reply(rows.page<TemporaryNote>(wanted.from, wanted.limit, (key, row) => {
+    if has_ended(key.2, today) { none } else { row.with_key(key) }
+  }))
+}
+
+pub fn TemporaryNotes.is_allowed_change(self, before: TemporaryNotes, tx: Tx) -> Bool {
+  @rows.all_changes(before.rows, (_, _, _) => access.is_dispatcher(tx.role))
+}
