@@ -33,6 +33,10 @@ fn set_up_driver(name: Str) -> Customer {
   desk = `{"topic":"front_desk","hours":[{"day":"mon","from":"08:00","to":"17:00"}]}`
   for advice in [entrance("rear"), parking, desk, entry("{name}'s code")] {
     publish(dispatcher, door, advice)
+
+    // The first is cancelled, so that it doesn't overlap when it's sent again.
+    id = publish_for(dispatcher, door, advice, "2027-03-03", "2027-03-04").text_at("id")
+    expect dispatcher.delete("/temporary-notes/{id}").status() == 204
     expect publish_for(dispatcher, door, advice, "2027-03-01", "2027-03-02").status() == 201
   }
 

@@ -1,3 +1,4 @@
+import error
 import format { Flat }
 import json { Json }
 import time { Date }
@@ -16,6 +17,7 @@ import ./temporary_notes { Period, TemporaryNote }
 pub fn add_routes(edit router: http.Router<Text>) {
   router.read("GET /temporary-notes", list)
   router.write("POST /places/:id/temporary-notes", publish_note)
+  router.write("DELETE /temporary-notes/:id", cancel)
 }
 
 data TemporaryView is Json {
@@ -66,5 +68,15 @@ fn publish_note(caller: Staff<Text>, request: Request, id: Str, sent: NewNote) -
       note: Flat(view(state.places, new)),
       exceptions: exceptions.map(it => note_routes.view(state.places, it)),
     })
+  })
+}
+
+fn cancel(caller: Staff<Text>, request: Request, id: Str) -> Response {
+  database.write(request, caller, (state, tx) => {
+    if not state.notes.temporary.cancel(access.dispatcher_in(tx), id, depot.date_at(tx.now)) {
+      fail error.not_found()
+    }
+
+    http.empty(204)
   })
 }

@@ -40,6 +40,10 @@ fn april(day_of_month: Int) -> Text { "2027-04-{day_of_month.zero_pad(2)}" }
 
 fn refusal(reply: Reply) -> (Int, Text) { (reply.status(), reply.text_at("error")) }
 
+fn cancel_status(client: TestClient, id: Str) -> Int {
+  client.delete("/temporary-notes/{id}").status()
+}
+
 // The ids in the dispatcher's list, which is read two at a time.
 fn listed(admin: TestClient) -> List<Text> {
   var ids = List<Text>(), from = ""
@@ -87,6 +91,7 @@ test "case 4: overlaps and bad periods are refused, and the list is by first day
 
     expect publish_for(ann.client, one, detour, april(1), april(2)).status() == 403
     expect ann.client.get("/temporary-notes").status() == 403
+    expect cancel_status(ann.client, first) == 403
   })
 }
 
@@ -107,14 +112,25 @@ test "a period is checked after the place and the body, and for any dates" {
   })
 }
 
-test "a note leaves the list, and its last day can't be published for, at the depot's midnight" {
+test "at the depot's midnight, a note leaves the list and can't be cancelled" {
   with_oak_street((Oak { admin, one, two, .. }) => {
     ids = [in_april(admin, one, entry("1"), 1, 1), in_april(admin, one, entry("2"), 2, 2)]
     move_clock(5h + 55m)
     expect listed(admin) == ids
     move_clock(5m)
-    expect listed(admin) == ids[1..]
+    expect listed(admin) == ids[1..] and cancel_status(admin, ids[0]) == 404
+    expect cancel_status(admin, ids[1]) == 204
     expect refusal(publish_for(admin, two, entry("3"), april(1), april(2))) == (400, "bad_period")
+  })
+}
+
+test "cancelling removes just that note, and frees its days" {
+  with_oak_street((Oak { admin, street, .. }) => {
+    rear = entrance("rear")
+    (first, second) = (in_april(admin, street, rear, 5, 9), in_april(admin, street, rear, 10, 10))
+    expect cancel_status(admin, first) == 204 and cancel_status(admin, "nothing") == 404
+    again = in_april(admin, street, rear, 5, 9)
+    expect cancel_status(admin, first) == 404 and listed(admin) == [again, second]
   })
 }
 

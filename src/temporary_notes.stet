@@ -37,10 +37,11 @@ fn Row.with_key(self, key: TemporaryKey) -> TemporaryNote {
   TemporaryNote { id: @id, place: key.0, period, note: @note }
 }
 
-data TemporaryIndexes { start: store.Index<(Date, Text)> }
+data TemporaryIndexes { id: store.Index<Text>, start: store.Index<(Date, Text)> }
 
 TemporaryIndexes is store.Indexes<TemporaryKey, Row> {
   fn add_keys(edit self, _key: TemporaryKey, row: Row) {
+    @id.add_unique(row.id)
     @start.add((row.first_day, row.id))  // Ids sort in the order that they were made.
   }
 }
@@ -74,6 +75,14 @@ pub fn TemporaryNotes.publish(edit self, _by: Dispatcher, new: TemporaryNote, to
   if @during(new.place, topic, new.period) is not none { fail error.conflict(code: "overlap") }
   row = Row { id: new.id, first_day: new.period.first_day, note: new.note }
   @rows.insert((new.place, topic.name, new.period.last_day), row)
+}
+
+// Returns false if there's no such note, or it has ended.
+pub fn TemporaryNotes.cancel(edit self, _by: Dispatcher, id: Str, today: Date) -> Bool {
+  (key, _) = @rows.find(it => it.id, id) else return false
+  if has_ended(key.2, today) { return false }
+  @rows.remove(key)
+  true
 }
 
 // Those that haven't ended, by first day and then in the order that they were published.
