@@ -1,9 +1,11 @@
 import error
 import json { Json }
+import time { Date }
 import server/http { MaybeStaff, Request, Response, Staff }
 import server/verbs { Verbs }
 import ./access
 import ./advice { Advice, Topic }
+import ./depot { Today }
 import ./notes { Notes, PlacedNote }
 import ./paths { Path }
 import ./places { Places, PlaceView }
@@ -15,37 +17,43 @@ pub fn add_routes(edit router: http.Router<Text>) {
   router.write("DELETE /places/:id/notes/:topic", withdraw_note)
 }
 
-pub data NoteView is Json { advice: Advice, from: PlaceView, published_at: Moment }
+// `last_day` is left out of a standing note.
+pub data NoteView is Json { advice: Advice, from: PlaceView, published_at: Moment, last_day: Date? }
 
 pub fn view(places: Places, found: PlacedNote) -> NoteView {
   NoteView {
     advice: found.note.advice,
     from: places.view(found.place),
     published_at: found.note.published_at,
+    last_day: found.last_day,
   }
 }
 
 pub data NotesView is Json { place: PlaceView, notes: List<NoteView> }
 
 fn list(caller: MaybeStaff<Text>, request: Request, id: Str) -> NotesView {
-  claim before look_up(_, asker, asked) { identical(asker, caller) and asked == id }
+  claim before look_up(_, asker, asked, _) { identical(asker, caller) and asked == id }
+  claim before look_up(_, _, _, day) {
+    any depot.today() returned read_now { day == read_now }
+  }
 
-  database.read(request, state => look_up(state, caller, id))
+  today = depot.today()
+  database.read(request, state => look_up(state, caller, id, today))
 }
 
-pub fn look_up(state: State, caller: MaybeStaff<Text>, id: Str) -> NotesView {
+pub fn look_up(state: State, caller: MaybeStaff<Text>, id: Str, today: Today) -> NotesView {
   place = state.places.path_of(id)
-  found = readable(state.notes, caller, place)
+  found = readable(state.notes, caller, place, today.date)
   NotesView { place: state.places.view(place), notes: found.map(it => view(state.places, it)) }
 }
 
 // A driver gets no entry instructions here, even for today's stops. Those are on the day's sheet.
-fn readable(notes: Notes, caller: MaybeStaff<Text>, place: Path) -> List<PlacedNote> {
-  // The result has the nearest note on each topic that the caller may read, and no other.
+fn readable(notes: Notes, caller: MaybeStaff<Text>, place: Path, today: Date) -> List<PlacedNote> {
+  // The result has the nearest note for today on each topic that the caller may read, and no other.
   claim if succeeds and notes.is_filed_by_topic() {
     every found: PlacedNote {
       result.has(found)
-        == (notes.is_nearest(found, place, found.note.advice.topic())
+        == (notes.is_nearest_on(found, place, found.note.advice.topic(), today, today)
           and (caller.staff is not none or found.note.advice is not :entry(_)))
     }
   }
@@ -54,8 +62,8 @@ fn readable(notes: Notes, caller: MaybeStaff<Text>, place: Path) -> List<PlacedN
 
   dispatcher = caller.staff.map(staff => access.dispatcher(staff))
   Topic.all.filter_map(topic => match dispatcher {
-    some(by) => notes.applying(by, place, topic)
-    none => notes.public(place, topic)
+    some(by) => notes.current(by, place, topic, today)
+    none => notes.public(place, topic, today)
   })
 }
 

@@ -1,4 +1,5 @@
 // Published notes, and which of them applies at a place.
+import time { Date }
 import server/saved_state { Tx }
 import server/store
 import ./access { Dispatcher }
@@ -19,8 +20,8 @@ pub Notes is store.Tables
 
 pub fn Notes.new() -> Notes { Notes {} }
 
-// A note, and the place that it was published at.
-pub data PlacedNote { place: Path, note: Note }
+// A note, and the place that it was published at. Only a temporary note has a last day.
+pub data PlacedNote { place: Path, note: Note, last_day: Date? = none }
 
 pub spec fn Notes.own(self, place: Path, topic: Topic) -> Note? { @rows.row((place, topic.name)) }
 
@@ -30,12 +31,13 @@ pub spec fn Notes.differs_only_at(self, was: Notes, place: Path, topic: Topic) -
 
 // Whether each note is stored under the topic that it's about. `State.rules` keeps this true.
 pub spec fn Notes.is_filed_by_topic(self) -> Bool {
-  every key: (Path, Text) {
+  @temporary.is_filed_by_topic() and every key: (Path, Text) {
     if @rows.row(key) is some(note) { key.1 == note.advice.topic().name }
   }
 }
 
-// Whether `found` is the nearest note at or around the place, or is none because there's no note.
+// Whether `found` is the nearest standing note at or around the place, or is none because there's
+// no such note.
 pub spec fn Notes.is_nearest(self, found: PlacedNote?, place: Path, topic: Topic) -> Bool {
   if found is some(it) and not (it.place.covers(place) and @own(it.place, topic) == some(it.note)) {
     return false
@@ -70,21 +72,77 @@ fn Notes.nearest(self, place: Path, topic: Topic) -> PlacedNote? {
   @nearest(try place.parent(), topic)
 }
 
-// The note that applies at a place, even if it's private.
+// The standing note that applies at a place, even if it's private.
 pub fn Notes.applying(self, _by: Dispatcher, place: Path, topic: Topic) -> PlacedNote? {
   claim @is_nearest(result, place, topic)
 
   @nearest(place, topic)
 }
 
-// The note that applies at a place, if every driver may read it.
-pub fn Notes.public(self, place: Path, topic: Topic) -> PlacedNote? {
-  claim if result is some(found) { found.note.advice is not :entry(_) }
-  claim if @is_filed_by_topic() {
-    if topic == :entry { result is none } else { @is_nearest(result, place, topic) }
+// A place's own note for a date, which is its temporary one if it has both.
+pub spec fn Notes.own_on(self, place: Path, topic: Topic, date: Date, today: Date) -> PlacedNote? {
+  if @temporary.own(place, topic, date, today) is some(it) {
+    return PlacedNote { place, note: it.note, last_day: it.period.last_day }
   }
 
-  found = try @nearest(place, topic)
+  PlacedNote { place, note: try @own(place, topic) }
+}
+
+// Whether `found` is the nearest note for that date at or around the place, or is none because
+// there's no such note.
+pub spec fn Notes.is_nearest_on(
+  self,
+  found: PlacedNote?,
+  place: Path,
+  topic: Topic,
+  date: Date,
+  today: Date,
+) -> Bool {
+  if found is some(it)
+      and not (it.place.covers(place) and @own_on(it.place, topic, date, today) == found) {
+    return false
+  }
+
+  every other: Path {
+    if other.covers(place) and @own_on(other, topic, date, today) is not none {
+      found is some(it) and other.covers(it.place)
+    }
+  }
+}
+
+fn Notes.nearest_on(self, place: Path, topic: Topic, date: Date, today: Date) -> PlacedNote? {
+  // A door's own exception, standing or temporary, beats anything that it would inherit.
+  claim if @own_on(place, topic, date, today) is some(own) { result == some(own) }
+  claim @is_nearest_on(result, place, topic, date, today)
+  decreases Int(place.level())
+
+  if @temporary.own(place, topic, date, today) is some(found) {
+    return PlacedNote { place, note: found.note, last_day: found.period.last_day }
+  }
+
+  if @rows.get((place, topic.name)) is some(note) { return PlacedNote { place, note } }
+  @nearest_on(try place.parent(), topic, date, today)
+}
+
+// The note that applies at a place today, even if it's private.
+pub fn Notes.current(self, _by: Dispatcher, place: Path, topic: Topic, today: Date) -> PlacedNote? {
+  claim @is_nearest_on(result, place, topic, today, today)
+
+  @nearest_on(place, topic, today, today)
+}
+
+// The note that applies at a place today, if every driver may read it.
+pub fn Notes.public(self, place: Path, topic: Topic, today: Date) -> PlacedNote? {
+  claim if result is some(found) { found.note.advice is not :entry(_) }
+  claim if @is_filed_by_topic() {
+    if topic == :entry {
+      result is none
+    } else {
+      @is_nearest_on(result, place, topic, today, today)
+    }
+  }
+
+  found = try @nearest_on(place, topic, today, today)
   if found.note.advice.is_private() { none } else { found }
 }
 

@@ -12,15 +12,19 @@ import ./sheet
 import ./sheet_routes
 import ./state { State }
 
-// Whether two states differ only in their tips, and in entry notes that aren't at or around any of
-// these stops. Such a note may say something else in one state, or not be there at all.
-spec fn differ_only_in_secrets(one: State, other: State, stops: [Path]) -> Bool {
+// Whether two states differ only in their tips, and in entry notes that aren't for today or aren't
+// at or around any of these stops. Such a note may say something else in one state, or not be there
+// at all.
+spec fn differ_only_in_secrets(one: State, other: State, stops: [Path], today: Date) -> Bool {
   identical(one.places, other.places)
     and identical(one.rounds, other.rounds)
     and every place: Path {
       every topic: Topic {
-        if topic != :entry or stops.any(stop => place.covers(stop)) {
-          one.notes.own(place, topic) == other.notes.own(place, topic)
+        every date: Date {
+          if topic != :entry or (date == today and stops.any(stop => place.covers(stop))) {
+            one.notes.own_on(place, topic, date, today)
+              == other.notes.own_on(place, topic, date, today)
+          }
         }
       }
     }
@@ -36,7 +40,7 @@ pub proof fn sheet_keeps_secrets(
   today: Today,
 ) {
   require one.notes.is_filed_by_topic(), other.notes.is_filed_by_topic()
-  require differ_only_in_secrets(one, other, one.rounds.assigned(caller.id, today.date))
+  require differ_only_in_secrets(one, other, one.rounds.assigned(caller.id, today.date), today.date)
 
   claim if sheet_routes.view(one, caller, date, today) returns first
       and sheet_routes.view(other, caller, date, today) returns second {
@@ -53,24 +57,30 @@ pub proof fn sheet_keeps_secrets(
 
 type Outcome = replied(NotesView) | refused(error.Error)
 
-fn looked_up(state: State, caller: MaybeStaff<Text>, id: Str) -> Outcome {
-  :replied(note_routes.look_up(state, caller, id) catch refusal { return :refused(refusal) })
+fn looked_up(state: State, caller: MaybeStaff<Text>, id: Str, today: Today) -> Outcome {
+  :replied(note_routes.look_up(state, caller, id, today) catch refusal { return :refused(refusal) })
 }
 
 // Looking up a place gives a driver the same reply, or the same refusal, whatever any tip or any
 // entry note says.
-pub proof fn lookup_keeps_secrets(one: State, other: State, caller: MaybeStaff<Text>, id: Str) {
+pub proof fn lookup_keeps_secrets(
+  one: State,
+  other: State,
+  caller: MaybeStaff<Text>,
+  id: Str,
+  today: Today,
+) {
   require one.notes.is_filed_by_topic(), other.notes.is_filed_by_topic()
-  require caller.staff is none, differ_only_in_secrets(one, other, [])
+  require caller.staff is none, differ_only_in_secrets(one, other, [], today.date)
 
-  claim if looked_up(one, caller, id) returns first
-      and looked_up(other, caller, id) returns second {
+  claim if looked_up(one, caller, id, today) returns first
+      and looked_up(other, caller, id, today) returns second {
     identical(first, second)
   }
 
   prove every place: Path {
     every topic: Topic {
-      one.notes.public(place, topic) == other.notes.public(place, topic)
+      one.notes.public(place, topic, today.date) == other.notes.public(place, topic, today.date)
     }
   }
 }

@@ -1,6 +1,7 @@
 // The cases are the ticket's, which all begin as `with_oak_street` does.
 import tasks
 import server/scenarios { Reply, TestClient, day, kill, move_clock, start }
+import ./note_routes { NotesView }
 import ./scenes {
   Person, add_place, entrance, entry, hire, logged_in, parking, publish, publish_for, with_server,
 }
@@ -131,6 +132,45 @@ test "cancelling removes just that note, and frees its days" {
     expect cancel_status(admin, first) == 204 and cancel_status(admin, "nothing") == 404
     again = in_april(admin, street, rear, 5, 9)
     expect cancel_status(admin, first) == 404 and listed(admin) == [again, second]
+  })
+}
+
+// Each note that a lookup gives, followed by its last day if it has one.
+fn looked_up(client: TestClient, place: Str) -> List<Text> {
+  reply = json.decode<NotesView>(client.get("/places/{place}/notes").body)
+  reply.notes.map(note => {
+    advice = json.encode(note.advice)
+    if note.last_day is some(last) { "{advice} until {last}" } else { "{advice}" }
+  })
+}
+
+test "a lookup gives the nearest note for today, and a last day only for a temporary one" {
+  with_oak_street((Oak { admin, ann, street, one, two, .. }) => {
+    (usual, detour) = (parking("front_curb"), parking("side_street"))
+    _ = in_april(admin, street, detour, 2, 3)
+    _ = in_april(admin, two, parking("driveway"), 3, 3)
+    expect not ann.client.get("/places/{one}/notes").contains("last_day")
+    for expected in [
+      [usual, parking("garage")],
+      ["{detour} until {april(3)}", parking("garage")],
+      ["{detour} until {april(3)}", "{parking("driveway")} until {april(3)}"],
+      [usual, parking("garage")],
+    ] {
+      for client in [admin, ann.client] {
+        expect looked_up(client, one) + looked_up(client, two) == expected[..]
+      }
+
+      move_clock(day)
+    }
+  })
+}
+
+test "a lookup shows temporary entry instructions only to a dispatcher" {
+  with_oak_street((Oak { admin, ann, street, one, .. }) => {
+    _ = in_april(admin, street, entry("Code 2222"), 1, 1)
+    expect looked_up(admin, one) == [parking("front_curb"), "{entry("Code 2222")} until {april(1)}"]
+    expect admin.get("/places/{one}/notes").text_at("notes.1.from.id") == street
+    expect looked_up(ann.client, one) == [parking("front_curb")]
   })
 }
 

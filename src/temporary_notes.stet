@@ -54,6 +54,12 @@ pub TemporaryNotes is store.Tables
 
 pub fn TemporaryNotes.new() -> TemporaryNotes { TemporaryNotes {} }
 
+pub spec fn TemporaryNotes.is_filed_by_topic(self) -> Bool {
+  every key: TemporaryKey {
+    if @rows.row(key) is some(row) { key.1 == row.note.advice.topic().name }
+  }
+}
+
 // The first of a place's own notes on a topic that shares a day with the period.
 fn TemporaryNotes.during(self, place: Path, topic: Topic, period: Period) -> TemporaryNote? {
   row = try @rows.all().from((place, topic.name, period.first_day)).next()
@@ -61,6 +67,19 @@ fn TemporaryNotes.during(self, place: Path, topic: Topic, period: Period) -> Tem
   if key.0 != place or key.1 != topic.name { return none }
   found = row.value().with_key(key)
   if found.period.overlaps(period) { found } else { none }
+}
+
+// A place's own note for a date, even if it's private. One that has ended is for no date, even
+// before it's deleted.
+pub fn TemporaryNotes.own(
+  self,
+  place: Path,
+  topic: Topic,
+  date: Date,
+  today: Date,
+) -> TemporaryNote? {
+  found = try @during(place, topic, Period { first_day: date, last_day: date })
+  if has_ended(found.period.last_day, today) { none } else { found }
 }
 
 // Fails with 400 `bad_period` or 409 `overlap`.
