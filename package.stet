@@ -11,6 +11,7 @@ limits src/main.stet
   // reply to src/privacy.stet.
   only src/note_routes, src/privacy may use src/notes.Notes.public
   only src/sheet, src/privacy may use src/notes.Notes.for_stop
+  only src/sheet_routes, src/privacy may use src/notes.Notes.warnings
   only src/notes may use src/temporary_notes.TemporaryNotes.own
   only src/sheet_routes, src/privacy may use src/sheet.of
   only src/tip_routes may use src/tips.Tips.own, src/tips.Tips.expiries

@@ -149,6 +149,21 @@ test "a driver can't tell that there's an entry note around a place that isn't t
   })
 }
 
+// Bo has `building` today and `door` tomorrow, and has guessed the door's temporary code.
+test "a driver can't tell that there's a temporary code for another day or another's stop" {
+  set_time_limit(5m)
+  two_worlds.run(with_server, worlds => {
+    Street { admin, ann, bo, door, .. } = set_up_street()
+    building = add_place(admin, "Elm/12")
+    _ = worlds.secretly(owner: ann, outsiders: [bo, anonymous()], () => {
+      expect publish_for(admin, building, entry("2222"), "2027-03-02", "2027-03-02").status() == 201
+      publish_for(admin, door, entry("1111"), "2027-03-01", "2027-03-02")
+    })
+
+    worlds.also_get(sheets_and_pages)
+  })
+}
+
 // The tip agrees with Bo's guess, so in one world there's a proposal.
 test "a driver can't tell that another has sent an entry tip" {
   set_time_limit(5m)

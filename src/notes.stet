@@ -1,4 +1,5 @@
 // Published notes, and which of them applies at a place.
+import json { Json }
 import time { Date }
 import server/saved_state { Tx }
 import server/store
@@ -150,17 +151,29 @@ pub spec fn Notes.advice_at(self, place: Path, topic: Topic) -> Advice? {
   @nearest(place, topic)?.note.advice
 }
 
-pub spec fn Notes.applies(self, advice: Advice, place: Path) -> Bool {
+pub spec fn Notes.applies(self, advice: Advice, place: Path, date: Date, today: Date) -> Bool {
   any topic in Topic.all {
-    @nearest(place, topic) is some(found) and found.note.advice == advice
+    @nearest_on(place, topic, date, today) is some(found) and found.note.advice == advice
   }
+}
+
+// Whether the note that applies at a place on that date is a temporary one with this last day.
+pub spec fn Notes.applies_until(
+  self,
+  last_day: Date,
+  place: Path,
+  topic: Topic,
+  date: Date,
+  today: Date,
+) -> Bool {
+  @nearest_on(place, topic, date, today) is some(found) and found.last_day == some(last_day)
 }
 
 // Whether the driver should be given this advice for the stop at that position.
 pub spec fn Notes.is_due(self, round: Round, at: Int, advice: Advice) -> Bool {
   0 <= at < round.stops.size
-    and @applies(advice, round.stops[at])
-    and (round.is_today or advice is not :entry(_))
+    and @applies(advice, round.stops[at], round.date, round.today)
+    and (round.is_today() or advice is not :entry(_))
 }
 
 pub fn Notes.for_stop(self, round: Round, at: Int) -> List<Advice> {
@@ -168,27 +181,49 @@ pub fn Notes.for_stop(self, round: Round, at: Int) -> List<Advice> {
   claim every advice: Advice { result.has(advice) == @is_due(round, at, advice) }
 
   Topic.all
-    .filter_map(topic => @nearest(round.stops[at], topic)?.note.advice)
-    .filter(advice => round.is_today or not advice.is_private())
+    .filter_map(topic => @nearest_on(round.stops[at], topic, round.date, round.today)?.note.advice)
+    .filter(advice => round.is_today() or not advice.is_private())
 }
 
-// What a stop gets depends only on the notes at it and around it, and on the entry notes among
-// those only if the round is today's.
+// Warns a driver that a stop's advice on a topic is temporary.
+pub data Warning { topic: Topic, last_day: Date }
+pub Warning is Json
+
+pub fn Notes.warnings(self, round: Round, at: Int) -> List<Warning> {
+  require 0 <= at < round.stops.size
+  claim every it: Warning {
+    result.has(it)
+      == (@applies_until(it.last_day, round.stops[at], it.topic, round.date, round.today)
+        and (round.is_today() or it.topic != :entry))
+  }
+
+  Topic.all.filter_map(topic => {
+    if topic == :entry and not round.is_today() { return none }
+    found = try @nearest_on(round.stops[at], topic, round.date, round.today)
+    Warning { topic, last_day: try found.last_day }
+  })
+}
+
+// What a stop gets depends only on the notes for the round's date at it and around it, and on the
+// entry notes among those only if the round is today's.
 pub proof fn stop_ignores_other_notes(one: Notes, other: Notes, round: Round, at: Int) {
   require 0 <= at < round.stops.size, one.is_filed_by_topic(), other.is_filed_by_topic()
   require every place: Path {
     every topic: Topic {
-      if place.covers(round.stops[at]) and (round.is_today or topic != :entry) {
-        one.own(place, topic) == other.own(place, topic)
+      if place.covers(round.stops[at]) and (round.is_today() or topic != :entry) {
+        one.own_on(place, topic, round.date, round.today)
+          == other.own_on(place, topic, round.date, round.today)
       }
     }
   }
 
   claim one.for_stop(round, at) == other.for_stop(round, at)
+  claim one.warnings(round, at) == other.warnings(round, at)
 
   prove every topic: Topic {
-    if round.is_today or topic != :entry {
-      one.nearest(round.stops[at], topic) == other.nearest(round.stops[at], topic)
+    if round.is_today() or topic != :entry {
+      one.nearest_on(round.stops[at], topic, round.date, round.today)
+        == other.nearest_on(round.stops[at], topic, round.date, round.today)
     }
   }
 }

@@ -31,7 +31,7 @@ spec fn differ_only_in_secrets(one: State, other: State, stops: [Path], today: D
 }
 
 // A driver's sheet, for any date, is the same whatever the tips say, and whatever the entry notes
-// say away from that driver's stops for today.
+// say away from that driver's stops for today, or for other days.
 pub proof fn sheet_keeps_secrets(
   one: State,
   other: State,
@@ -50,6 +50,7 @@ pub proof fn sheet_keeps_secrets(
   round = one.rounds.own(caller, date, today)
   prove every at in 0..round.stops.size {
     one.notes.for_stop(round, at) == other.notes.for_stop(round, at)
+      and one.notes.warnings(round, at) == other.notes.warnings(round, at)
   } by {
     notes.stop_ignores_other_notes(one.notes, other.notes, round, at)
   }

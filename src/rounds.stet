@@ -63,13 +63,19 @@ fn Rounds.read(self, driver: Str, date: Date, today: Today) -> List<Path> {
 
 // A caller's own stops on one day. Only `Rounds.own` makes one, and nothing else gets a driver any
 // entry instructions.
-pub check Round { pub readonly stops: List<Path>, pub readonly is_today: Bool }
+pub check Round {
+  pub readonly stops: List<Path>,
+  pub readonly date: Date,
+  pub readonly today: Date,
+}
+
+pub fn Round.is_today(self) -> Bool { @date == @today }
 
 pub fn Rounds.own(self, caller: SignedIn<Text>, date: Date, today: Today) -> Round {
   claim result.stops == @shown(caller.id, date, today)
-  claim result.is_today == (date == today.date)
+  claim result.date == date and result.today == today.date
 
-  Round { stops: @read(caller.id, date, today), is_today: date == today.date }
+  Round { stops: @read(caller.id, date, today), date, today: today.date }
 }
 
 pub fn Rounds.too_old(self, today: Date) -> List<RoundKey> {

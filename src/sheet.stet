@@ -18,7 +18,9 @@ pub fn of(notes: Notes, round: Round) -> Sheet {
   // Entry instructions are only ever there for today, and for one of the driver's own stops.
   claim every advice, _ in result {
     if advice is :entry(_) {
-      round.is_today and any at in 0..round.stops.size { notes.applies(advice, round.stops[at]) }
+      round.is_today() and any at in 0..round.stops.size {
+        notes.applies(advice, round.stops[at], round.today, round.today)
+      }
     }
   }
 

@@ -4,6 +4,7 @@ import server/http { Request, SignedIn }
 import server/verbs { Verbs }
 import ./advice { Advice }
 import ./depot { Today }
+import ./notes { Warning }
 import ./places { PlaceView }
 import ./sheet { Sheet }
 import ./state { database, State }
@@ -14,8 +15,8 @@ pub fn add_routes(edit router: http.Router<Text>) {
 }
 
 // Stops are numbered from 1.
-data StopView is Json { number: Int, place: PlaceView }
-data AdviceView is Json { advice: Advice, stops: List<Int> }
+pub data StopView is Json { number: Int, place: PlaceView, temporary: List<Warning> }
+pub data AdviceView is Json { advice: Advice, stops: List<Int> }
 pub data SheetView is Json { date: Date, stops: List<StopView>, notes: List<AdviceView> }
 
 fn for_today(caller: SignedIn<Text>, request: Request) -> SheetView {
@@ -39,20 +40,30 @@ pub fn view(state: State, caller: SignedIn<Text>, date: Date, today: Today) -> S
     result.stops[at].number == at + 1 and result.stops[at].place == state.places.view(stop)
   }
 
-  // Any entry instructions are those of a stop that's assigned to the caller today.
+  // Any entry instructions are today's, for a stop that's assigned to the caller today.
   claim every listed in result.notes {
     if listed.advice is :entry(_) {
       any stop in state.rounds.assigned(caller.id, today.date) {
-        state.notes.applies(listed.advice, stop)
+        state.notes.applies(listed.advice, stop, today.date, today.date)
       }
     }
   }
 
-  // Each stop's number is listed with just the advice that applies there.
+  // Each stop's number is listed with just the advice that applies there on that date.
   claim every at, stop in state.rounds.shown(caller.id, date, today) {
     every advice: Advice {
       is_listed(result.notes, advice, at + 1)
-        == (state.notes.applies(advice, stop) and (date == today.date or advice is not :entry(_)))
+        == (state.notes.applies(advice, stop, date, today.date)
+          and (date == today.date or advice is not :entry(_)))
+    }
+  }
+
+  // Each stop is marked with just the temporary notes among those.
+  claim every at, stop in state.rounds.shown(caller.id, date, today) {
+    every it: Warning {
+      result.stops[at].temporary.has(it)
+        == (state.notes.applies_until(it.last_day, stop, it.topic, date, today.date)
+          and (date == today.date or it.topic != :entry))
     }
   }
 
@@ -65,6 +76,7 @@ pub fn view(state: State, caller: SignedIn<Text>, date: Date, today: Today) -> S
     stops: List.filled_by(round.stops.size, at => StopView {
       number: at + 1,
       place: state.places.view(round.stops[at]),
+      temporary: state.notes.warnings(round, at),
     }),
     notes: numbered(sheet.of(state.notes, round)),
   }

@@ -2,8 +2,10 @@
 import tasks
 import server/scenarios { Reply, TestClient, day, kill, move_clock, start }
 import ./note_routes { NotesView }
+import ./sheet_routes { SheetView }
 import ./scenes {
-  Person, add_place, entrance, entry, hire, logged_in, parking, publish, publish_for, with_server,
+  Person, add_place, assign_stops, entrance, entry, hire, logged_in, parking, publish, publish_for,
+  with_server,
 }
 
 with scenarios
@@ -171,6 +173,127 @@ test "a lookup shows temporary entry instructions only to a dispatcher" {
     expect looked_up(admin, one) == [parking("front_curb"), "{entry("Code 2222")} until {april(1)}"]
     expect admin.get("/places/{one}/notes").text_at("notes.1.from.id") == street
     expect looked_up(ann.client, one) == [parking("front_curb")]
+  })
+}
+
+fn assign_days(admin: TestClient, driver: Person, stops: [Text], days: [Int]) {
+  for n in days {
+    expect assign_stops(admin, driver.id, stops, april(n)).status() == 200
+  }
+}
+
+// The advice on a driver's sheet, each with its stops, and then each stop's temporary notes.
+fn sheet_for(driver: Person, day_of_month: Int) -> List<Text> {
+  sheet = json.decode<SheetView>(driver.client.get("/sheets/{april(day_of_month)}").body)
+  sheet.notes.map(note => "{json.encode(note.advice)} {note.stops}") + sheet.stops.flat_map(
+    stop => stop.temporary.map(it => "{stop.number}: {it.topic.name} until {it.last_day}")
+  )
+}
+
+test "case 1: a sheet has the advice for its own date, until the note has ended" {
+  with_oak_street((Oak { admin, ann, street, one, two, .. }) => {
+    (curb, detour, garage) = (parking("front_curb"), parking("side_street"), parking("garage"))
+    reply = publish_for(admin, street, detour, april(5), april(9))
+    expect reply.status() == 201 and reply.int_at("exceptions.size") == 1
+    expect reply.text_at("exceptions.0.from.id") == two
+      and reply.json_at("exceptions.0.advice") == garage
+
+    assign_days(admin, ann, [one, two], [4, 5, 9, 10])
+    usual: List<Text> = ["{curb} [1]", "{garage} [2]"]
+    diverted: List<Text> = ["{detour} [1]", "{garage} [2]", "1: parking until 2027-04-09"]
+    expect [4, 5, 9, 10].map(n => sheet_for(ann, n)) == [usual, diverted, diverted, usual]
+    fifth = ann.client.get("/sheets/2027-04-05")
+    expect fifth.json_at("stops.0.temporary") == `[{"topic":"parking","last_day":"2027-04-09"}]`
+    expect fifth.json_at("stops.1.temporary") == "[]"
+
+    expect looked_up(ann.client, one) == [curb]
+    move_clock(day * 4)
+    expect looked_up(ann.client, one) == ["{detour} until 2027-04-09"]
+    move_clock(day * 4 + 5h + 55m)
+    expect sheet_for(ann, 4) == usual and sheet_for(ann, 5) == diverted
+    move_clock(5m)
+    expect sheet_for(ann, 5) == usual
+  })
+}
+
+test "case 2: a temporary code is only for its days, and for that day's driver" {
+  with_oak_street((Oak { admin, ann, bo, one, .. }) => {
+    flat = add_place(admin, "Oak Street/1//1")
+    publish(admin, one, entry("Code 1111"))
+    _ = in_april(admin, one, entry("Code 2222"), 2, 3)
+    assign_days(admin, ann, [flat], [1, 2, 3, 4])
+    no_code: List<Text> = ["{parking("front_curb")} [1]"]
+    usual = no_code + ["{entry("Code 1111")} [1]"]
+    temporary = no_code + ["{entry("Code 2222")} [1]", "1: entry until 2027-04-03"]
+
+    move_clock(5h + 55m)
+    for today in 1..=4 {
+      with_code = if today is 2 | 3 { temporary } else { usual }
+      for n in 1..=4 {
+        expect sheet_for(ann, n) == if n == today { with_code } else { no_code }
+        expect sheet_for(bo, n) == []
+      }
+
+      for driver in [ann, bo] {
+        for place in [one, flat] {
+          expect looked_up(driver.client, place) == [parking("front_curb")]
+        }
+      }
+
+      expect listed(admin).is_empty() == (today == 4)
+      move_clock(if today == 1 { 5m } else { day })
+    }
+  })
+}
+
+test "case 3: a flat's standing note beats its building's temporary one, and is said once" {
+  with_oak_street((Oak { admin, ann, one, two, .. }) => {
+    flats = ["Oak Street/2//1", "Oak Street/2//2"].map(it => add_place(admin, it))
+    _ = in_april(admin, one, parking("garage"), 1, 1)
+    _ = in_april(admin, two, parking("driveway"), 1, 1)
+    publish(admin, flats[0], parking("garage"))
+    assign_days(admin, ann, [one, flats[0], flats[1]], [1])
+    expected: List<Text> = [
+      "{parking("garage")} [1, 2]",
+      "{parking("driveway")} [3]",
+      "1: parking until 2027-04-01",
+      "3: parking until 2027-04-01",
+    ]
+
+    expect sheet_for(ann, 1) == expected
+    kill()
+    restart()
+    expect sheet_for(ann, 1) == expected
+  })
+}
+
+test "case 7: a standing note that's published meanwhile takes over on cancelling" {
+  with_oak_street((Oak { admin, ann, street, one, .. }) => {
+    id = in_april(admin, street, parking("side_street"), 1, 9)
+    publish(admin, street, parking("loading_bay"))
+    assign_days(admin, ann, [one], [1])
+    expect sheet_for(ann, 1) == ["{parking("side_street")} [1]", "1: parking until 2027-04-09"]
+    expect cancel_status(admin, id) == 204
+    expect sheet_for(ann, 1) == ["{parking("loading_bay")} [1]"]
+    expect cancel_status(admin, id) == 404
+  })
+}
+
+test "a stop's temporary notes are in the order of their topics, even if nothing has changed" {
+  with_oak_street((Oak { admin, ann, street, one, .. }) => {
+    _ = in_april(admin, one, entry("Code 2222"), 1, 2)
+    _ = in_april(admin, street, `{"topic":"front_desk","hours":[]}`, 1, 3)
+    _ = in_april(admin, one, parking("front_curb"), 1, 5)
+    _ = in_april(admin, street, entrance("rear"), 1, 4)
+    assign_days(admin, ann, [one], [1, 2])
+    marks: List<Text> = [
+      "1: entrance until 2027-04-04",
+      "1: parking until 2027-04-05",
+      "1: front_desk until 2027-04-03",
+      "1: entry until 2027-04-02",
+    ]
+
+    expect sheet_for(ann, 1)[4..] == marks and sheet_for(ann, 2)[3..] == marks[..3]
   })
 }
 
