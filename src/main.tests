@@ -164,6 +164,22 @@ test "a driver can't tell that there's a temporary code for another day or anoth
   })
 }
 
+// In the first world, Bo's tip is an echo.
+test "a driver can't tell that they've guessed a temporary code" {
+  set_time_limit(5m)
+  two_worlds.run(with_server, worlds => {
+    Street { admin, ann, bo, door, .. } = set_up_street()
+    _ = worlds.secretly_either(
+      owner: ann,
+      outsiders: [bo, anonymous()],
+      () => publish_for(admin, door, entry("2222"), "2027-03-01", "2027-03-01"),
+      () => publish_for(admin, door, entry("the secret knock"), "2027-03-01", "2027-03-01"),
+    )
+    tip(bo, door, entry("2222"))
+    worlds.also_get(sheets_and_pages)
+  })
+}
+
 // The tip agrees with Bo's guess, so in one world there's a proposal.
 test "a driver can't tell that another has sent an entry tip" {
   set_time_limit(5m)

@@ -147,6 +147,21 @@ pub fn Notes.public(self, place: Path, topic: Topic, today: Date) -> PlacedNote?
   if found.note.advice.is_private() { none } else { found }
 }
 
+// Whether a tip would only repeat today's temporary advice at its place. That may be private, so a
+// driver mustn't learn the answer.
+pub fn Notes.is_echo(self, advice: Advice, place: Path, today: Date) -> Bool {
+  claim result
+    == (@nearest_on(place, advice.topic(), today, today) is some(found)
+      and found.last_day is not none
+      and found.note.advice == advice
+      and @advice_at(place, advice.topic()) != some(advice))
+
+  current = @nearest_on(place, advice.topic(), today, today) else return false
+  current.last_day is not none
+    and current.note.advice == advice
+    and @nearest(place, advice.topic())?.note.advice != some(advice)
+}
+
 pub spec fn Notes.advice_at(self, place: Path, topic: Topic) -> Advice? {
   @nearest(place, topic)?.note.advice
 }

@@ -1,11 +1,14 @@
 // Runs generated histories on the stored data and on a plain model of NOTES.md, which shares no
 // code with it. The proofs say that what's proposed is justified, and this also says that nothing
 // is missed.
+import time { Date }
 import server/saved_state { Tx }
 import ./access
 import ./advice { Advice, Entrance, Entry }
+import ./notes { Note }
 import ./paths { Address, Level }
 import ./names
+import ./temporary_notes { Period, TemporaryNote }
 
 // Number 12 has two entrances and a door on the street, and number 14 has one entrance. Each place
 // comes after the one that it's in.
@@ -75,6 +78,13 @@ table Pause    | days: Int {
   month        | 30
 }
 
+// A temporary note's days, counted from the day that it's published.
+table Span   | first: Int | last: Int {
+  today      | 0          | 0
+  from_today | 0          | 30
+  ahead      | 1          | 30
+}
+
 type Step =
   | tip(Driver, Spot, Said)
   | tip_every_door(Driver, Spot, Said)
@@ -82,10 +92,43 @@ type Step =
   | publish(Spot, Said)
   | withdraw(Spot, Said)
   | dismiss(Spot, Said)
+  | publish_for(Spot, Said, Span)
+  | cancel_oldest
   | wait(Pause)
 
 data ModelTip { driver: Driver, at: Spot, said: Said, age: Int = 0, dismissed_at: List<Spot> = [] }
-data Model { tips: List<ModelTip> = [], notes: Map<(Spot, Topic), Said> = Map() }
+
+// Its days are counted from today.
+data ModelTemporary { at: Spot, said: Said, first: Int, last: Int }
+
+data Model {
+  tips: List<ModelTip> = [],
+  notes: Map<(Spot, Topic), Said> = Map(),
+  temporary: List<ModelTemporary> = [],
+}
+
+// What the temporary note that applies at a place today says, if one does.
+fn Model.detour(self, at: Spot, topic: Topic) -> Said? {
+  for spot in at.outward() {
+    for it in @temporary {
+      if it.at == spot and it.said.topic == topic and it.first <= 0 { return it.said }
+    }
+
+    if @notes.has((spot, topic)) { break }
+  }
+
+  none
+}
+
+fn Model.is_echo(self, at: Spot, said: Said) -> Bool {
+  @detour(at, said.topic) == said and nearest(@notes, at, said.topic) != said
+}
+
+fn Model.publish_for(edit self, at: Spot, said: Said, span: Span) {
+  rivals = @temporary.filter(it => it.at == at and it.said.topic == said.topic)
+  if rivals.any(it => max(it.first, span.first) <= min(it.last, span.last)) { return }
+  @temporary.push(ModelTemporary { at, said, first: span.first, last: span.last })
+}
 
 fn Model.retract(edit self, driver: Driver, at: Spot, topic: Topic) {
   @tips.retain(tip => (tip.driver, tip.at, tip.said.topic) != (driver, at, topic))
@@ -115,7 +158,8 @@ fn Model.apply(edit self, step: Step) {
   match step {
     :tip(driver, at, said) => {
       @retract(driver, at, said.topic)
-      @tips.push(ModelTip { driver, at, said })
+      dismissed_at: List<Spot> = if @is_echo(at, said) { at.outward() } else { [] }
+      @tips.push(ModelTip { driver, at, said, dismissed_at })
     }
     :tip_every_door(driver, at, said) => for door in at.doors() { @apply(:tip(driver, door, said)) }
     :retract(driver, at, said) => @retract(driver, at, said.topic)
@@ -127,7 +171,15 @@ fn Model.apply(edit self, step: Step) {
     }
     :withdraw(at, said) => @set_note(at, said.topic, none)
     :dismiss(at, said) => @dismiss(at, said)
+    :publish_for(at, said, span) => @publish_for(at, said, span)
+    :cancel_oldest => if not @temporary.is_empty() { _ = @temporary.remove(0) }
     :wait(pause) => {
+      for edit it in @temporary {
+        it.first -= pause.days
+        it.last -= pause.days
+      }
+
+      @temporary.retain(it => it.last >= 0)
       for edit tip in @tips { tip.age += pause.days }
       @tips.retain(tip => tip.age < 90)
     }
@@ -230,8 +282,11 @@ fn Findings.sorted(self) -> Findings {
   Findings { proposed: @proposed.sorted_by(it => it.place), disputed: @disputed.sorted() }
 }
 
-// Expired tips are never removed here, so the review has to pass over them by itself.
-type Depot { state: State = State {}, now: Moment = Moment.epoch() }
+// Expired tips and temporary notes are never removed here, so the code has to pass over them by
+// itself. `published` counts the temporary notes that were asked for, and gives them their ids.
+type Depot { state: State = State {}, now: Moment = Moment.epoch(), published: Int = 0 }
+
+fn Depot.date_in(self, days: Int) -> Date { time.date(@now + 24h * days) }
 
 fn dee() -> Tx { saved_state.fake_tx("dee", Moment.epoch(), 1) }
 
@@ -245,16 +300,32 @@ fn Depot.new() -> Depot {
 }
 
 fn Depot.apply(edit self, step: Step) {
-  dispatcher = access.dispatcher_in(dee())
+  (dispatcher, today) = (access.dispatcher_in(dee()), @date_in(0))
   match step {
     :tip(driver, at, said) =>
-      @state.tips.submit(saved_state.fake_tx(driver.name, @now), at.path(), said.advice())
+      @state.submit_tip(saved_state.fake_tx(driver.name, @now), at.path(), said.advice(), today)
     :tip_every_door(driver, at, said) => for door in at.doors() { @apply(:tip(driver, door, said)) }
     :retract(driver, at, said) =>
       _ = @state.tips.retract(saved_state.fake_tx(driver.name, @now), at.path(), said.topic)
     :publish(at, said) => @state.publish(dispatcher, at.path(), said.advice(), @now)
     :withdraw(at, said) => _ = @state.withdraw(dispatcher, at.path(), said.topic)
     :dismiss(at, said) => @state.tips.dismiss(dispatcher, at.path(), told => told == said.advice())
+    :publish_for(at, said, span) => {
+      new = TemporaryNote {
+        id: "{@published}",
+        place: at.path(),
+        period: Period { first_day: @date_in(span.first), last_day: @date_in(span.last) },
+        note: Note { advice: said.advice(), published_by: "dee", published_at: @now },
+      }
+
+      @published += 1
+      @state.notes.temporary.publish(dispatcher, new, today) catch refusal {
+        expect refusal.status == 409
+      }
+    }
+    :cancel_oldest => for id in 0..@published {
+      if @state.notes.temporary.cancel(dispatcher, "{id}", today) { break }
+    }
     :wait(pause) => @now += 24h * pause.days
   }
 }
@@ -336,6 +407,23 @@ test "the review agrees with a plain model, after any two decisions under a stre
   tips = [Step.tip_every_door(:ann, :n12, :rear), :tip_every_door(:bo, :n12, :rear)]
   on_street = Step.publish(:elm, each(Said.rear, Said.front))
   expect_agreement(tips + [on_street, each(decisions), each(decisions)] + tips)
+}
+
+// Generated steps seldom send a tip that says what a temporary note around it does.
+test "the review agrees with a plain model, under any three notes on the way to one door" {
+  set_time_limit(120s)
+  notes = [Spot.elm, :n12, :n12_a1].flat_map(at => [
+    Step.publish(at, :rear),
+    :publish(at, :front),
+    :publish_for(at, :rear, :today),
+    :publish_for(at, :rear, :ahead),
+    :publish_for(at, :front, :from_today),
+  ])
+
+  tips = [Spot.elm, :n12, :n12_a1].flat_map(at => [Step.tip(:ann, at, :rear), :tip(:bo, at, :rear)])
+  expect_agreement(
+    [each(notes)] + tips + [each(notes), :wait(:day), each(notes), :cancel_oldest] + tips
+  )
 }
 
 // Whatever the odd door's tips say, they'd show in a lifted proposal's drivers or in its doors.

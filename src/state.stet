@@ -1,5 +1,6 @@
 // The stored data, and the rules that every change has to pass. Each table is private to its own
 // module, which decides who may read it.
+import time { Date }
 import server/saved_state { Tx }
 import server/store
 import ./access { Dispatcher }
@@ -18,6 +19,12 @@ pub type State {
 }
 
 pub State is store.Tables
+
+// An echo of a temporary note is saved as dismissed, so that a detour isn't proposed for good.
+pub fn State.submit_tip(edit self, tx: Tx, place: Path, advice: Advice, today: Date) {
+  is_echo = @notes.is_echo(advice, place, today)
+  @tips.submit(tx, place, advice, if is_echo { place.level() } else { none })
+}
 
 // Whether a door's tip counts for it just as before, if drivers are told the same there as before.
 spec fn State.spares(self, before: State, key: TipKey, topic: Topic) -> Bool {

@@ -5,7 +5,7 @@ import ./note_routes { NotesView }
 import ./sheet_routes { SheetView }
 import ./scenes {
   Person, add_place, assign_stops, entrance, entry, hire, logged_in, parking, publish, publish_for,
-  with_server,
+  tip, with_server,
 }
 
 with scenarios
@@ -294,6 +294,47 @@ test "a stop's temporary notes are in the order of their topics, even if nothing
     ]
 
     expect sheet_for(ann, 1)[4..] == marks and sheet_for(ann, 2)[3..] == marks[..3]
+  })
+}
+
+fn both_report(oak: Oak, place: Str, advice: Str) {
+  for driver in [oak.ann, oak.bo] { tip(driver.client, place, advice) }
+}
+
+// Whether each of the tips about a place shows as dismissed.
+fn dismissed(admin: TestClient, place: Str) -> List<Bool> {
+  reply = admin.get("/places/{place}/tips")
+  List.filled_by(reply.int_at("items.size"), n => reply.json_at("items.{n}.is_dismissed") == "true")
+}
+
+test "an echo replaces the driver's last tip, and looks to them like any other" {
+  with_oak_street((Oak { admin, ann, street, one, .. }) => {
+    _ = in_april(admin, street, entrance("rear"), 1, 1)
+    tip(ann.client, one, entrance("front"))
+    expect dismissed(admin, one) == [false]
+    tip(ann.client, one, entrance("Rear"))
+    expect dismissed(admin, one) == [true]
+    expect ann.client.get("/tips").json_at("items.0.advice") == entrance("rear")
+
+    move_clock(6h)
+    expect dismissed(admin, one) == [true]
+    tip(ann.client, one, entrance("rear"))
+    expect dismissed(admin, one) == [false]
+  })
+}
+
+test "case 6: a tip isn't an echo where the note doesn't apply, or the standing one agrees" {
+  with_oak_street(oak => {
+    Oak { admin, street, one, two, .. } = oak
+    _ = in_april(admin, street, parking("side_street"), 1, 9)
+    _ = in_april(admin, one, parking("front_curb"), 1, 9)
+    both_report(oak, two, parking("side_street"))
+    both_report(oak, one, parking("front_curb"))
+    review = admin.get("/review")
+    expect review.int_at("items.size") == 1
+      and review.text_at("items.0.proposals.0.place.id") == two
+    expect review.json_at("items.0.proposals.0.proposed.advice") == parking("side_street")
+    expect dismissed(admin, one) == [false, false]
   })
 }
 

@@ -4,6 +4,7 @@ import server/http { Request, Response, SignedIn }
 import server/jobs
 import server/verbs { Verbs }
 import ./advice { Advice, Topic }
+import ./depot
 import ./paging { Page, Wanted }
 import ./places { PlaceView }
 import ./state { database }
@@ -39,11 +40,11 @@ fn list(caller: SignedIn<Text>, request: Request, wanted: Wanted) -> Page<TipVie
   })
 }
 
-// The reply is the same whether or not the tip agrees with others, so it can't confirm a guessed
-// code.
+// The reply is the same whether or not the tip agrees with others or echoes a note, so it can't
+// confirm a guessed code.
 fn submit(caller: SignedIn<Text>, request: Request, id: Str, advice: Advice) -> Response {
   database.write(request, caller, (state, tx) => {
-    state.tips.submit(tx, state.places.path_of(id), advice.normalized())
+    state.submit_tip(tx, state.places.path_of(id), advice.normalized(), depot.date_at(tx.now))
     http.empty(204)
   })
 }

@@ -40,12 +40,13 @@ pub Tips is store.Tables
 pub fn Tips.new() -> Tips { Tips {} }
 
 // Saves a tip from whoever the change is for.
-pub fn Tips.submit(edit self, tx: Tx, place: Path, advice: Advice) {
+pub fn Tips.submit(edit self, tx: Tx, place: Path, advice: Advice, dismissed_for: Level? = none) {
   claim @rows.row((place, advice.topic().name, tx.user_id))
-    == some(Tip { advice, reported_at: tx.now, dismissed_for: none })
+    == some(Tip { advice, reported_at: tx.now, dismissed_for })
   claim @rows.differs_only_at(old @rows, (place, advice.topic().name, tx.user_id))
 
-  @rows.put((place, advice.topic().name, tx.user_id), Tip { advice, reported_at: tx.now })
+  tip = Tip { advice, reported_at: tx.now, dismissed_for }
+  @rows.put((place, advice.topic().name, tx.user_id), tip)
 }
 
 // Returns false if whoever the change is for has no such tip.
