@@ -127,7 +127,12 @@ fn Model.is_echo(self, at: Spot, said: Said) -> Bool {
 fn Model.publish_for(edit self, at: Spot, said: Said, span: Span) {
   rivals = @temporary.filter(it => it.at == at and it.said.topic == said.topic)
   if rivals.any(it => max(it.first, span.first) <= min(it.last, span.last)) { return }
+  others = @tips.filter(tip => not @is_echo(tip.at, tip.said))
   @temporary.push(ModelTemporary { at, said, first: span.first, last: span.last })
+  made_echoes = others.filter(tip => @is_echo(tip.at, tip.said))
+  for edit tip in @tips {
+    if made_echoes.has(tip) { tip.dismissed_at += tip.at.outward() }
+  }
 }
 
 fn Model.retract(edit self, driver: Driver, at: Spot, topic: Topic) {
@@ -319,7 +324,7 @@ fn Depot.apply(edit self, step: Step) {
       }
 
       @published += 1
-      @state.notes.temporary.publish(dispatcher, new, today) catch refusal {
+      @state.publish_temporary(dispatcher, new, today) catch refusal {
         expect refusal.status == 409
       }
     }

@@ -9,6 +9,7 @@ import ./notes { Notes }
 import ./paths { Path }
 import ./places { Places }
 import ./rounds { Rounds }
+import ./temporary_notes { TemporaryNote }
 import ./tips { TipKey, Tips, max_tips_per_driver, walk_starts_at }
 
 pub type State {
@@ -106,6 +107,17 @@ pub fn State.withdraw(edit self, by: Dispatcher, place: Path, topic: Topic) -> B
 fn State.retire(edit self, by: Dispatcher, place: Path, topic: Topic, advice: Advice) {
   if @notes.applying(by, place, topic)?.note.advice == some(advice) { return }
   @tips.retire(by, place, advice, door => @notes.reach(by, place, door, topic))
+}
+
+// Fails if the note's days are refused. Otherwise it dismisses the tips that it makes echoes.
+pub fn State.publish_temporary(edit self, by: Dispatcher, new: TemporaryNote, today: Date) {
+  before = copy @notes
+  @notes.temporary.publish(by, new, today)
+  if new.period.first_day != today { return }
+  advice = new.note.advice
+  @tips.dismiss_at_own_place(by, new.place, advice, door => {
+    @notes.is_echo(advice, door, today) and not before.is_echo(advice, door, today)
+  })
 }
 
 pub proof fn new_notes_are_filed_by_topic() { claim State {}.notes.is_filed_by_topic() }

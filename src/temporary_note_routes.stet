@@ -62,7 +62,7 @@ fn publish_note(caller: Staff<Text>, request: Request, id: Str, sent: NewNote) -
       note: Note { advice, published_by: dispatcher.id, published_at: tx.now },
     }
 
-    state.notes.temporary.publish(dispatcher, new, depot.date_at(tx.now))
+    state.publish_temporary(dispatcher, new, depot.date_at(tx.now))
     exceptions = state.notes.exceptions(dispatcher, place, advice.topic())
     http.json_of(201, Published {
       note: Flat(view(state.places, new)),

@@ -323,6 +323,73 @@ test "an echo replaces the driver's last tip, and looks to them like any other" 
   })
 }
 
+test "case 5: a detour isn't proposed for good, until it's reported after its last day" {
+  with_oak_street(oak => {
+    Oak { admin, street, one, .. } = oak
+    (three, four) = (add_place(admin, "Oak Street/3"), add_place(admin, "Oak Street/4"))
+    detour = parking("side_street")
+    both_report(oak, one, parking("front_curb"))
+    both_report(oak, three, detour)
+    expect admin.get("/review").text_at("items.0.proposals.0.place.id") == three
+
+    _ = in_april(admin, street, detour, 1, 9)
+    expect admin.get("/review").int_at("items.size") == 0
+    expect dismissed(admin, three) == [true, true] and dismissed(admin, one) == [false, false]
+
+    move_clock(day * 8)
+    both_report(oak, four, detour)
+    expect admin.get("/review").int_at("items.size") == 0
+    move_clock(day)
+    expect admin.get("/review").int_at("items.size") == 0
+
+    both_report(oak, four, detour)
+    review = admin.get("/review")
+    expect review.int_at("items.size") == 1 and review.int_at("items.0.proposals.size") == 1
+    expect review.text_at("items.0.proposals.0.place.id") == four
+    expect review.json_at("items.0.proposals.0.proposed.advice") == detour
+    expect review.json_at("items.0.proposals.0.replaces.advice") == parking("front_curb")
+    expect not review.contains("last_day")
+  })
+}
+
+test "a note that's published ahead dismisses nothing, and nor does one that repeats it" {
+  with_oak_street(oak => {
+    Oak { admin, street, one, .. } = oak
+    detour = parking("side_street")
+    both_report(oak, one, detour)
+    _ = in_april(admin, street, detour, 2, 9)
+    move_clock(day)
+    _ = in_april(admin, one, detour, 2, 9)
+    expect dismissed(admin, one) == [false, false]
+  })
+}
+
+test "a tip that's sent as its temporary note is published is dismissed, whichever is first" {
+  with_oak_street(oak => {
+    Oak { admin, street, one, .. } = oak
+    _ = simulate(
+      only: [],
+      () => tasks.all(
+        () => both_report(oak, one, entrance("rear")),
+        () => in_april(admin, street, entrance("rear"), 1, 9),
+      ),
+    )
+    expect dismissed(admin, one) == [true, true]
+  })
+}
+
+test "whatever fails, an acknowledged note is kept, along with its dismissals" {
+  set_time_limit(5m)
+  with_oak_street(oak => {
+    Oak { admin, street, one, .. } = oak
+    both_report(oak, one, entrance("rear"))
+    reply = simulate(() => publish_for(admin, street, entrance("rear"), april(1), april(9)))
+    is_saved = not listed(admin).is_empty()
+    expect dismissed(admin, one) == [is_saved, is_saved]
+    if reply.end is :status(201) { expect is_saved }
+  })
+}
+
 test "case 6: a tip isn't an echo where the note doesn't apply, or the standing one agrees" {
   with_oak_street(oak => {
     Oak { admin, street, one, two, .. } = oak

@@ -282,6 +282,20 @@ pub fn Tips.retire(
   }
 }
 
+// Stops the tips for some advice, at or inside a place, from counting at all if `is_meant` picks
+// the place that they're about.
+pub fn Tips.dismiss_at_own_place(
+  edit self,
+  _by: Dispatcher,
+  place: Path,
+  advice: Advice,
+  is_meant: fn(Path) -> Bool,
+) {
+  for key in @keys_within(place, told => told == advice) {
+    if is_meant(key.0) { @dismiss_one(key, key.0.level()) }
+  }
+}
+
 fn Tips.keys_within(self, place: Path, is_meant: fn(Advice) -> Bool) -> List<TipKey> {
   claim every key in result { @is_picked(key, place, is_meant) }
   claim if walk_starts_at(place) {
