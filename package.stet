@@ -16,4 +16,5 @@ limits src/main.stet
   only src/sheet_routes, src/privacy may use src/sheet.of
   only src/tip_routes may use src/tips.Tips.own, src/tips.Tips.expiries
   only src/round_routes may use src/rounds.Rounds.too_old
+  only src/temporary_note_routes may use src/temporary_notes.TemporaryNotes.ended
   only src/state may use src/tips.Tips.count_from, src/notes.Notes.is_echo

@@ -142,7 +142,7 @@ pub State is saved_state.Stored {
     proved require notes_are_approved
 
     temporary_notes_are_approved = tx.keeps_rule(
-      "only a dispatcher changes a temporary note",
+      "only a dispatcher publishes a temporary note, or removes one that hasn't ended",
       notes.temporary.is_allowed_change(before.notes.temporary, tx),
     )
     proved require temporary_notes_are_approved

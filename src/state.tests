@@ -61,6 +61,14 @@ test "only a dispatcher changes a temporary note" {
   expect not allows(tx_of("ann", :driver), stored, State {})
 }
 
+test "only a dispatcher removes a temporary note before it has ended at the depot" {
+  stored = with_temporary_note()
+  midnight = time.parse("2027-04-02T00:00:00+09:00") else panic("a time")
+  expect not allows(saved_state.fake_tx("", midnight - 1ms), stored, State {})
+  expect allows(saved_state.fake_tx("", midnight), stored, State {})
+  expect not allows(saved_state.fake_tx("", midnight), State {}, stored)
+}
+
 test "nobody tips in another driver's name, or removes their tip before it expires" {
   var after = State {}
   after.tips.submit(tx_of("ann", :driver), building.path(), rear)

@@ -3,6 +3,7 @@ import format { Flat }
 import json { Json }
 import time { Date }
 import server/http { Request, Response, Staff }
+import server/rules
 import server/verbs { Verbs }
 import ./access
 import ./advice { Advice }
@@ -18,6 +19,14 @@ pub fn add_routes(edit router: http.Router<Text>) {
   router.read("GET /temporary-notes", list)
   router.write("POST /places/:id/temporary-notes", publish_note)
   router.write("DELETE /temporary-notes/:id", cancel)
+
+  // This only frees the space. Whether a note has ended is checked whenever it's read.
+  router.background(
+    () => loop {
+      remove_ended_notes()
+      if Timer.sleep(1m) is not :woke { break }
+    }
+  )
 }
 
 data TemporaryView is Json {
@@ -79,4 +88,17 @@ fn cancel(caller: Staff<Text>, request: Request, id: Str) -> Response {
 
     http.empty(204)
   })
+}
+
+// Like old rounds, these go by the depot's zone, which an index for `jobs.when_due` can't know.
+fn remove_ended_notes() {
+  keys = database.state().notes.temporary.ended(depot.today().date)
+  for batch in keys.chunks(100) {
+    database.change(rules.no_caller(), (state, tx) => {
+      tx.allow_when_full()
+      for key in batch {
+        state.notes.temporary.remove_if_ended(key, depot.date_at(tx.now))
+      }
+    })
+  }
 }

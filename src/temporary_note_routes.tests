@@ -1,6 +1,9 @@
 // The cases are the ticket's, which all begin as `with_oak_street` does.
 import tasks
-import server/scenarios { Reply, TestClient, day, kill, move_clock, start }
+import server/scenarios {
+  Reply, TestClient, becomes_true, count_files_containing, day, kill, move_clock, start,
+  stored_rows, wait,
+}
 import ./note_routes { NotesView }
 import ./sheet_routes { SheetView }
 import ./scenes {
@@ -243,6 +246,8 @@ test "case 2: a temporary code is only for its days, and for that day's driver" 
       expect listed(admin).is_empty() == (today == 4)
       move_clock(if today == 1 { 5m } else { day })
     }
+
+    expect becomes_true(2m, () => stored_rows("notes.temporary.rows").is_empty())
   })
 }
 
@@ -402,6 +407,42 @@ test "case 6: a tip isn't an echo where the note doesn't apply, or the standing 
       and review.text_at("items.0.proposals.0.place.id") == two
     expect review.json_at("items.0.proposals.0.proposed.advice") == parking("side_street")
     expect dismissed(admin, one) == [false, false]
+  })
+}
+
+test "a note is deleted after the depot's midnight, and erased from the files within a day" {
+  set_time_limit(120s)
+  with_oak_street((Oak { admin, one, .. }) => {
+    _ = in_april(admin, one, entry("Code 3333"), 2, 3)
+    kept = stored_rows("notes.temporary.rows")
+    _ = in_april(admin, one, entry("Code 2222"), 1, 1)
+    move_clock(5h + 55m)
+    wait(2m)
+    expect stored_rows("notes.temporary.rows").size == 2 and count_files_containing("Code 2222") > 0
+
+    wait(5m)
+    expect stored_rows("notes.temporary.rows") == kept
+    wait(23h)
+    expect count_files_containing("Code 2222") == 0
+  })
+}
+
+test "all the notes that ended while the service was down are deleted" {
+  with_oak_street((Oak { admin, street, one, two, .. }) => {
+    _ = in_april(admin, street, entry("Code 3333"), 1, 30)
+    kept = stored_rows("notes.temporary.rows")
+
+    // These take more than one change to remove.
+    for place in [one, two] {
+      for advice in [entrance("rear"), entry("Code 2222")] {
+        for n in 1..=29 { _ = in_april(admin, place, advice, n, n) }
+      }
+    }
+
+    kill()
+    move_clock(day * 29)
+    restart()
+    expect becomes_true(5s, () => stored_rows("notes.temporary.rows") == kept)
   })
 }
 

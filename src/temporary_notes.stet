@@ -5,6 +5,7 @@ import server/saved_state { Tx }
 import server/store
 import ./access { Dispatcher }
 import ./advice { Advice, Topic }
+import ./depot
 import ./notes { Note }
 import ./paging { Page, Wanted }
 import ./paths { Path }
@@ -37,12 +38,17 @@ fn Row.with_key(self, key: TemporaryKey) -> TemporaryNote {
   TemporaryNote { id: @id, place: key.0, period, note: @note }
 }
 
-data TemporaryIndexes { id: store.Index<Text>, start: store.Index<(Date, Text)> }
+data TemporaryIndexes {
+  id: store.Index<Text>,
+  start: store.Index<(Date, Text)>,
+  end: store.Index<Date>,
+}
 
 TemporaryIndexes is store.Indexes<TemporaryKey, Row> {
-  fn add_keys(edit self, _key: TemporaryKey, row: Row) {
+  fn add_keys(edit self, key: TemporaryKey, row: Row) {
     @id.add_unique(row.id)
     @start.add((row.first_day, row.id))  // Ids sort in the order that they were made.
+    @end.add(key.2)
   }
 }
 
@@ -117,6 +123,16 @@ pub fn TemporaryNotes.list(
   }))
 }
 
+pub fn TemporaryNotes.ended(self, today: Date) -> List<TemporaryKey> {
+  @rows.all_by(it => it.end).before(today).keys()
+}
+
+pub fn TemporaryNotes.remove_if_ended(edit self, key: TemporaryKey, today: Date) {
+  if has_ended(key.2, today) { @rows.remove(key) }
+}
+
 pub fn TemporaryNotes.is_allowed_change(self, before: TemporaryNotes, tx: Tx) -> Bool {
-  @rows.all_changes(before.rows, (_, _, _) => access.is_dispatcher(tx.role))
+  @rows.all_changes(before.rows, (key, _, now) => {
+    access.is_dispatcher(tx.role) or (now is none and has_ended(key.2, depot.date_at(tx.now)))
+  })
 }
