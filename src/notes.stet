@@ -27,7 +27,7 @@ pub data PlacedNote { place: Path, note: Note, last_day: Date? = none }
 pub spec fn Notes.own(self, place: Path, topic: Topic) -> Note? { @rows.row((place, topic.name)) }
 
 pub spec fn Notes.differs_only_at(self, was: Notes, place: Path, topic: Topic) -> Bool {
-  @rows.differs_only_at(was.rows, (place, topic.name))
+  @rows.differs_only_at(was.rows, (place, topic.name)) and identical(@temporary, was.temporary)
 }
 
 // Whether each note is stored under the topic that it's about. `State.rules` keeps this true.
@@ -40,7 +40,10 @@ pub spec fn Notes.is_filed_by_topic(self) -> Bool {
 // Whether `found` is the nearest standing note at or around the place, or is none because there's
 // no such note.
 pub spec fn Notes.is_nearest(self, found: PlacedNote?, place: Path, topic: Topic) -> Bool {
-  if found is some(it) and not (it.place.covers(place) and @own(it.place, topic) == some(it.note)) {
+  if found is some(it)
+      and not (it.place.covers(place)
+        and @own(it.place, topic) == some(it.note)
+        and it.last_day is none) {
     return false
   }
 
@@ -57,7 +60,9 @@ fn Notes.nearest(self, place: Path, topic: Topic) -> PlacedNote? {
 
   // The result was published at the place or around it, and never next door.
   claim if result is some(found) {
-    found.place.covers(place) and @own(found.place, topic) == some(found.note)
+    found.place.covers(place)
+      and @own(found.place, topic) == some(found.note)
+      and found.last_day is none
   }
 
   // No note around the place is missed, or is nearer than the result.
@@ -115,6 +120,18 @@ fn Notes.nearest_on(self, place: Path, topic: Topic, date: Date, today: Date) ->
   // A door's own exception, standing or temporary, beats anything that it would inherit.
   claim if @own_on(place, topic, date, today) is some(own) { result == some(own) }
   claim @is_nearest_on(result, place, topic, date, today)
+
+  // Temporary advice is never given for a day outside its dates, or once it has ended.
+  claim if result is some(found) {
+    match found.last_day {
+      none => @own(found.place, topic) == some(found.note)
+      some(last_day) => @temporary.stored((found.place, topic.name, last_day)) is some(it)
+        and it.note == found.note
+        and it.period.first_day <= date <= last_day
+        and today <= last_day
+    }
+  }
+
   decreases Int(place.level())
 
   if @temporary.own(place, topic, date, today) is some(found) {
@@ -164,6 +181,10 @@ pub fn Notes.is_echo(self, advice: Advice, place: Path, today: Date) -> Bool {
 
 pub spec fn Notes.advice_at(self, place: Path, topic: Topic) -> Advice? {
   @nearest(place, topic)?.note.advice
+}
+
+pub spec fn Notes.advice_on(self, place: Path, topic: Topic, today: Date) -> Advice? {
+  @nearest_on(place, topic, today, today)?.note.advice
 }
 
 pub spec fn Notes.applies(self, advice: Advice, place: Path, date: Date, today: Date) -> Bool {

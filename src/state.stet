@@ -6,10 +6,10 @@ import server/store
 import ./access { Dispatcher }
 import ./advice { Advice, Topic }
 import ./notes { Notes }
-import ./paths { Path }
+import ./paths { Level, Path }
 import ./places { Places }
 import ./rounds { Rounds }
-import ./temporary_notes { TemporaryNote }
+import ./temporary_notes { TemporaryNote, walks_start_right }
 import ./tips { TipKey, Tips, max_tips_per_driver, walk_starts_at }
 
 pub type State {
@@ -23,6 +23,15 @@ pub State is store.Tables
 
 // An echo of a temporary note is saved as dismissed, so that a detour isn't proposed for good.
 pub fn State.submit_tip(edit self, tx: Tx, place: Path, advice: Advice, today: Date) {
+  // The tip is saved, and counts at its place and further out unless it's an echo.
+  spec key = (place, advice.topic().name, tx.user_id)
+  claim @tips.advice_in(key) == some(advice)
+  claim every level: Level {
+    if Int(level) <= Int(place.level()) {
+      @tips.counts(key, level) == not @notes.is_echo(advice, place, today)
+    }
+  }
+
   is_echo = @notes.is_echo(advice, place, today)
   @tips.submit(tx, place, advice, if is_echo { place.level() } else { none })
 }
@@ -111,6 +120,40 @@ fn State.retire(edit self, by: Dispatcher, place: Path, topic: Topic, advice: Ad
 
 // Fails if the note's days are refused. Otherwise it dismisses the tips that it makes echoes.
 pub fn State.publish_temporary(edit self, by: Dispatcher, new: TemporaryNote, today: Date) {
+  // No standing note is touched.
+  claim every place: Path {
+    every topic: Topic { @notes.own(place, topic) == (old @notes).own(place, topic) }
+  }
+
+  // If it starts today, just the tips for its advice that it makes echoes stop counting. Otherwise
+  // none does, and either way none starts to.
+  claim if walk_starts_at(new.place) {
+    every key: TipKey {
+      every at: Path {
+        if at.covers(key.0) {
+          is_made_echo = succeeds
+            and new.period.first_day == today
+            and new.place.covers(key.0)
+            and (old @tips).advice_in(key) == some(new.note.advice)
+            and @notes.is_echo(new.note.advice, key.0, today)
+            and not (old @notes).is_echo(new.note.advice, key.0, today)
+          @tips.counts(key, at.level())
+            == ((old @tips).counts(key, at.level()) and not is_made_echo)
+        }
+      }
+    }
+  }
+
+  // No tip is lost unless today's advice at its place has changed.
+  claim if walk_starts_at(new.place) {
+    topic = new.note.advice.topic()
+    every key: TipKey {
+      if @notes.advice_on(key.0, topic, today) == (old @notes).advice_on(key.0, topic, today) {
+        @tips.counts(key, key.0.level()) == (old @tips).counts(key, key.0.level())
+      }
+    }
+  }
+
   before = copy @notes
   @notes.temporary.publish(by, new, today)
   if new.period.first_day != today { return }
@@ -121,6 +164,8 @@ pub fn State.publish_temporary(edit self, by: Dispatcher, new: TemporaryNote, to
 }
 
 pub proof fn new_notes_are_filed_by_topic() { claim State {}.notes.is_filed_by_topic() }
+
+pub proof fn new_notes_have_no_overlaps() { claim State {}.notes.temporary.has_no_overlaps() }
 
 pub const database = saved_state.Database<State>.new()
 
@@ -164,10 +209,13 @@ pub State is saved_state.Stored {
       message: "You have too many tips.",
     )
 
-    // A note under the wrong topic would hide that topic's real one. This is proved, and never
-    // runs.
+    // A note under the wrong topic would hide that topic's real one, and so could a temporary note
+    // that overlaps another. These are proved, and never run.
     if not tx.skips_proof {
       proved require if before.notes.is_filed_by_topic() { notes.is_filed_by_topic() }
+      proved require if walks_start_right() and before.notes.temporary.has_no_overlaps() {
+        notes.temporary.has_no_overlaps()
+      }
     }
   }
 }

@@ -15,7 +15,9 @@ const max_days_ahead = 365
 // Both days are included.
 pub data Period { first_day: Date, last_day: Date }
 
-pub fn Period.overlaps(self, other: Period) -> Bool {
+pub spec fn Period.includes(self, date: Date) -> Bool { @first_day <= date <= @last_day }
+
+fn Period.overlaps(self, other: Period) -> Bool {
   @first_day <= other.last_day and other.first_day <= @last_day
 }
 
@@ -41,14 +43,14 @@ fn Row.with_key(self, key: TemporaryKey) -> TemporaryNote {
 data TemporaryIndexes {
   id: store.Index<Text>,
   start: store.Index<(Date, Text)>,
-  end: store.Index<Date>,
+  end: store.Index<Int>,
 }
 
 TemporaryIndexes is store.Indexes<TemporaryKey, Row> {
   fn add_keys(edit self, key: TemporaryKey, row: Row) {
     @id.add_unique(row.id)
     @start.add((row.first_day, row.id))  // Ids sort in the order that they were made.
-    @end.add(key.2)
+    @end.add(key.2.day_number())
   }
 }
 
@@ -66,8 +68,46 @@ pub spec fn TemporaryNotes.is_filed_by_topic(self) -> Bool {
   }
 }
 
+pub spec fn TemporaryNotes.stored(self, key: TemporaryKey) -> TemporaryNote? {
+  (try @rows.row(key)).with_key(key)
+}
+
+// Whether each note has a day, and no two at one place and topic share one.
+pub spec fn TemporaryNotes.has_no_overlaps(self) -> Bool {
+  every key: TemporaryKey {
+    if @rows.row(key) is some(row) {
+      row.first_day <= key.2 and every earlier: Date {
+        if earlier < key.2 and @rows.row((key.0, key.1, earlier)) is not none {
+          earlier < row.first_day
+        }
+      }
+    }
+  }
+}
+
+// Whether `from(start)` always skips just the keys before it. Like `tips.walk_starts_at`, this is
+// the store's promise, which the prover can't show of our keys. So it's a condition, and is tested.
+pub spec fn walks_start_right() -> Bool {
+  every start: TemporaryKey {
+    prefix: store.Prefix<TemporaryKey> = start
+    every key: TemporaryKey { prefix.follows(key) == (key < start) }
+  }
+}
+
 // The first of a place's own notes on a topic that shares a day with the period.
 fn TemporaryNotes.during(self, place: Path, topic: Topic, period: Period) -> TemporaryNote? {
+  claim if result is some(found) {
+    @stored((place, topic.name, found.period.last_day)) == result and found.period.overlaps(period)
+  }
+
+  claim if walks_start_right() and @has_no_overlaps() {
+    every last_day: Date {
+      if @stored((place, topic.name, last_day)) is some(it) and it.period.overlaps(period) {
+        result is some(found) and found.period.last_day <= last_day
+      }
+    }
+  }
+
   row = try @rows.all().from((place, topic.name, period.first_day)).next()
   key = row.key()
   if key.0 != place or key.1 != topic.name { return none }
@@ -84,12 +124,48 @@ pub fn TemporaryNotes.own(
   date: Date,
   today: Date,
 ) -> TemporaryNote? {
+  claim if result is some(found) {
+    @stored((place, topic.name, found.period.last_day)) == result
+      and found.period.includes(date)
+      and today <= found.period.last_day
+  }
+
+  // No note for that date is missed.
+  claim if walks_start_right() and @has_no_overlaps() {
+    every last_day: Date {
+      if @stored((place, topic.name, last_day)) is some(it)
+          and it.period.includes(date)
+          and today <= last_day {
+        result == some(it)
+      }
+    }
+  }
+
   found = try @during(place, topic, Period { first_day: date, last_day: date })
   if has_ended(found.period.last_day, today) { none } else { found }
 }
 
 // Fails with 400 `bad_period` or 409 `overlap`.
 pub fn TemporaryNotes.publish(edit self, _by: Dispatcher, new: TemporaryNote, today: Date) {
+  spec key = (new.place, new.note.advice.topic().name, new.period.last_day)
+  claim if succeeds { @stored(key) == some(new) and (old self).stored(key) is none }
+  claim @rows.differs_only_at(old @rows, key)
+  claim if fails { identical(self, old self) }
+
+  // It's refused just when its days are out of range, or another note there has one of them.
+  claim if walks_start_right() and (old self).has_no_overlaps() {
+    Period { first_day, last_day } = new.period
+    is_in_range =
+      today <= first_day <= last_day and last_day.day_number() <= today.day_number() + 365
+    @has_no_overlaps()
+      and succeeds
+        == (is_in_range and every other_last: Date {
+          if (old self).stored((key.0, key.1, other_last)) is some(other) {
+            other_last < first_day or last_day < other.period.first_day
+          }
+        })
+  }
+
   error.check(
     new.period.may_be_published(today),
     "the days must be in order, from today on, and within 365 days of today",
@@ -104,6 +180,11 @@ pub fn TemporaryNotes.publish(edit self, _by: Dispatcher, new: TemporaryNote, to
 
 // Returns false if there's no such note, or it has ended.
 pub fn TemporaryNotes.cancel(edit self, _by: Dispatcher, id: Str, today: Date) -> Bool {
+  claim every key: TemporaryKey {
+    is_meant = (old @rows).row(key) is some(row) and row.id == id and today <= key.2
+    @rows.row(key) == if is_meant { none } else { (old @rows).row(key) }
+  }
+
   (key, _) = @rows.find(it => it.id, id) else return false
   if has_ended(key.2, today) { return false }
   @rows.remove(key)
@@ -124,10 +205,17 @@ pub fn TemporaryNotes.list(
 }
 
 pub fn TemporaryNotes.ended(self, today: Date) -> List<TemporaryKey> {
-  @rows.all_by(it => it.end).before(today).keys()
+  claim every key: TemporaryKey {
+    result.has(key) == (@rows.row(key) is not none and key.2 < today)
+  }
+
+  @rows.all_by(it => it.end).before(today.day_number()).keys()
 }
 
 pub fn TemporaryNotes.remove_if_ended(edit self, key: TemporaryKey, today: Date) {
+  claim @rows.row(key) == if key.2 < today { none } else { (old @rows).row(key) }
+  claim @rows.differs_only_at(old @rows, key)
+
   if has_ended(key.2, today) { @rows.remove(key) }
 }
 

@@ -80,6 +80,11 @@ fn Tip.as_own(self, place: Path) -> OwnTip {
   OwnTip { place, topic: @advice.topic(), advice, reported_at: @reported_at }
 }
 
+// Otherwise a driver could find a temporary code by seeing which guess is taken for an echo.
+pub proof fn dismissals_are_hidden(tip: Tip, place: Path, level: Level?) {
+  claim Tip { ..tip, dismissed_for: level }.as_own(place) == tip.as_own(place)
+}
+
 pub fn Tips.own(self, caller: SignedIn<Text>, wanted: Wanted) -> Page<OwnTip> {
   claim every tip in result.items { tip.advice is not some(:entry(_)) }
 
@@ -291,7 +296,30 @@ pub fn Tips.dismiss_at_own_place(
   advice: Advice,
   is_meant: fn(Path) -> Bool,
 ) {
-  for key in @keys_within(place, told => told == advice) {
+  claim @says_the_same_as(old self)
+
+  // Those tips stop counting, and nothing else changes.
+  claim if walk_starts_at(place) {
+    every key: TipKey {
+      every level: Level {
+        is_dismissed = (old self).is_picked(key, place, told => told == advice)
+          and is_meant(key.0)
+          and Int(level) <= Int(key.0.level())
+        @counts(key, level) == ((old self).counts(key, level) and not is_dismissed)
+      }
+    }
+  }
+
+  keys = @keys_within(place, told => told == advice)
+  for done, key in keys {
+    invariant every other: TipKey {
+      every level: Level {
+        is_dismissed =
+          keys[..done].has(other) and is_meant(other.0) and Int(level) <= Int(other.0.level())
+        @counts(other, level) == ((old self).counts(other, level) and not is_dismissed)
+      }
+    }
+
     if is_meant(key.0) { @dismiss_one(key, key.0.level()) }
   }
 }
