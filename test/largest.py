@@ -23,6 +23,10 @@ def entry(text):
     return {"topic": "entry", "instructions": longest(text, 1000)}
 
 
+def date_in(days):
+    return time.strftime("%F", time.gmtime(time.time() + days * 86400))
+
+
 def timed(client, method, path, *rest):
     began = time.monotonic()
     reply = client(method, path, *rest)
@@ -61,11 +65,35 @@ with Server() as server, ThreadPoolExecutor(8) as pool:
     assert timed(admin, "GET", "/review")["items"] == []
 
     # The stops are assigned for tomorrow too, in case this runs over midnight.
-    for ahead in (0, 86400):
-        date = time.strftime("%F", time.gmtime(time.time() + ahead))
-        timed(admin, "PUT", f"/members/{ann_id}/rounds/{date}", {"stops": doors})
+    for ahead in (0, 1):
+        timed(admin, "PUT", f"/members/{ann_id}/rounds/{date_in(ahead)}", {"stops": doors})
     assert len(timed(ann, "GET", "/sheets/today")["notes"]) == 2 + DOORS
 
     assert len(timed(ann, "GET", "/tips?limit=200")["items"]) == 200
     timed(admin, "POST", f"/places/{tower}/dismissals", DESK, 204)
     timed(admin, "DELETE", f"/places/{tower}/notes/front_desk", None, 204)
+
+    # A note for today has to be asked for and saved on the same date.
+    until_midnight = -time.time() % 86400
+    if until_midnight < 20:
+        time.sleep(until_midnight + 1)
+
+    def for_one_day(place, advice, ahead):
+        body = {"advice": advice, "first_day": date_in(ahead), "last_day": date_in(ahead)}
+        return "POST", f"/places/{place}/temporary-notes", body, 201
+
+    # The tower has temporary hours for every day that's allowed, and a code for today. Today's hours
+    # make echoes of a fresh tip at each door.
+    list(pool.map(lambda door: bo("POST", f"/places/{door}/tips", DESK, 204), doors))
+    timed(admin, *for_one_day(tower, DESK, 0))
+    tips = admin("GET", f"/places/{doors[1]}/tips")["items"]
+    assert {tip["is_dismissed"] for tip in tips if tip["advice"]["topic"] == "front_desk"} == {True}
+    code = timed(admin, *for_one_day(tower, entry("today"), 0))
+    assert len(code["exceptions"]) == DOORS
+    list(pool.map(lambda n: admin(*for_one_day(tower, DESK, n)), range(1, 366)))
+
+    # The doors behind `stairs` keep its hours, and every door keeps its code.
+    stops = timed(ann, "GET", "/sheets/today")["stops"]
+    assert sum(len(stop["temporary"]) for stop in stops) == DOORS - DOORS // 10
+    assert len(timed(admin, "GET", "/temporary-notes?limit=200")["items"]) == 200
+    timed(admin, "DELETE", f"/temporary-notes/{code['id']}", None, 204)
