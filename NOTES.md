@@ -123,3 +123,5 @@ Limits
 - A building is reviewed whole, and a decision is one change. With the longest texts, that has room
   for about 10,000 doors with four tips each. Far past that, those requests fail and save nothing,
   and the review's pages can't get past that building.
+- Publishing a temporary note is one change too, even for a street. With the longest texts, it has
+  room to dismiss about 30,000 tips.

@@ -3,7 +3,8 @@
 An HTTP service that turns parcel drivers' private tips into approved delivery notes. It weighs
 recent tips from different drivers, points out contradictions, and proposes one note for a building
 when several of its doors agree. A dispatcher publishes the notes, and each driver gets a sheet of
-the advice for the day's stops. NOTES.md has the exact rules.
+the advice for the day's stops. A note is *standing*, or else *temporary*: for certain days, as during
+roadworks. NOTES.md has the exact rules.
 
 ## Running it
 
@@ -49,25 +50,31 @@ Tips, notes and dismissals all have a piece of *advice* as their body:
 
 The other spots are `front_curb`, `opposite_curb`, `side_street`, `driveway`, `car_park` and
 `garage`. Only `entry` is private. Lists take `?limit=` and `?from=`, which is the last page's `next`.
-A write may carry an `Idempotency-Key`.
+A write may carry an `Idempotency-Key`. A temporary note's body also has its days, which are both
+included:
+
+    {"advice": {"topic": "parking", "spot": "side_street"},
+     "first_day": "2027-04-05", "last_day": "2027-04-09"}
 
 | For every member | |
 |-|-|
 | `POST /login`, `POST /logout` | Log in with `name` and `password`, for a bearer `token` |
 | `PUT /password` | Change yours, with `password` and `new_password` |
 | `GET /streets`, `GET /places/:id/places` | Browse the places |
-| `GET /places/:id/notes` | The notes that apply there. Drivers get no entry instructions here |
+| `GET /places/:id/notes` | The notes that apply there today, with `last_day` on a temporary one. Drivers get no entry instructions here |
 | `POST /places/:id/tips` | Send a tip, which replaces your last one on that place and topic |
 | `GET /tips`, `DELETE /places/:id/tips/:topic` | List your own tips, or take one back |
-| `GET /sheets/today`, `GET /sheets/:date` | Your stops, and each piece of advice with the numbers of its stops |
+| `GET /sheets/today`, `GET /sheets/:date` | Your stops, and each piece of advice for that date with the numbers of its stops. A stop's `temporary` has the `topic` and `last_day` of each temporary note that applies there |
 
 | For dispatchers | |
 |-|-|
 | `POST /places` | Add or find a `street`, with an optional `building`, `entrance` and `apartment` |
 | `GET /review` | Proposals and contradictions, by building or street |
 | `GET /places/:id/tips` | The tips about one place, and who sent them |
-| `POST /places/:id/notes` | Publish advice. The reply lists the exceptions that still override it |
-| `DELETE /places/:id/notes/:topic` | Withdraw a note |
+| `POST /places/:id/notes` | Publish a standing note. The reply lists the standing exceptions that still override it |
+| `DELETE /places/:id/notes/:topic` | Withdraw a standing note |
+| `POST /places/:id/temporary-notes` | Publish advice for certain days, up to 365 days ahead. The reply has its `id`, and the same exceptions |
+| `GET /temporary-notes`, `DELETE /temporary-notes/:id` | List those that haven't ended, or cancel one |
 | `POST /places/:id/dismissals` | Turn down a proposal, or one side of a contradiction |
 | `PUT`, `GET /members/:id/rounds/:date` | Set or read a driver's `stops`, as place ids in order. A round is kept until 90 days after its date |
 | `POST`, `GET /members` | Add a member with `name`, `password` and `role`, or list them |
@@ -81,23 +88,39 @@ The proofs are about calls that return, and take the store and the server librar
 ### Proved
 
 Notes and sheets
-- A place's own note on a topic wins there. Otherwise the nearest note around it does, and never a
-  neighbor's. Looking up a place finds just those notes, less the entry instructions for a driver.
-- Publishing or withdrawing a note leaves every other note as it was.
-- A sheet lists with each stop's number exactly the advice that applies there, less the entry
-  instructions on other days, and no advice twice. The stops are the caller's for that date, or
-  none if it's 90 days ago or more.
+- For a date and a topic, a place's own note wins there, and its temporary one if it has both.
+  Otherwise the nearest note around it does, and never a neighbor's. Looking up a place finds just
+  those notes for today, less the entry instructions for a driver. No temporary note is missed (†).
+- Publishing or withdrawing a standing note leaves every other note as it was.
+- A sheet lists with each stop's number exactly the advice that applies there on its date, less the
+  entry instructions on other days, and no advice twice. Each stop is marked with just the temporary
+  notes among those. The stops are the caller's for that date, or none if it's 90 days ago or more.
+
+Temporary notes
+- A sheet or a lookup never gives one for a day outside its dates, or once its last day is past.
+- Publishing one changes no standing note, and no other temporary one. It's refused just when its
+  days are out of range, or it shares one with another at that place and topic (†).
+- Cancelling removes the one with that id, unless it has ended, and no other.
+- A tip counts for its place when it's sent, unless it's an echo: it says the same as the temporary
+  note that applies there today, and the standing advice doesn't.
+- Publishing one that starts today dismisses just the tips for its advice that it makes echoes, whose
+  places' advice has changed. One that starts later dismisses none, and neither brings any back (†).
+- Nothing but a dispatcher's change removes one before it has ended in the depot's zone. This is
+  checked at every change too.
+- The search for ended ones finds all of them and no others. That the service runs it by itself, at
+  startup and every minute, and deletes what it finds, is only tested.
 
 Entry instructions and tips
-- A sheet has entry instructions only for today, and only for the caller's own stops. "Today" is the
-  date in the depot's zone at a time that the same request read off the clock.
-- Nothing in a driver's sheet, for any date, depends on any tip, or on an entry note that isn't at
-  or around one of their stops today. Nothing in their lookup of a place, or its refusal, depends on
-  any tip or entry note.
+- A sheet has entry instructions only if it's today's, and only those that apply today at the
+  caller's own stops. "Today" is the date in the depot's zone at a time that the same request read
+  off the clock.
+- Nothing in a driver's sheet, for any date, depends on any tip, or on an entry note that isn't for
+  today at or around one of their stops today. Nothing in their lookup of a place, or its refusal,
+  depends on any tip or entry note. That one temporary note never hides another rests on (†).
 - Each item in a driver's list of tips comes from a tip of their own, and has no entry instructions.
-  That the list has all of their tips is only tested.
+  It doesn't show whether the tip was dismissed. That the list has all of their tips is only tested.
 
-The review
+The review, in which a note is always a standing one
 - Every proposal has two drivers or more. Each has a stored tip that says just that, about that
   place or a door in it, in that building, under 90 days old and not dismissed for that place.
 - A tip weighs 3, 2 or 1 by its age, and a driver adds to the weight of some advice once, at their
@@ -147,7 +170,10 @@ that need none.
   give nothing away. Each route is tried in two worlds that differ in an entry note or a tip. How
   long a reply takes isn't checked at all.
 - That the review lists exactly what NOTES.md says, against a plain model. That covers the rule
-  about one entrance, and leaving out repeats.
+  about one entrance, leaving out repeats, and that a temporary note dismisses nothing when it
+  starts, ends or is cancelled.
+- The list of temporary notes, the order of a stop's marks, which refusal comes first, and that
+  publishing, cancelling and sending a tip go by today's date.
 - That the review's pages reach every building, and the names, weights and addresses in replies.
 - That a write is applied to the place, driver and date that it names, and that each route sends the
   reply that was worked out for it, as JSON.
@@ -156,7 +182,8 @@ that need none.
 - Which spellings count as the same, and reading `TIME_ZONE`.
 - Accounts and roles, and that signing in finds the right member.
 - That acknowledged changes survive races, crashes, power cuts and full disks.
-- A building of 1,000 doors, and a round of 1,000 stops, with the longest texts allowed.
+- A building of 1,000 doors, a round of 1,000 stops and a year of one-day notes, with the longest
+  texts allowed.
 
 ### Checked at run time
 The limits on sizes, and a driver's quota of tips.
