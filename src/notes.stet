@@ -233,11 +233,13 @@ pub fn Notes.warnings(self, round: Round, at: Int) -> List<Warning> {
         and (round.is_today() or it.topic != :entry))
   }
 
-  Topic.all.filter_map(topic => {
-    if topic == :entry and not round.is_today() { return none }
-    found = try @nearest_on(round.stops[at], topic, round.date, round.today)
-    Warning { topic, last_day: try found.last_day }
-  })
+  Topic.all.filter_map(topic => @warning(round, round.stops[at], topic))
+}
+
+fn Notes.warning(self, round: Round, stop: Path, topic: Topic) -> Warning? {
+  if topic == :entry and not round.is_today() { return none }
+  found = try @nearest_on(stop, topic, round.date, round.today)
+  Warning { topic, last_day: try found.last_day }
 }
 
 // What a stop gets depends only on the notes for the round's date at it and around it, and on the
@@ -261,6 +263,11 @@ pub proof fn stop_ignores_other_notes(one: Notes, other: Notes, round: Round, at
       one.nearest_on(round.stops[at], topic, round.date, round.today)
         == other.nearest_on(round.stops[at], topic, round.date, round.today)
     }
+  }
+
+  // Without this, the claim about warnings takes a long search.
+  prove every topic: Topic {
+    one.warning(round, round.stops[at], topic) == other.warning(round, round.stops[at], topic)
   }
 }
 

@@ -195,6 +195,7 @@ fn by_topic(
       is_real_contradiction(evidence, reports, notes, dispatcher)
     }
 
+    // `--prune` takes out this step and the next, but the proof has failed without them.
     prove alike == on_topic(reports, topic)
     found = review.of(
       alike,
