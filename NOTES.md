@@ -1,12 +1,12 @@
 # Notes
 
 ## Open questions
-- Should publishing a temporary note dismiss a tip that was an echo already? That happens when a
-  street's note was published ahead and has since started, and a building then gets one that says the
-  same. For now it doesn't: the new note didn't make the tip an echo, and the advice at its place
-  hasn't changed (rule 8).
-- Should a note that's published ahead dismiss its echoes when it starts? The ticket says no, so
-  tips for a detour that were sent before its first day can still be proposed for good.
+- Should a driver's entry tip have `note_says` when its place isn't one of their stops today? The
+  ticket makes no exception, but any driver could then guess at any door's code until their tip said
+  `same`, or watch for the day that it changes. Rule 2 forbids that, so for now it's left out there.
+- Should it also be left out at today's stop while a temporary code applies there? For now it isn't,
+  since the ticket says that temporary notes play no part, and rule 2 allows it. So that driver can
+  check a guess at the standing code, though their sheet has only the temporary one.
 
 ## Rules that must always hold
 1. A door's own exception, standing or temporary, always beats advice from its entrance, building or
@@ -26,6 +26,9 @@
 9. No round is deleted for its age before it's 90 days old.
 10. A door with a standing exception has no say in lifting to the place that it's an exception to.
 11. Temporary advice is never given for a day outside its dates, and never changes a standing note.
+12. A tip is never marked `same` unless the standing advice at its place agrees with it, nor
+    `different` unless it disagrees.
+13. Reading a list of tips changes no tip and no note.
 
 ## Other rules
 Places and advice
@@ -41,6 +44,13 @@ Places and advice
 - Any member, even a dispatcher, may tip about any place, assigned to them or not.
 - Dispatchers see every tip, and who sent it.
 - Drivers can't read back the entry instructions in their own tips.
+
+A member's own tips
+- Each has `note_says`, which is `same` if it agrees with the standing note that applies at its place
+  as the list is read, and `different` if it doesn't. It's left out if no standing note applies.
+- Temporary notes play no part in that. Nor do dismissals, or whose tips led to the note.
+- A driver's entry tip has it only while its own place is one of their stops today (rule 2). A stop
+  inside that place or around it isn't enough. A dispatcher's has it anywhere.
 
 Temporary notes
 - A note is *standing* unless it's published for certain days. Both its first and its last day are
@@ -60,7 +70,10 @@ Temporary notes
 - A tip that's an echo when it's sent replaces the driver's last one, but is saved as dismissed for
   its own place, and so further out. The driver can't tell.
 - Publishing a temporary note that starts today dismisses, in the same way, the tips that are echoes
-  afterward and weren't before. Temporary notes dismiss nothing else, and bring no tip back.
+  afterward and weren't before. So a nearer note that repeats the advice doesn't dismiss a tip that
+  was an echo already.
+- Temporary notes dismiss nothing else, and bring no tip back. One that's published ahead dismisses
+  nothing when it starts, since earlier tips were about ordinary days.
 - The review, and publishing or withdrawing a standing note, go by standing notes alone. So under
   Weighing and Deciding, a note is a standing one.
 
