@@ -179,6 +179,18 @@ pub fn Notes.is_echo(self, advice: Advice, place: Path, today: Date) -> Bool {
     and @nearest(place, advice.topic())?.note.advice != some(advice)
 }
 
+// How a tip compares with the standing note that applies at its place.
+pub type NoteSays = same | different
+pub NoteSays is Json
+
+// Is none if there's nothing to tell. That includes entry instructions, since the answer would
+// confirm a guessed code.
+pub fn Notes.says(self, advice: Advice, place: Path) -> NoteSays? {
+  if advice.is_private() { return none }
+  standing = try @nearest(place, advice.topic())
+  if standing.note.advice == advice { :same } else { :different }
+}
+
 pub spec fn Notes.advice_at(self, place: Path, topic: Topic) -> Advice? {
   @nearest(place, topic)?.note.advice
 }

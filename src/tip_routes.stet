@@ -5,6 +5,7 @@ import server/jobs
 import server/verbs { Verbs }
 import ./advice { Advice, Topic }
 import ./depot
+import ./notes { NoteSays }
 import ./paging { Page, Wanted }
 import ./places { PlaceView }
 import ./state { database }
@@ -24,16 +25,23 @@ pub fn add_routes(edit router: http.Router<Text>) {
   )
 }
 
-data TipView is Json { place: PlaceView, topic: Topic, advice: Advice?, reported_at: Moment }
+data TipView is Json {
+  place: PlaceView,
+  topic: Topic,
+  advice: Advice?,
+  reported_at: Moment,
+  note_says: NoteSays?,
+}
 
 fn list(caller: SignedIn<Text>, request: Request, wanted: Wanted) -> Page<TipView> {
   database.read(request, state => {
-    page = state.tips.own(caller, wanted)
+    page = state.tips.own(caller, wanted, (advice, place) => state.notes.says(advice, place))
     items = page.items.map(tip => TipView {
       place: state.places.view(tip.place),
       topic: tip.topic,
       advice: tip.advice,
       reported_at: tip.reported_at,
+      note_says: tip.note_says,
     })
 
     Page { items, next: page.next }

@@ -1,5 +1,10 @@
-import server/scenarios { becomes_true, consistently, day, move_clock }
-import ./scenes { add_place, entrance, entry, hire, logged_in, tip, with_server }
+import server/scenarios {
+  TestClient, becomes_true, consistently, day, kill, move_clock, start, stored_rows,
+}
+import ./scenes {
+  Person, add_place, entrance, entry, hire, logged_in, parking, publish, publish_for, tip,
+  with_server,
+}
 
 with scenarios
 
@@ -51,5 +56,149 @@ test "an entry tip isn't read back to its driver, and is deleted after 90 days" 
     expect consistently(5s, () => later.get("/tips").int_at("items.size") == 1)
     move_clock(day)
     expect becomes_true(5s, () => later.get("/tips").int_at("items.size") == 0)
+  })
+}
+
+// `one` and `two` are the building's flats.
+data Oak {
+  admin: TestClient,
+  ann: Person,
+  bo: Person,
+  street: Text,
+  building: Text,
+  one: Text,
+  two: Text,
+}
+
+// The ticket's cases begin like this. It's just after 18:00 on 2027-04-01 at the depot, in Tokyo.
+fn with_oak_street(scene: fn(Oak)) {
+  with_server(() => {
+    kill()
+    move_clock(day * 31)
+    restart()
+    admin = logged_in("admin")
+    [street, building, one, two] = ["", "/1", "/1//1", "/1//2"].map(
+      it => add_place(admin, "Oak Street{it}")
+    ) else panic("four places")
+
+    publish(admin, street, parking("front_curb"))
+    scene(Oak { admin, ann: hire(admin, "ann"), bo: hire(admin, "bo"), street, building, one, two })
+  })
+}
+
+fn restart() { start(["TIME_ZONE=Asia/Tokyo"]) }
+
+// The `note_says` of a member's tip, or "nothing" if that's left out.
+fn says(member: TestClient, place: Str, topic: Str) -> Text {
+  list = member.get("/tips")
+  at = List.filled_by(list.int_at("items.size"), n => n).first_where(n => {
+    list.text_at("items.{n}.place.id") == place and list.text_at("items.{n}.topic") == topic
+  }) else panic("the tip is listed")
+
+  if not list.json_at("items.{at}").contains("note_says") { return "nothing" }
+  list.text_at("items.{at}.note_says")
+}
+
+fn withdraw(dispatcher: TestClient, place: Str, topic: Str) {
+  expect dispatcher.delete("/places/{place}/notes/{topic}").status() == 204
+}
+
+test "case 1: a tip is the same as the note that it inherits, or different, or has no note" {
+  with_oak_street((Oak { ann, bo, building, one, .. }) => {
+    tip(ann.client, one, parking("front_curb"))
+    tip(ann.client, building, parking("garage"))
+    tip(ann.client, one, entrance("rear"))
+    expect says(ann.client, one, "parking") == "same"
+    expect says(ann.client, building, "parking") == "different"
+    expect says(ann.client, one, "entrance") == "nothing"
+    expect bo.client.get("/tips").json_at("items") == "[]"
+  })
+}
+
+test "case 2: a tip follows a note that's published, replaced and withdrawn" {
+  with_oak_street((Oak { admin, ann, building, one, .. }) => {
+    tip(ann.client, one, entrance("rear"))
+    publish(admin, building, entrance("Rear"))
+    expect says(ann.client, one, "entrance") == "same"
+    publish(admin, building, entrance("side"))
+    expect says(ann.client, one, "entrance") == "different"
+    withdraw(admin, building, "entrance")
+    expect says(ann.client, one, "entrance") == "nothing"
+  })
+}
+
+test "case 3: a tip is compared with its door's own note, while it has one" {
+  with_oak_street((Oak { admin, bo, one, two, .. }) => {
+    publish(admin, two, parking("garage"))
+    for flat in [one, two] { tip(bo.client, flat, parking("garage")) }
+    expect says(bo.client, two, "parking") == "same"
+    expect says(bo.client, one, "parking") == "different"
+    withdraw(admin, two, "parking")
+    for flat in [one, two] { expect says(bo.client, flat, "parking") == "different" }
+  })
+}
+
+test "case 4: temporary notes play no part in what the note says" {
+  with_oak_street((Oak { admin, ann, street, building, one, two, .. }) => {
+    ids = [(street, parking("side_street")), (building, entrance("side"))].map(
+      ((place, advice)) => {
+        publish_for(admin, place, advice, "2027-04-01", "2027-04-09").text_at("id")
+      }
+    )
+
+    tip(ann.client, one, parking("side_street"))
+    tip(ann.client, two, parking("front_curb"))
+    tip(ann.client, one, entrance("side"))
+    expect says(ann.client, one, "parking") == "different"
+    expect says(ann.client, two, "parking") == "same"
+    expect says(ann.client, one, "entrance") == "nothing"
+
+    before = ann.client.get("/tips").body
+    for id in ids { expect admin.delete("/temporary-notes/{id}").status() == 204 }
+    expect ann.client.get("/tips").body == before
+  })
+}
+
+fn desk_on_monday(shifts: [(Str, Str)]) -> Text {
+  hours = shifts.map(
+    ((from, to)) => json.object().put("day", "mon").put("from", from).put("to", to).finish()
+  )
+  "\{\"topic\":\"front_desk\",\"hours\":[{hours.join(",")}]}"
+}
+
+test "case 5: desk hours are compared once they're sorted and merged" {
+  with_oak_street((Oak { admin, ann, bo, building, one, .. }) => {
+    publish(admin, building, desk_on_monday([("08:00", "17:00")]))
+    tip(bo.client, one, desk_on_monday([("12:00", "17:00"), ("08:00", "12:00")]))
+    tip(ann.client, one, desk_on_monday([("08:00", "16:00")]))
+    expect says(bo.client, one, "front_desk") == "same"
+    expect says(ann.client, one, "front_desk") == "different"
+  })
+}
+
+test "case 6: a dismissed tip is compared like any other" {
+  with_oak_street((Oak { admin, ann, one, .. }) => {
+    tip(ann.client, one, parking("front_curb"))
+    expect admin.post("/places/{one}/dismissals", parking("front_curb")).status() == 204
+    expect says(ann.client, one, "parking") == "same"
+    kill()
+    restart()
+    expect says(ann.client, one, "parking") == "same"
+
+    tip(ann.client, one, parking("driveway"))
+    expect ann.client.get("/tips").int_at("items.size") == 1
+    expect says(ann.client, one, "parking") == "different"
+  })
+}
+
+test "a dispatcher's own tips are compared too, and reading the list changes nothing" {
+  with_oak_street((Oak { admin, ann, one, two, .. }) => {
+    for member in [admin, ann.client] {
+      tip(member, one, parking("front_curb"))
+      tip(member, two, parking("garage"))
+      before = stored_rows()
+      expect says(member, one, "parking") == "same" and says(member, two, "parking") == "different"
+      expect stored_rows() == before
+    }
   })
 }

@@ -4,6 +4,7 @@ import server/saved_state { Tx }
 import server/store
 import ./access { Dispatcher }
 import ./advice { Advice, Topic }
+import ./notes { NoteSays }
 import ./paging { Page, Wanted }
 import ./paths { Level, Path }
 import ./weighing { Report }
@@ -70,33 +71,49 @@ pub fn Tips.remove_if_expired(edit self, key: TipKey, now: Moment) {
 }
 
 // What drivers see of their own tips.
-pub data OwnTip { place: Path, topic: Topic, advice: Advice?, reported_at: Moment }
+pub data OwnTip {
+  place: Path,
+  topic: Topic,
+  advice: Advice?,
+  reported_at: Moment,
+  note_says: NoteSays?,
+}
 
-fn Tip.as_own(self, place: Path) -> OwnTip {
+fn Tip.as_own(self, place: Path, note_says: NoteSays?) -> OwnTip {
   // Entry instructions are only for today's stops, even if the driver wrote them.
   claim result.advice is not some(:entry(_))
 
   advice = if @advice.is_private() { none } else { some(@advice) }
-  OwnTip { place, topic: @advice.topic(), advice, reported_at: @reported_at }
+  OwnTip { place, topic: @advice.topic(), advice, reported_at: @reported_at, note_says }
 }
 
 // Otherwise a driver could find a temporary code by seeing which guess is taken for an echo.
-pub proof fn dismissals_are_hidden(tip: Tip, place: Path, level: Level?) {
-  claim Tip { ..tip, dismissed_for: level }.as_own(place) == tip.as_own(place)
+pub proof fn dismissals_are_hidden(tip: Tip, place: Path, says: NoteSays?, level: Level?) {
+  claim Tip { ..tip, dismissed_for: level }.as_own(place, says) == tip.as_own(place, says)
 }
 
-pub fn Tips.own(self, caller: SignedIn<Text>, wanted: Wanted) -> Page<OwnTip> {
+pub fn Tips.own(
+  self,
+  caller: SignedIn<Text>,
+  wanted: Wanted,
+  note_says: fn(Advice, Path) -> NoteSays?,
+) -> Page<OwnTip> {
   claim every tip in result.items { tip.advice is not some(:entry(_)) }
 
-  // Each item is made from one of the caller's own tips, and from nothing else.
+  // Each item is made from one of the caller's own tips and what the note says of it, and from
+  // nothing else.
   claim every tip in result.items {
     any key: TipKey {
-      key.2 == caller.id and @rows.row(key) is some(stored) and tip == stored.as_own(key.0)
+      key.2 == caller.id
+        and @rows.row(key) is some(stored)
+        and tip == stored.as_own(key.0, note_says(stored.advice, key.0))
     }
   }
 
   rows = @rows.all_with_key(it => it.driver, caller.id)
-  paging.reply(rows.page<OwnTip>(wanted.from, wanted.limit, (key, tip) => tip.as_own(key.0)))
+  paging.reply(rows.page<OwnTip>(wanted.from, wanted.limit, (key, tip) => {
+    tip.as_own(key.0, note_says(tip.advice, key.0))
+  }))
 }
 
 // The tips about a place itself, each with its driver.
