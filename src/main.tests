@@ -194,6 +194,8 @@ test "a driver can't tell that another has sent an entry tip" {
   })
 }
 
+// Neither tip agrees with the note there. If one did, Ann would be told, and her sheet has that
+// note.
 test "no driver can tell what an entry tip says, even its author, who has that stop today" {
   set_time_limit(5m)
   two_worlds.run(with_server, worlds => {
@@ -246,6 +248,29 @@ test "a driver who loses a stop as its code changes never sees the new code" {
         },
         () => for _ in 0..3 {
           expect not ann.client.get("/sheets/today").contains("the new code")
+        },
+      ),
+    )
+  })
+}
+
+test "a driver who loses a stop as its code changes never learns that they've guessed the new one" {
+  with_server(() => {
+    admin = logged_in("admin")
+    ann = hire(admin, "ann")
+    house = add_place(admin, "Oak/1")
+    _ = assign_stops(admin, ann.id, [house])
+    tip(ann.client, house, entry("the new code"))
+    _ = simulate(
+      only: [],
+      () => tasks.all(
+        () => {
+          _ = assign_stops(admin, ann.id, [])
+          publish(admin, house, entry("the new code"))
+        },
+        () => for _ in 0..3 {
+          list = ann.client.get("/tips")
+          expect list.int_at("items.size") == 1 and not list.contains("note_says")
         },
       ),
     )

@@ -183,10 +183,13 @@ pub fn Notes.is_echo(self, advice: Advice, place: Path, today: Date) -> Bool {
 pub type NoteSays = same | different
 pub NoteSays is Json
 
-// Is none if there's nothing to tell. That includes entry instructions, since the answer would
-// confirm a guessed code.
-pub fn Notes.says(self, advice: Advice, place: Path) -> NoteSays? {
-  if advice.is_private() { return none }
+// Is none if there's nothing to tell. The answer would confirm a guessed code, so for entry
+// instructions it's only given to a dispatcher, or for one of today's stops.
+pub fn Notes.says(self, by: Dispatcher?, round: Round, advice: Advice, place: Path) -> NoteSays? {
+  if advice.is_private() and by is none and not (round.is_today() and round.stops.has(place)) {
+    return none
+  }
+
   standing = try @nearest(place, advice.topic())
   if standing.note.advice == advice { :same } else { :different }
 }

@@ -1,14 +1,15 @@
 import error
 import json { Json }
-import server/http { Request, Response, SignedIn }
+import server/http { MaybeStaff, Request, Response, SignedIn }
 import server/jobs
 import server/verbs { Verbs }
+import ./access
 import ./advice { Advice, Topic }
-import ./depot
+import ./depot { Today }
 import ./notes { NoteSays }
 import ./paging { Page, Wanted }
 import ./places { PlaceView }
-import ./state { database }
+import ./state { database, State }
 
 pub fn add_routes(edit router: http.Router<Text>) {
   router.read("GET /tips", list)
@@ -25,7 +26,7 @@ pub fn add_routes(edit router: http.Router<Text>) {
   )
 }
 
-data TipView is Json {
+pub data TipView is Json {
   place: PlaceView,
   topic: Topic,
   advice: Advice?,
@@ -33,19 +34,27 @@ data TipView is Json {
   note_says: NoteSays?,
 }
 
-fn list(caller: SignedIn<Text>, request: Request, wanted: Wanted) -> Page<TipView> {
-  database.read(request, state => {
-    page = state.tips.own(caller, wanted, (advice, place) => state.notes.says(advice, place))
-    items = page.items.map(tip => TipView {
-      place: state.places.view(tip.place),
-      topic: tip.topic,
-      advice: tip.advice,
-      reported_at: tip.reported_at,
-      note_says: tip.note_says,
-    })
+fn list(member: MaybeStaff<Text>, request: Request, wanted: Wanted) -> Page<TipView> {
+  today = depot.today()
+  database.read(request, state => view(state, member, wanted, today))
+}
 
-    Page { items, next: page.next }
+pub fn view(state: State, member: MaybeStaff<Text>, wanted: Wanted, today: Today) -> Page<TipView> {
+  dispatcher = member.staff.map(staff => access.dispatcher(staff))
+  round = state.rounds.own(member.caller, today.date, today)
+  page = state.tips.own(member.caller, wanted, (advice, place) => {
+    state.notes.says(dispatcher, round, advice, place)
   })
+
+  items = page.items.map(tip => TipView {
+    place: state.places.view(tip.place),
+    topic: tip.topic,
+    advice: tip.advice,
+    reported_at: tip.reported_at,
+    note_says: tip.note_says,
+  })
+
+  Page { items, next: page.next }
 }
 
 // The reply is the same whether or not the tip agrees with others or echoes a note, so it can't

@@ -2,8 +2,8 @@ import server/scenarios {
   TestClient, becomes_true, consistently, day, kill, move_clock, start, stored_rows,
 }
 import ./scenes {
-  Person, add_place, entrance, entry, hire, logged_in, parking, publish, publish_for, tip,
-  with_server,
+  Person, add_place, assign_stops, entrance, entry, hire, logged_in, parking, publish, publish_for,
+  tip, with_server,
 }
 
 with scenarios
@@ -199,6 +199,58 @@ test "a dispatcher's own tips are compared too, and reading the list changes not
       before = stored_rows()
       expect says(member, one, "parking") == "same" and says(member, two, "parking") == "different"
       expect stored_rows() == before
+    }
+  })
+}
+
+test "a driver's entry tip is compared only at a place that's itself their stop today" {
+  with_oak_street((Oak { admin, ann, bo, building, one, two, .. }) => {
+    places = [building, one, two]
+    publish(admin, building, entry("Code 1111"))
+    for place in places { tip(ann.client, place, entry(" Code  1111")) }
+    expect assign_stops(admin, bo.id, places, "2027-04-01").status() == 200
+    for date in ["2027-03-31", "2027-04-02"] {
+      expect assign_stops(admin, ann.id, places, date).status() == 200
+    }
+
+    for stops in [[one], [building], [two, one, two], List<Text>()] {
+      expect assign_stops(admin, ann.id, stops, "2027-04-01").status() == 200
+      for place in places {
+        expect says(ann.client, place, "entry") == if stops.has(place) { "same" } else { "nothing" }
+      }
+
+      expect not ann.client.get("/tips").contains("Code")
+    }
+  })
+}
+
+test "an entry tip is compared with the standing code, until the depot's midnight" {
+  with_oak_street((Oak { admin, ann, bo, building, one, .. }) => {
+    expect assign_stops(admin, ann.id, [one], "2027-04-01").status() == 200
+    expect assign_stops(admin, bo.id, [one], "2027-04-02").status() == 200
+    expect publish_for(admin, one, entry("2222"), "2027-04-01", "2027-04-02").status() == 201
+    tip(ann.client, one, entry("2222"))
+    tip(bo.client, one, entry("1111"))
+    expect says(ann.client, one, "entry") == "nothing"
+
+    publish(admin, building, entry("1111"))
+    expect says(ann.client, one, "entry") == "different"
+    expect says(bo.client, one, "entry") == "nothing"
+
+    move_clock(6h)
+    expect says(ann.client, one, "entry") == "nothing"
+    expect says(bo.client, one, "entry") == "same"
+  })
+}
+
+test "a dispatcher's entry tip is compared anywhere" {
+  with_oak_street((Oak { admin, building, one, two, .. }) => {
+    publish(admin, building, entry("Code 1111"))
+    for dispatcher in [admin, hire(admin, "dee", "dispatcher").client] {
+      tip(dispatcher, one, entry("Code 1111"))
+      tip(dispatcher, two, entry("code 1111"))
+      expect says(dispatcher, one, "entry") == "same"
+      expect says(dispatcher, two, "entry") == "different"
     }
   })
 }
