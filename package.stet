@@ -14,7 +14,7 @@ limits src/main.stet
   only src/sheet_routes, src/privacy may use src/notes.Notes.warnings
   only src/notes may use src/temporary_notes.TemporaryNotes.own
   only src/sheet_routes, src/privacy may use src/sheet.of
-  only src/tip_routes may use src/notes.Notes.says
+  only src/tip_routes, src/privacy may use src/notes.Notes.says
   only src/tip_routes may use src/tips.Tips.own, src/tips.Tips.expiries
   only src/round_routes may use src/rounds.Rounds.too_old
   only src/temporary_note_routes may use src/temporary_notes.TemporaryNotes.ended

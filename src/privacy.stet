@@ -3,7 +3,7 @@
 import error
 import time { Date }
 import server/http { MaybeStaff, SignedIn }
-import ./advice { Topic }
+import ./advice { Advice, Topic }
 import ./depot { Today }
 import ./note_routes { NotesView }
 import ./notes
@@ -83,5 +83,30 @@ pub proof fn lookup_keeps_secrets(
     every topic: Topic {
       one.notes.public(place, topic, today.date) == other.notes.public(place, topic, today.date)
     }
+  }
+}
+
+// Whatever a driver guesses, and about whichever place, their tip's `note_says` is the same
+// whatever any temporary note says, and whatever the entry notes say away from their stops for
+// today.
+pub proof fn note_says_keeps_secrets(
+  one: State,
+  other: State,
+  caller: SignedIn<Text>,
+  guess: Advice,
+  about: Path,
+  today: Today,
+) {
+  require every place: Path {
+    every topic: Topic {
+      stops = one.rounds.assigned(caller.id, today.date)
+      if topic != :entry or stops.any(stop => place.covers(stop)) {
+        one.notes.own(place, topic) == other.notes.own(place, topic)
+      }
+    }
+  }
+
+  claim if one.rounds.own(caller, today.date, today) returns round {
+    one.notes.says(none, round, guess, about) == other.notes.says(none, round, guess, about)
   }
 }

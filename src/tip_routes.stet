@@ -2,6 +2,7 @@ import error
 import json { Json }
 import server/http { MaybeStaff, Request, Response, SignedIn }
 import server/jobs
+import server/saved_state
 import server/verbs { Verbs }
 import ./access
 import ./advice { Advice, Topic }
@@ -10,6 +11,7 @@ import ./notes { NoteSays }
 import ./paging { Page, Wanted }
 import ./places { PlaceView }
 import ./state { database, State }
+import ./tips { TipKey }
 
 pub fn add_routes(edit router: http.Router<Text>) {
   router.read("GET /tips", list)
@@ -35,11 +37,38 @@ pub data TipView is Json {
 }
 
 fn list(member: MaybeStaff<Text>, request: Request, wanted: Wanted) -> Page<TipView> {
+  claim before view(_, asker, _, _) { identical(asker, member) }
+
+  // Reading the list changes nothing.
+  claim never uses saved_state.Store except [saved_state.Database.read]
+
   today = depot.today()
   database.read(request, state => view(state, member, wanted, today))
 }
 
 pub fn view(state: State, member: MaybeStaff<Text>, wanted: Wanted, today: Today) -> Page<TipView> {
+  // Each item is one of the member's own tips. It's marked just when there's standing advice at its
+  // place that they may know of, and then by whether the two agree.
+  spec stops = state.rounds.assigned(member.caller.id, today.date)
+  claim if succeeds {
+    every item in result.items {
+      any key: TipKey {
+        key.2 == member.caller.id
+          and state.tips.advice_in(key) is some(told)
+          and item.place == state.places.view(key.0)
+          and item.topic == told.topic()
+          and item.advice == (if told is :entry(_) { none } else { some(told) })
+          and item.note_says == mark_for(
+            told,
+            state.notes.advice_at(key.0, item.topic),
+            member.staff is not none or stops.has(key.0),
+          )
+      }
+    }
+  }
+
+  claim fails == (member.staff is some(staff) and staff.role < 1)
+
   dispatcher = member.staff.map(staff => access.dispatcher(staff))
   round = state.rounds.own(member.caller, today.date, today)
   page = state.tips.own(member.caller, wanted, (advice, place) => {
@@ -55,6 +84,11 @@ pub fn view(state: State, member: MaybeStaff<Text>, wanted: Wanted, today: Today
   })
 
   Page { items, next: page.next }
+}
+
+spec fn mark_for(told: Advice, standing: Advice?, may_know_entry: Bool) -> NoteSays? {
+  if standing is none or (told is :entry(_) and not may_know_entry) { return none }
+  if standing == some(told) { :same } else { :different }
 }
 
 // The reply is the same whether or not the tip agrees with others or echoes a note, so it can't
