@@ -69,7 +69,14 @@ with Server() as server, ThreadPoolExecutor(8) as pool:
         timed(admin, "PUT", f"/members/{ann_id}/rounds/{date_in(ahead)}", {"stops": doors})
     assert len(timed(ann, "GET", "/sheets/today")["notes"]) == 2 + DOORS
 
-    assert len(timed(ann, "GET", "/tips?limit=200")["items"]) == 200
+    # Both sent each door's code, but the doors are only Ann's stops. The first page is of the doors
+    # behind `stairs`, whose hours have changed.
+    for driver, of_code in ((ann, "same"), (bo, None)):
+        tips = timed(driver, "GET", "/tips?limit=200")["items"]
+        assert len(tips) == 200
+        marks = {(tip["topic"], tip.get("note_says")) for tip in tips}
+        assert marks == {("entry", of_code), ("front_desk", "different")}, marks
+
     timed(admin, "POST", f"/places/{tower}/dismissals", DESK, 204)
     timed(admin, "DELETE", f"/places/{tower}/notes/front_desk", None, 204)
 
@@ -97,3 +104,9 @@ with Server() as server, ThreadPoolExecutor(8) as pool:
     assert sum(len(stop["temporary"]) for stop in stops) == DOORS - DOORS // 10
     assert len(timed(admin, "GET", "/temporary-notes?limit=200")["items"]) == 200
     timed(admin, "DELETE", f"/temporary-notes/{code['id']}", None, 204)
+
+    # A page of the largest tips is still full. It starts with the 100 doors behind `stairs`.
+    list(pool.map(lambda door: admin("POST", f"/places/{door}/tips", DESK, 204), doors))
+    timed(admin, "POST", f"/places/{tower}/notes", DESK)
+    tips = timed(admin, "GET", "/tips?limit=200")["items"]
+    assert [tip["note_says"] for tip in tips] == ["different"] * 100 + ["same"] * 100
