@@ -56,6 +56,11 @@ included:
     {"advice": {"topic": "parking", "spot": "side_street"},
      "first_day": "2027-04-05", "last_day": "2027-04-09"}
 
+In your list of tips, `note_says` is `"same"` if a tip agrees with the standing note that now applies
+at its place, and `"different"` if it doesn't. It's left out if there's no such note. So that nobody
+can find a code by guessing, a driver's entry tip has it only while its place is one of their stops
+today.
+
 | For every member | |
 |-|-|
 | `POST /login`, `POST /logout` | Log in with `name` and `password`, for a bearer `token` |
@@ -63,7 +68,7 @@ included:
 | `GET /streets`, `GET /places/:id/places` | Browse the places |
 | `GET /places/:id/notes` | The notes that apply there today, with `last_day` on a temporary one. Drivers get no entry instructions here |
 | `POST /places/:id/tips` | Send a tip, which replaces your last one on that place and topic |
-| `GET /tips`, `DELETE /places/:id/tips/:topic` | List your own tips, or take one back |
+| `GET /tips`, `DELETE /places/:id/tips/:topic` | List your own tips, with what the `note_says`, or take one back |
 | `GET /sheets/today`, `GET /sheets/:date` | Your stops, and each piece of advice for that date with the numbers of its stops. A stop's `temporary` has the `topic` and `last_day` of each temporary note that applies there |
 
 | For dispatchers | |
@@ -119,6 +124,12 @@ Entry instructions and tips
   depends on any tip or entry note. That one temporary note never hides another rests on (†).
 - Each item in a driver's list of tips comes from a tip of their own, and has no entry instructions.
   It doesn't show whether the tip was dismissed. That the list has all of their tips is only tested.
+- An item's `note_says` is `same` just when the standing advice at its place equals the tip, and
+  `different` just when it's other advice. The one exception is a driver's entry tip about a place that
+  isn't their stop today, which never has it.
+- Whatever a driver guesses, `note_says` doesn't depend on any temporary note, or on an entry note
+  that isn't at or around one of their stops today.
+- Listing tips only reads the store, so it changes no tip and no note.
 
 The review, in which a note is always a standing one
 - Every proposal has two drivers or more. Each has a stored tip that says just that, about that
@@ -179,7 +190,8 @@ that need none.
   reply that was worked out for it, as JSON.
 - That setting a round that's too old is refused, and that the dispatcher's view of a round goes by
   today's date.
-- Which spellings count as the same, and reading `TIME_ZONE`.
+- Which spellings count as the same, that tips and notes are tidied before they're saved, and reading
+  `TIME_ZONE`.
 - Accounts and roles, and that signing in finds the right member.
 - That acknowledged changes survive races, crashes, power cuts and full disks.
 - A building of 1,000 doors, a round of 1,000 stops and a year of one-day notes, with the longest
