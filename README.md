@@ -57,9 +57,10 @@ included:
      "first_day": "2027-04-05", "last_day": "2027-04-09"}
 
 In your list of tips, `note_says` is `"same"` if a tip agrees with the standing note that now applies
-at its place, and `"different"` if it doesn't. It's left out if there's no such note. So that nobody
-can find a code by guessing, a driver's entry tip has it only while its place is one of their stops
-today.
+at its place, and `"different"` if it doesn't. It's left out if there's no such note. A driver's entry
+tip has it only while its place is one of their stops today, so they can't find other doors' codes by
+guessing. At their own stops they can find the standing code that way, even while their sheet has a
+temporary one instead.
 
 | For every member | |
 |-|-|
@@ -87,90 +88,92 @@ today.
 
 ## What's proved, and what's tested
 
-The proofs are about calls that return, and take the store and the server library on trust.
-`stet prove --list-claims` prints the claims themselves.
+NOTES.md explains the words used here, such as *door*, *lifted* and *dismissed*, and
+`stet prove --list-claims` prints the claims themselves. The proofs share three gaps:
+- They take the store and the server library on trust. A rule marked † also assumes that the store,
+  when asked for its rows from some place on, starts at the right one. That's tested, on awkward names.
+- They don't promise that a request succeeds. A very large one can fail, and then saves nothing.
+- Most are about the function that works out an answer or makes a change. That a route hands it the
+  place, driver, date and advice that were sent, and sends back its answer, is mostly only tested.
 
 ### Proved
 
 Notes and sheets
-- For a date and a topic, a place's own note wins there, and its temporary one if it has both.
-  Otherwise the nearest note around it does, and never a neighbor's. Looking up a place finds just
-  those notes for today, less the entry instructions for a driver. No temporary note is missed (†).
+- For a date and a topic, a place's own note wins there, and its temporary one if it has both (†).
+  Otherwise the nearest note around it does, and never a neighbor's.
+- Looking up a place finds just the notes that win there today, but no entry instructions for a driver.
 - Publishing or withdrawing a standing note leaves every other note as it was.
-- A sheet lists with each stop's number exactly the advice that applies there on its date, less the
-  entry instructions on other days, and no advice twice. Each stop is marked with just the temporary
-  notes among those. The stops are the caller's for that date, or none if it's 90 days ago or more.
+- A sheet has the caller's stops for that date, in order, or none if it's 90 days ago or more.
+- A sheet gives each stop exactly the advice that applies there on that date, and marks just what's
+  temporary. It lists no advice twice, and leaves out entry instructions unless it's today's.
 
 Temporary notes
 - A sheet or a lookup never gives one for a day outside its dates, or once its last day is past.
-- Publishing one changes no standing note, and no other temporary one. It's refused just when its
-  days are out of range, or it shares one with another at that place and topic (†).
-- Cancelling removes the one with that id, unless it has ended, and no other.
-- A tip counts for its place when it's sent, unless it's an echo: it says the same as the temporary
-  note that applies there today, and the standing advice doesn't.
-- Publishing one that starts today dismisses just the tips for its advice that it makes echoes, whose
-  places' advice has changed. One that starts later dismisses none, and neither brings any back (†).
-- Nothing but a dispatcher's change removes one before it has ended in the depot's zone. This is
-  checked at every change too.
-- The search for ended ones finds all of them and no others. That the service runs it by itself, at
-  startup and every minute, and deletes what it finds, is only tested.
+- Publishing one changes no other note. Its days are refused just when they're out of range, or
+  another note at that place and on that topic has one of them (†).
+- Cancelling removes just the one with that id, unless it has ended.
+- A new tip counts for its place unless it's an *echo*: it repeats the temporary note that applies
+  there today, and the standing advice is different or missing.
+- Publishing one that starts today dismisses just the tips for its advice that it turns into echoes,
+  and only where today's advice has changed. One that starts later dismisses none. Neither brings a
+  dismissed tip back (†).
 
 Entry instructions and tips
 - A sheet has entry instructions only if it's today's, and only those that apply today at the
-  caller's own stops. "Today" is the date in the depot's zone at a time that the same request read
-  off the clock.
-- Nothing in a driver's sheet, for any date, depends on any tip, or on an entry note that isn't for
-  today at or around one of their stops today. Nothing in their lookup of a place, or its refusal,
-  depends on any tip or entry note. That one temporary note never hides another rests on (†).
-- Each item in a driver's list of tips comes from a tip of their own, and has no entry instructions.
-  It doesn't show whether the tip was dismissed. That the list has all of their tips is only tested.
+  caller's own stops. "Today" is the depot's date when the request read the clock.
+- A driver's sheet, for any date, gives away nothing about any tip. Of entry notes, it can only tell
+  of those for today, at or around one of their stops today (†).
+- A driver's lookup of a place gives away nothing about any tip or entry note, even if it's refused.
+- Each item in a driver's list of tips is a tip of their own. It shows neither entry instructions nor
+  whether the tip was dismissed. That the list has all of their tips is only tested.
 - An item's `note_says` is `same` just when the standing advice at its place equals the tip, and
-  `different` just when it's other advice. The one exception is a driver's entry tip about a place that
-  isn't their stop today, which never has it.
-- Whatever a driver guesses, `note_says` doesn't depend on any temporary note, or on an entry note
-  that isn't at or around one of their stops today.
-- Listing tips only reads the store, so it changes no tip and no note.
+  `different` just when it's other advice. But a driver's entry tip never has it unless its place is
+  their stop today.
+- Whatever a driver guesses, `note_says` gives away nothing about temporary notes. Of entry notes, it
+  can only tell of the standing one that applies at one of their stops today. It does confirm a guess
+  at that one, even while a temporary code takes its place on their sheet.
+- Listing tips changes no tip and no note.
 
 The review, in which a note is always a standing one
-- Every proposal has two drivers or more. Each has a stored tip that says just that, about that
-  place or a door in it, in that building, under 90 days old and not dismissed for that place.
-- A tip weighs 3, 2 or 1 by its age, and a driver adds to the weight of some advice once, at their
-  freshest. Advice leads at a place exactly when it weighs at least twice as much as all the rest.
-- A proposal on a place's own tips leads there. One that's lifted leads at three doors or more, and
-  at two thirds of the doors that have tips and a say. Both are counted on one topic, among the
-  building's recent, undismissed tips, and all of those are counted (†). Lifting counts doors and not
-  drivers, so one driver's tips may decide any number of the doors.
-- Where a note applies, a door that gets different advice has no say. It's not among the agreeing or
-  the dissenting doors, and adds no driver or weight, in a proposal or a contradiction for that place.
-  That it never keeps one from being listed is only tested.
+- Every proposal has two drivers or more. Each has a tip that says just that, about that place or,
+  unless it's a street, a door inside it. The tip is under 90 days old, and isn't dismissed for that
+  place.
+- A tip weighs 3, 2 or 1 by its age. A driver adds to the weight of some advice only once, by their
+  freshest tip. Advice *leads* at a place just when it weighs at least twice as much as all the rest.
+- Advice that's proposed on a place's own tips leads there. Lifted advice leads at three doors or
+  more, and at two thirds of the doors that have tips and a say. This counts doors and not drivers, so
+  one driver's tips may decide any number of them.
+- Those counts miss no tip on that topic that's under 90 days old and isn't dismissed for its own
+  place (†). So a tip that's dismissed only for the building still counts at its door.
+- Where a note applies, a door that gets different advice has no say. It's counted neither for nor
+  against, in a proposal or a contradiction for that place. That it never keeps one from being listed
+  is only tested.
 - Nothing is lifted to a street, or proposed where it already applies.
 - Weighing and lifting find any advice that has enough support. That the dispatcher is then shown a
   proposal for it is only tested.
-- Every contradiction has two sides. A tip that counts, and that disagrees with another at its place
-  or with the note there, always gets that place listed (†).
+- Every contradiction has two sides. If a tip that counts disagrees with another at its place, or with
+  the note there, that place has a contradiction (†). That it has one for each such topic is only
+  tested. So is finding one between a place and the advice that its doors share.
 - Publishing or withdrawing a note never stops a tip about another place from counting there, unless
-  the advice there has changed. At the note's place and inside it, the tips that stop counting are
-  just those for the advice that the place had or inherited, where that no longer applies, and those
-  that disagree with the new note, for its own place (†).
+  the advice there has changed (†).
+- At that note's place and inside it, tips for the old advice are dismissed just where it applied and
+  no longer does. Publishing also dismisses the tips that disagree, for the note's own place. No
+  other tips there are dismissed (†).
 - A dismissal stops just the tips that it picks, for that place and further out (†). That it picks
   those with the advice that the dispatcher sent is only tested.
 
-Old rounds
-- Looking up a round gives no stops once its date is 90 days or more before today, and until then
-  gives those that were set.
-- Nothing but a dispatcher's change removes a round before it's 90 days old in the depot's zone. This
-  is checked at every change too.
-- The search for old rounds finds all of them and no others. That the service runs it by itself, at
-  startup and every minute, and deletes what it finds, is only tested.
+Old rounds and ended notes
+- Looking up a round gives the stops that were set, or none once its date is 90 days ago or more.
+- Only a dispatcher can remove a round before then, or a temporary note before it has ended. Both go
+  by the depot's date, and are checked at every change too.
+- The searches for old rounds and ended notes find all of them and no others. That the service runs
+  them at startup and every minute, and deletes what they find, is only tested.
 
 Changes
-- No route or job lets anyone but a dispatcher change a note or a place or assign a stop, or lets
-  anyone write or reword a tip from another account. These are checked at every change too. A
-  dispatcher can still reset a driver's password, and then log in as them.
+- Only a dispatcher can publish or withdraw a note, add a place or assign a stop. Nobody can write or
+  reword a tip from another account. These are checked at every change too. A dispatcher can still
+  reset a driver's password, and then log in as them.
 - Every note is stored under its own topic. The proofs about lookups and secrets rely on that.
-
-† These hold if the store's walk from a place starts where it says it does. The prover can't show
-that for keys like ours, so it's tested, on awkward names.
 
 The tables are private to their modules, so reading other drivers' tips, or entry instructions other
 than on a sheet, takes a dispatcher's permission. package.stet says which modules may use the reads
@@ -183,11 +186,12 @@ that need none.
 - That the review lists exactly what NOTES.md says, against a plain model. That covers the rule
   about one entrance, leaving out repeats, and that a temporary note dismisses nothing when it
   starts, ends or is cancelled.
-- The list of temporary notes, the order of a stop's marks, which refusal comes first, and that
-  publishing, cancelling and sending a tip go by today's date.
-- That the review's pages reach every building, and the names, weights and addresses in replies.
-- That a write is applied to the place, driver and date that it names, and that each route sends the
-  reply that was worked out for it, as JSON.
+- The `exceptions` in the reply to publishing, the list of temporary notes, the order of a stop's
+  marks, and which refusal comes first.
+- That publishing, cancelling and sending a tip go by today's date.
+- That the review's pages reach every building, and show the right drivers, weights, doors and sides
+  of a contradiction.
+- That a lookup's reply shows the notes that were found, and the addresses and JSON in every reply.
 - That setting a round that's too old is refused, and that the dispatcher's view of a round goes by
   today's date.
 - Which spellings count as the same, that tips and notes are tidied before they're saved, and reading
