@@ -1,5 +1,8 @@
 import server/scenarios { TestClient, day, move_clock }
-import ./scenes { add_place, entrance, entry, hire, logged_in, publish, tip, with_server }
+import ./scenes {
+  Flats, add_place, assign_stops, entrance, entry, hire, logged_in, parking, publish, publish_for,
+  tip, with_server, with_two_flats,
+}
 
 with scenarios
 
@@ -319,5 +322,84 @@ test "the doors behind an entrance with a published exception speak only for tha
     proposal = sites(admin)[0].proposals[0]
     expect proposal.doors.map(door => door.id) == doors[1..]
     expect proposal.replaces is some(note) and json.encode(note.advice) == entrance("side")
+  })
+}
+
+// The `tips` of a dispute that has one side.
+fn one_side(advice: Str, drivers: [Text], weight: Int) -> Text {
+  "[\{\"advice\":{advice},\"drivers\":{json.encode(drivers)},\"weight\":{weight}}]"
+}
+
+// The dispute of a review that has nothing else, as its place's id, its note and its tips.
+fn only_dispute(admin: TestClient, site: Str) -> (Text, Text, Text) {
+  review = admin.get("/review")
+  expect review.int_at("items.size") == 1 and review.text_at("items.0.site.id") == site
+  expect review.json_at("items.0.proposals") == "[]"
+  expect review.json_at("items.0.contradictions") == "[]"
+  expect review.int_at("items.0.disputes.size") == 1
+  (
+    review.text_at("items.0.disputes.0.place.id"),
+    review.json_at("items.0.disputes.0.temporary_note"),
+    review.json_at("items.0.disputes.0.tips"),
+  )
+}
+
+test "tips against a temporary code are a dispute, until they're dismissed or it's cancelled" {
+  with_two_flats((Flats { admin, ann, bo, cy, building, .. }) => {
+    publish(admin, building, entry("1111"))
+    tip(cy.client, building, entry("1111"))
+    id = publish_for(admin, building, entry("2222"), "2027-04-01", "2027-04-09").text_at("id")
+    note = admin.get("/temporary-notes").json_at("items.0")
+    expect sites(admin).is_empty()
+
+    for driver in [ann, bo] { tip(driver.client, building, entry("1111")) }
+    expect only_dispute(admin, building)
+      == (building, note, one_side(entry("1111"), ["ann", "bo"], 6))
+    expect assign_stops(admin, ann.id, [building], "2027-04-01").status() == 200
+    expect ann.client.get("/sheets/today").json_at("notes.0.advice") == entry("2222")
+
+    expect admin.post("/places/{building}/dismissals", entry("1111")).status() == 204
+    expect sites(admin).is_empty()
+    tip(ann.client, building, entry("1111"))
+    expect only_dispute(admin, building) == (building, note, one_side(entry("1111"), ["ann"], 3))
+
+    expect admin.delete("/temporary-notes/{id}").status() == 204
+    expect sites(admin).is_empty()
+  })
+}
+
+test "a tip disputes only the note that applies at its place, if it was sent on one of its days" {
+  with_two_flats((Flats { admin, ann, bo, street, building, one, two, .. }) => {
+    _ = publish_for(admin, street, parking("side_street"), "2027-04-01", "2027-04-09")
+    publish(admin, two, parking("garage"))
+    _ = publish_for(admin, building, entrance("side"), "2027-04-02", "2027-04-09")
+    for flat in [one, two] { tip(ann.client, flat, parking("garage")) }
+    tip(ann.client, one, entrance("rear"))
+    tip(bo.client, one, parking("side_street"))
+
+    note = admin.get("/temporary-notes").json_at("items.0")
+    for pause in [day, day * 7, day] {
+      expect only_dispute(admin, building) == (one, note, one_side(parking("garage"), ["ann"], 3))
+      move_clock(pause)
+    }
+
+    expect sites(admin).is_empty()
+  })
+}
+
+test "a temporary note's days are the depot's, for the tips that dispute it too" {
+  with_two_flats((Flats { admin, ann, bo, street, .. }) => {
+    _ = publish_for(admin, street, entrance("side"), "2027-04-02", "2027-04-02")
+    note = admin.get("/temporary-notes").json_at("items.0")
+    move_clock(5h + 55m)
+    tip(ann.client, street, entrance("rear"))
+    move_clock(5m)
+    tip(bo.client, street, entrance("rear"))
+
+    // The proposal goes by standing notes, and so by both tips.
+    review = admin.get("/review")
+    expect review.json_at("items.0.proposals.0.proposed.drivers") == `["ann","bo"]`
+    expect review.json_at("items.0.disputes.0.temporary_note") == note
+    expect review.json_at("items.0.disputes.0.tips") == one_side(entrance("rear"), ["bo"], 3)
   })
 }

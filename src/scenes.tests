@@ -1,6 +1,6 @@
 // Helpers for tests that run the real server on a simulated network, disk and clock.
 import json
-import server/scenarios { Reply, TestClient, anonymous, as_user }
+import server/scenarios { Reply, TestClient, anonymous, as_user, day, kill, move_clock, start }
 import ./main
 import ./paths { Level }
 
@@ -66,4 +66,32 @@ pub fn assign_stops(
   date: Str = "2027-03-01",
 ) -> Reply {
   dispatcher.put("/members/{driver}/rounds/{date}", json.object().put("stops", stops).finish())
+}
+
+// `one` and `two` are the flats of Oak Street's building 1.
+pub data Flats {
+  admin: TestClient,
+  ann: Person,
+  bo: Person,
+  cy: Person,
+  street: Text,
+  building: Text,
+  one: Text,
+  two: Text,
+}
+
+// There are no notes yet. It's just after 18:00 on 2027-04-01 at the depot, which is in Tokyo.
+pub fn with_two_flats(scene: fn(Flats)) {
+  with_server(() => {
+    kill()
+    move_clock(day * 31)
+    start(["TIME_ZONE=Asia/Tokyo"])
+    admin = logged_in("admin")
+    (ann, bo, cy) = (hire(admin, "ann"), hire(admin, "bo"), hire(admin, "cy"))
+    [street, building, one, two] = ["", "/1", "/1//1", "/1//2"].map(
+      it => add_place(admin, "Oak Street{it}")
+    ) else panic("four places")
+
+    scene(Flats { admin, ann, bo, cy, street, building, one, two })
+  })
 }
