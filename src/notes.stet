@@ -7,7 +7,7 @@ import ./access { Dispatcher }
 import ./advice { Advice, Topic }
 import ./paths { Level, Path }
 import ./rounds { Round }
-import ./temporary_notes { TemporaryNotes }
+import ./temporary_notes { TemporaryNote, TemporaryNotes }
 
 pub data Note { advice: Advice, published_by: Text, published_at: Moment }
 
@@ -147,6 +147,13 @@ pub fn Notes.current(self, _by: Dispatcher, place: Path, topic: Topic, today: Da
   claim @is_nearest_on(result, place, topic, today, today)
 
   @nearest_on(place, topic, today, today)
+}
+
+// Whether this temporary note is the one that applies at a place today.
+pub spec fn Notes.is_in_force(self, it: TemporaryNote, place: Path, topic: Topic, today: Date) -> Bool {
+  @nearest_on(place, topic, today, today) is some(found)
+    and found.last_day is some(last_day)
+    and @temporary.stored((found.place, topic.name, last_day)) == some(it)
 }
 
 // The note that applies at a place today, if every driver may read it.

@@ -15,5 +15,5 @@ pub fn at(door: Str) -> Path {
 pub fn use(name: Str) -> Advice { :entrance(Entrance { use: name }) }
 
 pub fn report(driver: Str, door: Str, entrance: Str, weight: Weight = 3) -> Report {
-  Report { driver, place: at(door), advice: use(entrance), weight }
+  Report { driver, place: at(door), advice: use(entrance), reported_at: Moment.epoch(), weight }
 }

@@ -1,6 +1,7 @@
 // Turns reports into what a dispatcher has to decide: notes to publish, and contradictions to
 // settle. Nothing here is stored, so it can't fall out of step with the tips or the notes.
 import ./advice { Advice }
+import ./disputes { Dispute }
 import ./lifting { Shared }
 import ./notes { PlacedNote }
 import ./paths { Path }
@@ -98,7 +99,7 @@ fn Evidence.proposal(self) -> Proposal? {
   Proposal { place: @place, grounds, replaces: @note }
 }
 
-pub data Review { proposals: List<Proposal> = [], contradictions: List<Evidence> = [] }
+pub data Review { proposals: List<Proposal> = [], contradictions: List<Evidence> = [], disputes: List<Dispute> = [] }
 
 pub spec fn Review.lists_contradiction_at(self, place: Path) -> Bool {
   @contradictions.any(evidence => evidence.place == place)

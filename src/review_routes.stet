@@ -1,5 +1,7 @@
 // What dispatchers have to decide, and the tips behind it.
 import json { Json }
+import settings
+import zone { Zone }
 import server/http { Request, Response, Staff }
 import server/members { Members }
 import server/verbs { Verbs }
@@ -30,13 +32,14 @@ data SiteView is Json {
 // Lists the streets and buildings that have something to decide.
 fn list(caller: Staff<Text>, request: Request, wanted: Wanted) -> Page<SiteView> {
   // Tips are aged by a time that this request has read off the clock.
-  claim before site_review.of(_, _, _, at) {
+  claim before site_review.of(_, _, _, at, _) {
     any Clock.now() returned time { at == time }
   }
 
   (dispatcher, people, now) = (access.dispatcher(caller), database.members(), Clock.now())
+  depot_zone = settings.Given<Zone>.get()
   database.read(request, state => state.places.sites(wanted, site => {
-    site_view(state.places, people, site, site_review.of(state, dispatcher, site, now))
+    site_view(state.places, people, site, site_review.of(state, dispatcher, site, now, depot_zone))
   }))
 }
 

@@ -1,13 +1,21 @@
 // Reviews the stored tips about one building, or about a street itself.
+import zone { Zone }
 import ./access { Dispatcher }
 import ./advice { Topic }
+import ./disputes
 import ./notes { Notes }
 import ./paths { Path }
 import ./review { Evidence, Proposal, Review }
 import ./state { State }
 import ./weighing { Report }
 
-pub fn of(state: State, dispatcher: Dispatcher, site: Path, now: Moment) -> Review {
+pub fn of(
+  state: State,
+  dispatcher: Dispatcher,
+  site: Path,
+  now: Moment,
+  depot_zone: Zone,
+) -> Review {
   require site.site() == site
 
   // Every proposal is about this site, and has two drivers or more. Each of those has a stored tip
@@ -24,6 +32,15 @@ pub fn of(state: State, dispatcher: Dispatcher, site: Path, now: Moment) -> Revi
   // Weights and majorities are taken among the site's live tips on one topic, less those at doors
   // with a published exception to the place.
   claim is_right(result, state.tips.reports(dispatcher, site, now), state.notes, dispatcher)
+
+  // No live tip against today's temporary note goes unheard.
+  claim disputes.are_right(
+    result.disputes,
+    state.tips.reports(dispatcher, site, now),
+    state.notes,
+    depot_zone.to_local(now).date,
+    depot_zone,
+  )
 
   reports = state.tips.reports(dispatcher, site, now)
   all = without_repeats(state, dispatcher, site, now, reports)

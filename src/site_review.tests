@@ -96,22 +96,32 @@ type Step =
   | cancel_oldest
   | wait(Pause)
 
-data ModelTip { driver: Driver, at: Spot, said: Said, age: Int = 0, dismissed_at: List<Spot> = [] }
+// `sent_under` has the ids of the temporary notes, anywhere, whose day it was when the tip was
+// sent.
+data ModelTip {
+  driver: Driver,
+  at: Spot,
+  said: Said,
+  sent_under: List<Int>,
+  age: Int = 0,
+  dismissed_at: List<Spot> = [],
+}
 
 // Its days are counted from today.
-data ModelTemporary { at: Spot, said: Said, first: Int, last: Int }
+data ModelTemporary { id: Int, at: Spot, said: Said, first: Int, last: Int }
 
 data Model {
   tips: List<ModelTip> = [],
   notes: Map<(Spot, Topic), Said> = Map(),
   temporary: List<ModelTemporary> = [],
+  published: Int = 0,
 }
 
-// What the temporary note that applies at a place today says, if one does.
-fn Model.detour(self, at: Spot, topic: Topic) -> Said? {
+// The temporary note that applies at a place today, if one does.
+fn Model.detour(self, at: Spot, topic: Topic) -> ModelTemporary? {
   for spot in at.outward() {
     for it in @temporary {
-      if it.at == spot and it.said.topic == topic and it.first <= 0 { return it.said }
+      if it.at == spot and it.said.topic == topic and it.first <= 0 { return it }
     }
 
     if @notes.has((spot, topic)) { break }
@@ -121,14 +131,16 @@ fn Model.detour(self, at: Spot, topic: Topic) -> Said? {
 }
 
 fn Model.is_echo(self, at: Spot, said: Said) -> Bool {
-  @detour(at, said.topic) == said and nearest(@notes, at, said.topic) != said
+  @detour(at, said.topic)?.said == said and nearest(@notes, at, said.topic) != said
 }
 
 fn Model.publish_for(edit self, at: Spot, said: Said, span: Span) {
+  id = @published
+  @published += 1
   rivals = @temporary.filter(it => it.at == at and it.said.topic == said.topic)
   if rivals.any(it => max(it.first, span.first) <= min(it.last, span.last)) { return }
   others = @tips.filter(tip => not @is_echo(tip.at, tip.said))
-  @temporary.push(ModelTemporary { at, said, first: span.first, last: span.last })
+  @temporary.push(ModelTemporary { id, at, said, first: span.first, last: span.last })
   made_echoes = others.filter(tip => @is_echo(tip.at, tip.said))
   for edit tip in @tips {
     if made_echoes.has(tip) { tip.dismissed_at += tip.at.outward() }
@@ -164,7 +176,8 @@ fn Model.apply(edit self, step: Step) {
     :tip(driver, at, said) => {
       @retract(driver, at, said.topic)
       dismissed_at: List<Spot> = if @is_echo(at, said) { at.outward() } else { [] }
-      @tips.push(ModelTip { driver, at, said, dismissed_at })
+      sent_under = @temporary.filter(it => it.first <= 0).map(it => it.id)
+      @tips.push(ModelTip { driver, at, said, sent_under, dismissed_at })
     }
     :tip_every_door(driver, at, said) => for door in at.doors() { @apply(:tip(driver, door, said)) }
     :retract(driver, at, said) => @retract(driver, at, said.topic)
@@ -250,14 +263,35 @@ data Proposed {
   dissenting_doors: List<Path>,
 }
 
-data Findings { proposed: List<Proposed> = [], disputed: List<Path> = [] }
+// One driver's tip in a dispute.
+data Objection { place: Path, note_id: Text, driver: Text, advice: Advice, weight: Int }
+
+data Findings {
+  proposed: List<Proposed> = [],
+  contradicted: List<Path> = [],
+  objections: List<Objection> = [],
+}
+
+fn Model.objections(self, at: Spot, topic: Topic) -> List<Objection> {
+  note = @detour(at, topic) else return []
+  @tips_at(at, topic)
+    .filter(tip => tip.said != note.said and tip.sent_under.has(note.id))
+    .map(tip => Objection {
+      place: at.path(),
+      note_id: "{note.id}",
+      driver: tip.driver.name,
+      advice: tip.said.advice(),
+      weight: weight_of([tip]),
+    })
+}
 
 fn Model.findings(self, topic: Topic) -> Findings {
   var found = Findings {}, if_published = copy @notes
   for at in Spot.all {
     (own, lifters, note) = (@tips_at(at, topic), @lifters(at, topic), nearest(@notes, at, topic))
     sides = Said.all.count(said => note == said or (own + lifters).any(tip => tip.said == said))
-    if sides > 1 { found.disputed.push(at.path()) }
+    if sides > 1 { found.contradicted.push(at.path()) }
+    found.objections += @objections(at, topic)
 
     is_lifted = drivers_of(winners(own)).size < 2
     backing = if is_lifted { lifters } else { winners(own) }
@@ -284,7 +318,11 @@ fn Model.findings(self, topic: Topic) -> Findings {
 }
 
 fn Findings.sorted(self) -> Findings {
-  Findings { proposed: @proposed.sorted_by(it => it.place), disputed: @disputed.sorted() }
+  Findings {
+    proposed: @proposed.sorted_by(it => it.place),
+    contradicted: @contradicted.sorted(),
+    objections: @objections.sorted_by(it => (it.place, it.driver[..])),
+  }
 }
 
 // Expired tips and temporary notes are never removed here, so the code has to pass over them by
@@ -305,6 +343,7 @@ fn Depot.new() -> Depot {
 }
 
 fn Depot.apply(edit self, step: Step) {
+  @now += 1ms
   (dispatcher, today) = (access.dispatcher_in(dee()), @date_in(0))
   match step {
     :tip(driver, at, said) =>
@@ -338,7 +377,7 @@ fn Depot.apply(edit self, step: Step) {
 fn Depot.findings(self, topic: Topic) -> Findings {
   var found = Findings {}
   for site in [Spot.elm, :n12, :n14] {
-    listed = of(@state, access.dispatcher_in(dee()), site.path(), @now)
+    listed = of(@state, access.dispatcher_in(dee()), site.path(), @now, Zone.new_utc())
     for proposal in listed.proposals {
       support = proposal.grounds.support()
       if support.advice.topic() != topic { continue }
@@ -356,7 +395,17 @@ fn Depot.findings(self, topic: Topic) -> Findings {
 
     for evidence in listed.contradictions {
       said = evidence.own.first()?.advice else evidence.shared?.support.advice
-      if said?.topic() == topic { found.disputed.push(evidence.place) }
+      if said?.topic() == topic { found.contradicted.push(evidence.place) }
+    }
+
+    for dispute in listed.disputes.filter(it => it.note.note.advice.topic() == topic) {
+      found.objections += dispute.reports.map(report => Objection {
+        place: dispute.place,
+        note_id: dispute.note.id,
+        driver: report.driver,
+        advice: report.advice,
+        weight: report.weight,
+      })
     }
   }
 

@@ -127,7 +127,7 @@ fn Tip.report(self, driver: Str, place: Path, now: Moment) -> Report? {
 
   if not @counts_at(place.level()) { return none }
   weight = try weighing.weight_at(now - @reported_at)
-  Report { driver, place, advice: @advice, weight, dismissed_for: @dismissed_for }
+  Report { driver, place, advice: @advice, reported_at: @reported_at, weight, dismissed_for: @dismissed_for }
 }
 
 // Whether the tip under this key should count at the site: it's about that building or street, is
@@ -146,6 +146,7 @@ pub spec fn Tips.is_reported_as(self, key: TipKey, report: Report, now: Moment) 
     and report.place == key.0
     and report.driver == key.2
     and report.advice == tip.advice
+    and report.reported_at == tip.reported_at
     and report.dismissed_for == tip.dismissed_for
     and weighing.weight_at(now - tip.reported_at) == some(report.weight)
 }

@@ -25,6 +25,7 @@ pub data Report {
   driver: Text,
   place: Path,
   advice: Advice,
+  reported_at: Moment,
   weight: Weight,
   dismissed_for: Level? = none,
 }
