@@ -29,6 +29,7 @@
 12. A tip is never marked `same` unless the standing advice at its place agrees with it, nor
     `different` unless it disagrees.
 13. Reading a list of tips changes no tip and no note.
+14. Every tip that disputes a temporary note shows in the review.
 
 ## Other rules
 Places and advice
@@ -74,8 +75,12 @@ Temporary notes
   was an echo already.
 - Temporary notes dismiss nothing else, and bring no tip back. One that's published ahead dismisses
   nothing when it starts, since earlier tips were about ordinary days.
-- The review, and publishing or withdrawing a standing note, go by standing notes alone. So under
-  Weighing and Deciding, a note is a standing one.
+- A tip *disputes* the temporary note that applies today at its own place if it says something else,
+  still counts there, and was sent after the note was published, on one of its days.
+- The review has one dispute for each place and topic with such tips, and one is enough to list its
+  building or street. Disputes are ordered as contradictions are, by topic and then by place.
+- Proposals, contradictions, and publishing or withdrawing a standing note go by standing notes
+  alone. So under Weighing and Deciding, a note is a standing one.
 
 Weighing
 - A tip weighs 3 for 30 days, then 2, and then 1. At 90 days it's deleted. Standing notes never

@@ -75,7 +75,7 @@ temporary one instead.
 | For dispatchers | |
 |-|-|
 | `POST /places` | Add or find a `street`, with an optional `building`, `entrance` and `apartment` |
-| `GET /review` | Proposals and contradictions, by building or street |
+| `GET /review` | `proposals`, `contradictions` and `disputes`, by building or street. A dispute has a `place`, the `temporary_note` that applies there today, and the `tips` against it |
 | `GET /places/:id/tips` | The tips about one place, and who sent them |
 | `POST /places/:id/notes` | Publish a standing note. The reply lists the standing exceptions that still override it |
 | `DELETE /places/:id/notes/:topic` | Withdraw a standing note |
@@ -117,6 +117,9 @@ Temporary notes
 - Publishing one that starts today dismisses just the tips for its advice that it turns into echoes,
   and only where today's advice has changed. One that starts later dismisses none. Neither brings a
   dismissed tip back (†).
+- A building's or a street's review has every tip there that disputes one, with that note (†), and
+  its disputes have no other tips. Their order, and that there's one for each place and topic, are
+  only tested.
 
 Entry instructions and tips
 - A sheet has entry instructions only if it's today's, and only those that apply today at the
@@ -134,7 +137,7 @@ Entry instructions and tips
   at that one, even while a temporary code takes its place on their sheet.
 - Listing tips changes no tip and no note.
 
-The review, in which a note is always a standing one
+Proposals and contradictions, for which a note is always a standing one
 - Every proposal has two drivers or more. Each has a tip that says just that, about that place or,
   unless it's a street, a door inside it. The tip is under 90 days old, and isn't dismissed for that
   place.
@@ -190,7 +193,7 @@ that need none.
   marks, and which refusal comes first.
 - That publishing, cancelling and sending a tip go by today's date.
 - That the review's pages reach every building, and show the right drivers, weights, doors and sides
-  of a contradiction.
+  of a contradiction or a dispute.
 - That a lookup's reply shows the notes that were found, and the addresses and JSON in every reply.
 - That setting a round that's too old is refused, and that the dispatcher's view of a round goes by
   today's date.

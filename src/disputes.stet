@@ -2,6 +2,7 @@
 import time { Date }
 import zone { Zone }
 import ./access { Dispatcher }
+import ./advice { Topic }
 import ./notes { Notes }
 import ./paths { Path }
 import ./temporary_notes { TemporaryNote }
@@ -12,27 +13,119 @@ pub data Dispute { place: Path, note: TemporaryNote, reports: List<Report> }
 
 // Whether the note applies today where the report was made, and the report says something else and
 // was sent since the note was published, on one of its days.
-spec fn is_against(report: Report, note: TemporaryNote, notes: Notes, today: Date, depot_zone: Zone) -> Bool {
+spec fn is_against(
+  report: Report,
+  note: TemporaryNote,
+  notes: Notes,
+  today: Date,
+  depot_zone: Zone,
+) -> Bool {
   notes.is_in_force(note, report.place, report.advice.topic(), today)
     and report.advice != note.note.advice
     and report.reported_at > note.note.published_at
     and note.period.includes(depot_zone.to_local(report.reported_at).date)
 }
 
+// Whether the report is in a dispute with any temporary note that it's against.
+spec fn is_heard(
+  report: Report,
+  found: [Dispute],
+  notes: Notes,
+  today: Date,
+  depot_zone: Zone,
+) -> Bool {
+  every note: TemporaryNote {
+    if is_against(report, note, notes, today, depot_zone) {
+      any dispute in found { dispute.note == note and dispute.reports.has(report) }
+    }
+  }
+}
+
+spec fn Dispute.is_true_to(
+  self,
+  reports: [Report],
+  notes: Notes,
+  today: Date,
+  depot_zone: Zone,
+) -> Bool {
+  not @reports.is_empty() and every report in @reports {
+    reports.has(report)
+      and report.place == @place
+      and is_against(report, @note, notes, today, depot_zone)
+  }
+}
+
 // Whether each report against a temporary note is in a dispute, and no other report is.
-pub spec fn are_right(found: [Dispute], reports: [Report], notes: Notes, today: Date, depot_zone: Zone) -> Bool {
-  (every report in reports {
-    every note: TemporaryNote {
-      if is_against(report, note, notes, today, depot_zone) {
-        any dispute in found { dispute.note == note and dispute.reports.has(report) }
-      }
+pub spec fn are_right(
+  found: [Dispute],
+  reports: [Report],
+  notes: Notes,
+  today: Date,
+  depot_zone: Zone,
+) -> Bool {
+  reports.all(report => is_heard(report, found, notes, today, depot_zone))
+    and found.all(dispute => dispute.is_true_to(reports, notes, today, depot_zone))
+}
+
+// There's one for each place and topic. Like contradictions, they're in the order of their topics'
+// first reports, and then of their places'.
+pub fn among(
+  reports: [Report],
+  notes: Notes,
+  by: Dispatcher,
+  today: Date,
+  depot_zone: Zone,
+) -> List<Dispute> {
+  claim are_right(result, reports, notes, today, depot_zone)
+
+  var found = List<Dispute>()
+  groups = reports.group_by(report => report.advice.topic())
+  for topic, alike in groups {
+    invariant every report in reports {
+      if not _rest.has(report.advice.topic()) { is_heard(report, found, notes, today, depot_zone) }
     }
-  })
-    and every dispute in found {
-      not dispute.reports.is_empty() and every report in dispute.reports {
-        reports.has(report)
-          and report.place == dispute.place
-          and is_against(report, dispute.note, notes, today, depot_zone)
-      }
+
+    invariant every dispute in found { dispute.is_true_to(reports, notes, today, depot_zone) }
+
+    found.extend(on_topic(topic, alike, notes, by, today, depot_zone))
+  }
+
+  found
+}
+
+fn on_topic(
+  topic: Topic,
+  reports: [Report],
+  notes: Notes,
+  by: Dispatcher,
+  today: Date,
+  depot_zone: Zone,
+) -> List<Dispute> {
+  proved require every report in reports { report.advice.topic() == topic }
+  claim are_right(result, reports, notes, today, depot_zone)
+
+  var found = List<Dispute>()
+  groups = reports.group_by(report => report.place)
+  for place, own in groups {
+    invariant every report in reports {
+      if not _rest.has(report.place) { is_heard(report, found, notes, today, depot_zone) }
     }
+
+    invariant every dispute in found { dispute.is_true_to(reports, notes, today, depot_zone) }
+
+    note = notes.in_force(by, place, topic, today) else continue
+    against = own.filter(
+      report => report.advice != note.note.advice and was_sent_under(report, note, depot_zone)
+    )
+    if not against.is_empty() { found.push(Dispute { place, note, reports: against }) }
+  }
+
+  found
+}
+
+// An earlier tip was about ordinary days.
+fn was_sent_under(report: Report, note: TemporaryNote, depot_zone: Zone) -> Bool {
+  day = depot_zone.to_local(report.reported_at).date
+  report.reported_at > note.note.published_at
+    and note.period.first_day <= day <= note.period.last_day
 }

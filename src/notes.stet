@@ -150,10 +150,31 @@ pub fn Notes.current(self, _by: Dispatcher, place: Path, topic: Topic, today: Da
 }
 
 // Whether this temporary note is the one that applies at a place today.
-pub spec fn Notes.is_in_force(self, it: TemporaryNote, place: Path, topic: Topic, today: Date) -> Bool {
+pub spec fn Notes.is_in_force(
+  self,
+  it: TemporaryNote,
+  place: Path,
+  topic: Topic,
+  today: Date,
+) -> Bool {
   @nearest_on(place, topic, today, today) is some(found)
     and found.last_day is some(last_day)
     and @temporary.stored((found.place, topic.name, last_day)) == some(it)
+}
+
+pub fn Notes.in_force(
+  self,
+  _by: Dispatcher,
+  place: Path,
+  topic: Topic,
+  today: Date,
+) -> TemporaryNote? {
+  claim every it: TemporaryNote {
+    (result == some(it)) == @is_in_force(it, place, topic, today)
+  }
+
+  found = try @nearest_on(place, topic, today, today)
+  @temporary.own(found.place, topic, today, today)
 }
 
 // The note that applies at a place today, if every driver may read it.

@@ -99,7 +99,11 @@ fn Evidence.proposal(self) -> Proposal? {
   Proposal { place: @place, grounds, replaces: @note }
 }
 
-pub data Review { proposals: List<Proposal> = [], contradictions: List<Evidence> = [], disputes: List<Dispute> = [] }
+pub data Review {
+  proposals: List<Proposal> = [],
+  contradictions: List<Evidence> = [],
+  disputes: List<Dispute> = [],
+}
 
 pub spec fn Review.lists_contradiction_at(self, place: Path) -> Bool {
   @contradictions.any(evidence => evidence.place == place)

@@ -7,6 +7,7 @@ import server/members { Members }
 import server/verbs { Verbs }
 import ./access
 import ./advice { Advice }
+import ./disputes { Dispute }
 import ./note_routes { NoteView }
 import ./paging { Page, Wanted }
 import ./paths { Path }
@@ -14,6 +15,7 @@ import ./places { Places, PlaceView }
 import ./review { Evidence, Proposal, Review }
 import ./site_review
 import ./state { database }
+import ./temporary_note_routes { TemporaryView }
 import ./weighing { Support }
 
 pub fn add_routes(edit router: http.Router<Text>) {
@@ -27,6 +29,7 @@ data SiteView is Json {
   site: PlaceView,
   proposals: List<ProposalView>,
   contradictions: List<ContradictionView>,
+  disputes: List<DisputeView>,
 }
 
 // Lists the streets and buildings that have something to decide.
@@ -44,9 +47,12 @@ fn list(caller: Staff<Text>, request: Request, wanted: Wanted) -> Page<SiteView>
 }
 
 fn site_view(places: Places, people: Members, site: Path, found: Review) -> SiteView? {
-  claim (result is none) == (found.proposals.is_empty() and found.contradictions.is_empty())
+  claim (result is none)
+    == (found.proposals.is_empty()
+      and found.contradictions.is_empty()
+      and found.disputes.is_empty())
 
-  // The dispatcher is shown each proposal and each contradiction, and no others.
+  // The dispatcher is shown each proposal, contradiction and dispute, and no others.
   claim if result is some(shown) {
     shown.proposals.size == found.proposals.size and every at, proposal in found.proposals {
       shown.proposals[at].place == places.view(proposal.place)
@@ -61,11 +67,22 @@ fn site_view(places: Places, people: Members, site: Path, found: Review) -> Site
       }
   }
 
-  if found.proposals.is_empty() and found.contradictions.is_empty() { return none }
+  claim if result is some(shown) {
+    shown.disputes.size == found.disputes.size and every at, dispute in found.disputes {
+      shown.disputes[at].place == places.view(dispute.place)
+        and shown.disputes[at].temporary_note.id == dispute.note.id
+    }
+  }
+
+  if found.proposals.is_empty() and found.contradictions.is_empty() and found.disputes.is_empty() {
+    return none
+  }
+
   SiteView {
     site: places.view(site),
     proposals: found.proposals.map(it => proposal_view(places, people, it)),
     contradictions: found.contradictions.map(it => contradiction_view(places, people, it)),
+    disputes: found.disputes.map(it => dispute_view(places, people, it)),
   }
 }
 
@@ -112,6 +129,20 @@ fn contradiction_view(places: Places, people: Members, evidence: Evidence) -> Co
     note: evidence.note.map(note => note_routes.view(places, note)),
     tips: weighing.tally(evidence.own).map(side => support_view(people, side)),
     doors_say: evidence.shared.map(shared => support_view(people, shared.support)),
+  }
+}
+
+data DisputeView is Json {
+  place: PlaceView,
+  temporary_note: TemporaryView,
+  tips: List<SupportView>,
+}
+
+fn dispute_view(places: Places, people: Members, dispute: Dispute) -> DisputeView {
+  DisputeView {
+    place: places.view(dispute.place),
+    temporary_note: temporary_note_routes.view(places, dispute.note),
+    tips: weighing.tally(dispute.reports).map(side => support_view(people, side)),
   }
 }
 

@@ -16,7 +16,7 @@ fn proposed(dispatcher: TestClient) -> List<(Text, Text)> {
     .flat_map(site => site.proposals.map(it => (it.place.id, "{json.encode(it.proposed.advice)}")))
 }
 
-fn disputed(dispatcher: TestClient) -> List<Text> {
+fn contradicted(dispatcher: TestClient) -> List<Text> {
   sites(dispatcher).flat_map(site => site.contradictions.map(it => it.place.id))
 }
 
@@ -88,7 +88,7 @@ test "a contradiction shows each side, topic by topic, until a driver changes th
   with_depot((Depot { admin, ann, bo, building, .. }) => {
     tip(ann, building, entrance("rear"))
     tip(bo, building, `{"topic":"front_desk","hours":[]}`)
-    expect disputed(admin) == []
+    expect contradicted(admin) == []
 
     tip(bo, building, entrance("front"))
     expect sites(admin)[0].contradictions[0].tips.map(side => side.drivers).sorted()
@@ -96,7 +96,7 @@ test "a contradiction shows each side, topic by topic, until a driver changes th
     expect admin.get("/places/{building}/tips").int_at("items.size") == 3
 
     tip(bo, building, entrance("rear"))
-    expect disputed(admin) == [] and proposed(admin) == [(building, entrance("rear"))]
+    expect contradicted(admin) == [] and proposed(admin) == [(building, entrance("rear"))]
   })
 }
 
@@ -153,7 +153,7 @@ test "publishing settles a contradiction, and leaves other topics and a door's e
     }
 
     publish(admin, building, entrance("rear"))
-    expect disputed(admin) == [doors[0]]
+    expect contradicted(admin) == [doors[0]]
     expect proposed(admin) == [(doors[0], entrance("garden")), (building, entry("1111"))]
   })
 }
@@ -216,7 +216,7 @@ test "withdrawing a building's note leaves a proposal to correct a door's own" {
     for driver in [ann, bo] { tip(driver, doors[0], entrance("rear")) }
 
     expect admin.delete("/places/{building}/notes/entrance").status() == 204
-    expect proposed(admin) == [(doors[0], entrance("rear"))] and disputed(admin) == [doors[0]]
+    expect proposed(admin) == [(doors[0], entrance("rear"))] and contradicted(admin) == [doors[0]]
   })
 }
 
@@ -233,10 +233,10 @@ test "an entrance's first code doesn't bring the building's back as a proposal" 
     publish(admin, building, entry("Code 1111"))
     depot.both_report(doors[1..3] + behind_b, entry("Code 1111"))
     publish(admin, add_place(admin, "Elm/12/A"), entry("Code 2222"))
-    expect proposed(admin) == [] and disputed(admin) == []
+    expect proposed(admin) == [] and contradicted(admin) == []
 
     tip(ann, behind_b[0], entry("Code 3333"))
-    expect disputed(admin) == [behind_b[0]]
+    expect contradicted(admin) == [behind_b[0]]
     expect sites(admin)[0].contradictions[0].tips
       .any(side => side.drivers == ["bo"] and json.encode(side.advice) == entry("Code 1111"))
 
@@ -255,9 +255,9 @@ test "a building's first note dismisses its doors' tips for the street's, if the
 
     publish(admin, building, `{"topic":"parking","spot":"garage"}`)
     if street_has_note {
-      expect proposed(admin) == [] and disputed(admin) == []
+      expect proposed(admin) == [] and contradicted(admin) == []
     } else {
-      expect proposed(admin) == [(flat, curb)] and disputed(admin) == [flat]
+      expect proposed(admin) == [(flat, curb)] and contradicted(admin) == [flat]
     }
   })
 }
@@ -278,7 +278,7 @@ test "doors with published exceptions neither speak for their building nor block
     )
     for flat in garden { publish(admin, flat, entrance("garden")) }
     depot.both_report(garden, entrance("garden"))
-    expect proposed(admin) == [] and disputed(admin) == []
+    expect proposed(admin) == [] and contradicted(admin) == []
 
     depot.both_report(ordinary, entrance("rear"))
     expect proposed(admin) == [(building, entrance("rear"))]
@@ -295,7 +295,7 @@ test "a tip at a door with a published exception isn't a second driver for the b
     publish(admin, flats[0], entrance("garden"))
     for flat in flats[1..] { tip(ann, flat, entrance("rear")) }
     tip(bo, flats[0], entrance("rear"))
-    expect proposed(admin) == [] and disputed(admin) == flats
+    expect proposed(admin) == [] and contradicted(admin) == flats
   })
 }
 
@@ -317,7 +317,7 @@ test "the doors behind an entrance with a published exception speak only for tha
     publish(admin, building, entrance("front"))
     publish(admin, stairs, entrance("side"))
     depot.both_report(doors[1..], entrance("rear"))
-    expect proposed(admin) == [(stairs, entrance("rear"))] and not disputed(admin).has(building)
+    expect proposed(admin) == [(stairs, entrance("rear"))] and not contradicted(admin).has(building)
 
     proposal = sites(admin)[0].proposals[0]
     expect proposal.doors.map(door => door.id) == doors[1..]
@@ -401,5 +401,30 @@ test "a temporary note's days are the depot's, for the tips that dispute it too"
     expect review.json_at("items.0.proposals.0.proposed.drivers") == `["ann","bo"]`
     expect review.json_at("items.0.disputes.0.temporary_note") == note
     expect review.json_at("items.0.disputes.0.tips") == one_side(entrance("rear"), ["bo"], 3)
+  })
+}
+
+test "disputes are in the order of contradictions, each with its heaviest side first" {
+  with_two_flats((Flats { admin, ann, bo, cy, street, building, one, two }) => {
+    for advice in [entrance("side"), parking("side_street"), entry("2222")] {
+      _ = publish_for(admin, street, advice, "2027-04-01", "2027-04-09")
+    }
+
+    for (place, odd, usual) in [
+      (two, entrance("front"), entrance("rear")),
+      (two, parking("garage"), parking("driveway")),
+      (one, entry("0000"), entry("1111")),
+      (one, entrance("front"), entrance("rear")),
+      (building, parking("garage"), parking("driveway")),
+    ] {
+      tip(ann.client, place, odd)
+      for driver in [bo, cy] { tip(driver.client, place, usual) }
+    }
+
+    site = sites(admin)[0]
+    expect site.disputes.map(it => it.place.id) == [building, two, one, two, one]
+    expect site.disputes.map(it => (it.place, it.tips))
+      == site.contradictions.map(it => (it.place, it.tips))
+    expect site.disputes[0].tips.map(side => side.drivers) == [["bo", "cy"], ["ann"]]
   })
 }

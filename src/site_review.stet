@@ -52,7 +52,8 @@ pub fn of(
     backed_if_right(proposal, reports, state.notes, dispatcher)
   }
 
-  all
+  today = depot_zone.to_local(now).date
+  Review { ..all, disputes: disputes.among(reports, state.notes, dispatcher, today, depot_zone) }
 }
 
 // Reviews a site's reports, leaving out what would repeat a proposal for its street.

@@ -29,7 +29,7 @@ pub fn add_routes(edit router: http.Router<Text>) {
   )
 }
 
-data TemporaryView is Json {
+pub data TemporaryView is Json {
   id: Text,
   place: PlaceView,
   advice: Advice,
@@ -37,7 +37,7 @@ data TemporaryView is Json {
   last_day: Date,
 }
 
-fn view(places: Places, found: TemporaryNote) -> TemporaryView {
+pub fn view(places: Places, found: TemporaryNote) -> TemporaryView {
   TemporaryView {
     id: found.id,
     place: places.view(found.place),

@@ -127,7 +127,14 @@ fn Tip.report(self, driver: Str, place: Path, now: Moment) -> Report? {
 
   if not @counts_at(place.level()) { return none }
   weight = try weighing.weight_at(now - @reported_at)
-  Report { driver, place, advice: @advice, reported_at: @reported_at, weight, dismissed_for: @dismissed_for }
+  Report {
+    driver,
+    place,
+    advice: @advice,
+    reported_at: @reported_at,
+    weight,
+    dismissed_for: @dismissed_for,
+  }
 }
 
 // Whether the tip under this key should count at the site: it's about that building or street, is
