@@ -2,8 +2,8 @@ import server/scenarios {
   TestClient, becomes_true, consistently, day, kill, move_clock, start, stored_rows,
 }
 import ./scenes {
-  Person, add_place, assign_stops, entrance, entry, hire, logged_in, parking, publish, publish_for,
-  tip, with_server,
+  Flats, Person, with_two_flats, add_place, assign_stops, entrance, entry, hire, logged_in, parking,
+  publish, publish_for, tip, with_server,
 }
 
 with scenarios
@@ -252,5 +252,25 @@ test "a dispatcher's entry tip is compared anywhere" {
       expect says(dispatcher, one, "entry") == "same"
       expect says(dispatcher, two, "entry") == "different"
     }
+  })
+}
+
+test "a driver's entry tip isn't compared with a standing code that a temporary one hides" {
+  with_two_flats((Flats { admin, ann, building, one, two, .. }) => {
+    publish(admin, building, entry("0731"))
+    id = publish_for(admin, building, entry("5555"), "2027-04-01", "2027-04-01").text_at("id")
+    publish(admin, two, entry("0002"))
+    expect assign_stops(admin, ann.id, [one, two], "2027-04-01").status() == 200
+    for guess in ["0000", "5555", "0731"] {
+      tip(ann.client, one, entry(guess))
+      expect says(ann.client, one, "entry") == "nothing"
+    }
+
+    tip(ann.client, two, entry("0002"))
+    tip(admin, one, entry("0731"))
+    expect says(ann.client, two, "entry") == "same" and says(admin, one, "entry") == "same"
+
+    expect admin.delete("/temporary-notes/{id}").status() == 204
+    expect says(ann.client, one, "entry") == "same"
   })
 }
