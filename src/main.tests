@@ -180,6 +180,24 @@ test "a driver can't tell that they've guessed a temporary code" {
   })
 }
 
+// Ann's sheet has the temporary code in both worlds, and in the first her guess is the standing
+// one.
+test "a driver can't tell what a standing code is while their sheet has a temporary one" {
+  set_time_limit(5m)
+  two_worlds.run(with_server, worlds => {
+    Street { admin, ann, door, .. } = set_up_street()
+    expect publish_for(admin, door, entry("2222"), "2027-03-01", "2027-03-01").status() == 201
+    tip(ann, door, entry("1111"))
+    _ = worlds.secretly_either(
+      owner: admin,
+      outsiders: [ann],
+      () => admin.post("/places/{door}/notes", entry("1111")),
+      () => admin.post("/places/{door}/notes", entry("the secret knock")),
+    )
+    worlds.also_get(sheets_and_pages)
+  })
+}
+
 // The tip agrees with Bo's guess, so in one world there's a proposal.
 test "a driver can't tell that another has sent an entry tip" {
   set_time_limit(5m)

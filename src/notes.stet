@@ -226,6 +226,10 @@ pub spec fn Notes.advice_at(self, place: Path, topic: Topic) -> Advice? {
   @nearest(place, topic)?.note.advice
 }
 
+pub spec fn Notes.winner(self, place: Path, topic: Topic, today: Date) -> PlacedNote? {
+  @nearest_on(place, topic, today, today)
+}
+
 pub spec fn Notes.advice_on(self, place: Path, topic: Topic, today: Date) -> Advice? {
   @nearest_on(place, topic, today, today)?.note.advice
 }

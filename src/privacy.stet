@@ -12,6 +12,13 @@ import ./sheet
 import ./sheet_routes
 import ./state { State }
 
+// All that today's sheet tells of a stop's entry notes: the instructions that apply, and their last
+// day if they're temporary.
+spec fn entry_on_sheet(state: State, stop: Path, today: Date) -> (Advice, Date?)? {
+  found = try state.notes.winner(stop, :entry, today)
+  (found.note.advice, found.last_day)
+}
+
 // Whether two states differ only in their tips, and in entry notes that aren't for today or aren't
 // at or around any of these stops. Such a note may say something else in one state, or not be there
 // at all.
@@ -86,9 +93,9 @@ pub proof fn lookup_keeps_secrets(
   }
 }
 
-// Whatever a driver guesses, and about whichever place, their tip's `note_says` is the same
-// whatever any temporary note says, and whatever the entry notes say away from their stops for
-// today.
+// Whatever a driver guesses, and about whichever place, their tip's `note_says` is the same in any
+// two states that give them the same advice and marks on today's sheet, and whose standing notes
+// differ only about entry.
 pub proof fn note_says_keeps_secrets(
   one: State,
   other: State,
@@ -97,13 +104,15 @@ pub proof fn note_says_keeps_secrets(
   about: Path,
   today: Today,
 ) {
+  require one.notes.is_filed_by_topic(), other.notes.is_filed_by_topic()
   require every place: Path {
     every topic: Topic {
-      stops = one.rounds.assigned(caller.id, today.date)
-      if topic != :entry or stops.any(stop => place.covers(stop)) {
-        one.notes.own(place, topic) == other.notes.own(place, topic)
-      }
+      if topic != :entry { one.notes.own(place, topic) == other.notes.own(place, topic) }
     }
+  }
+
+  require every stop in one.rounds.assigned(caller.id, today.date) {
+    entry_on_sheet(one, stop, today.date) == entry_on_sheet(other, stop, today.date)
   }
 
   claim if one.rounds.own(caller, today.date, today) returns round {
