@@ -1,18 +1,14 @@
 # Notes
 
 ## Open questions
-- Should a driver's entry tip have `note_says` when its place isn't one of their stops today? The
-  ticket makes no exception, but any driver could then guess at any door's code until their tip said
-  `same`, or watch for the day that it changes. Rule 2 forbids that, so for now it's left out there.
-- Should it also be left out at today's stop while a temporary code applies there? For now it isn't,
-  since the ticket says that temporary notes play no part, and rule 2 allows it. So that driver can
-  check a guess at the standing code, though their sheet has only the temporary one.
+None.
 
 ## Rules that must always hold
 1. A door's own exception, standing or temporary, always beats advice from its entrance, building or
    street.
 2. A driver reads entry instructions only for stops that are assigned to them today, and temporary
-   ones only on one of the note's days.
+   ones only on one of the note's days. They learn nothing of any entry note beyond those on their
+   sheet for today.
 3. However often a driver reports something, they count as one source, and nothing is proposed on
    one driver's word.
 4. Advice is proposed for a whole building or entrance only on recent tips, either about that place
@@ -49,9 +45,10 @@ Places and advice
 A member's own tips
 - Each has `note_says`, which is `same` if it agrees with the standing note that applies at its place
   as the list is read, and `different` if it doesn't. It's left out if no standing note applies.
-- Temporary notes play no part in that. Nor do dismissals, or whose tips led to the note.
-- A driver's entry tip has it only while its own place is one of their stops today (rule 2). A stop
-  inside that place or around it isn't enough. A dispatcher's has it anywhere.
+- It's never compared with a temporary note. Dismissals play no part, nor whose tips led to the note.
+- A driver's entry tip has it only while its own place is one of their stops today, and no temporary
+  entry note applies there today (rule 2). A stop inside that place or around it isn't enough. A
+  dispatcher's always has it.
 
 Temporary notes
 - A note is *standing* unless it's published for certain days. Both its first and its last day are

@@ -58,9 +58,8 @@ included:
 
 In your list of tips, `note_says` is `"same"` if a tip agrees with the standing note that now applies
 at its place, and `"different"` if it doesn't. It's left out if there's no such note. A driver's entry
-tip has it only while its place is one of their stops today, so they can't find other doors' codes by
-guessing. At their own stops they can find the standing code that way, even while their sheet has a
-temporary one instead.
+tip has it only while its place is one of their stops today and no temporary code applies there, so
+guessing finds no code that isn't on their sheet.
 
 | For every member | |
 |-|-|
@@ -125,16 +124,15 @@ Entry instructions and tips
 - A sheet has entry instructions only if it's today's, and only those that apply today at the
   caller's own stops. "Today" is the depot's date when the request read the clock.
 - A driver's sheet, for any date, gives away nothing about any tip. Of entry notes, it can only tell
-  of those for today, at or around one of their stops today (†).
+  of those that apply today at one of their stops today (†).
 - A driver's lookup of a place gives away nothing about any tip or entry note, even if it's refused.
 - Each item in a driver's list of tips is a tip of their own. It shows neither entry instructions nor
   whether the tip was dismissed. That the list has all of their tips is only tested.
 - An item's `note_says` is `same` just when the standing advice at its place equals the tip, and
   `different` just when it's other advice. But a driver's entry tip never has it unless its place is
-  their stop today.
-- Whatever a driver guesses, `note_says` gives away nothing about temporary notes. Of entry notes, it
-  can only tell of the standing one that applies at one of their stops today. It does confirm a guess
-  at that one, even while a temporary code takes its place on their sheet.
+  their stop today, and no temporary code applies there today.
+- Whatever a driver guesses, `note_says` tells nothing of any entry note, or any temporary note,
+  beyond what's on their sheet for today.
 - Listing tips changes no tip and no note.
 
 Proposals and contradictions, for which a note is always a standing one

@@ -212,10 +212,11 @@ pub type NoteSays = same | different
 pub NoteSays is Json
 
 // Is none if there's nothing to tell. The answer would confirm a guessed code, so for entry
-// instructions it's only given to a dispatcher, or for one of today's stops.
+// instructions it's only given to a dispatcher, or where today's sheet has the standing note.
 pub fn Notes.says(self, by: Dispatcher?, round: Round, advice: Advice, place: Path) -> NoteSays? {
-  if advice.is_private() and by is none and not (round.is_today() and round.stops.has(place)) {
-    return none
+  if advice.is_private() and by is none {
+    if not (round.is_today() and round.stops.has(place)) { return none }
+    if @nearest_on(place, :entry, round.today, round.today)?.last_day is not none { return none }
   }
 
   standing = try @nearest(place, advice.topic())
@@ -226,8 +227,11 @@ pub spec fn Notes.advice_at(self, place: Path, topic: Topic) -> Advice? {
   @nearest(place, topic)?.note.advice
 }
 
-pub spec fn Notes.winner(self, place: Path, topic: Topic, today: Date) -> PlacedNote? {
-  @nearest_on(place, topic, today, today)
+// All that today's sheet tells of a stop's entry notes: the instructions that apply, and their last
+// day if they're temporary.
+pub spec fn Notes.entry_on_sheet(self, stop: Path, today: Date) -> (Advice, Date?)? {
+  found = try @nearest_on(stop, :entry, today, today)
+  (found.note.advice, found.last_day)
 }
 
 pub spec fn Notes.advice_on(self, place: Path, topic: Topic, today: Date) -> Advice? {
@@ -289,24 +293,29 @@ fn Notes.warning(self, round: Round, stop: Path, topic: Topic) -> Warning? {
   Warning { topic, last_day: try found.last_day }
 }
 
-// What a stop gets depends only on the notes for the round's date at it and around it, and on the
-// entry notes among those only if the round is today's.
+// What a stop gets depends only on the notes for the round's date at it and around it. Of entry
+// notes, it depends only on the one that applies, and only if the round is today's.
 pub proof fn stop_ignores_other_notes(one: Notes, other: Notes, round: Round, at: Int) {
   require 0 <= at < round.stops.size, one.is_filed_by_topic(), other.is_filed_by_topic()
   require every place: Path {
     every topic: Topic {
-      if place.covers(round.stops[at]) and (round.is_today() or topic != :entry) {
+      if place.covers(round.stops[at]) and topic != :entry {
         one.own_on(place, topic, round.date, round.today)
           == other.own_on(place, topic, round.date, round.today)
       }
     }
   }
 
+  require if round.is_today() {
+    one.entry_on_sheet(round.stops[at], round.today)
+      == other.entry_on_sheet(round.stops[at], round.today)
+  }
+
   claim one.for_stop(round, at) == other.for_stop(round, at)
   claim one.warnings(round, at) == other.warnings(round, at)
 
   prove every topic: Topic {
-    if round.is_today() or topic != :entry {
+    if topic != :entry {
       one.nearest_on(round.stops[at], topic, round.date, round.today)
         == other.nearest_on(round.stops[at], topic, round.date, round.today)
     }

@@ -12,23 +12,19 @@ import ./sheet
 import ./sheet_routes
 import ./state { State }
 
-// All that today's sheet tells of a stop's entry notes: the instructions that apply, and their last
-// day if they're temporary.
-spec fn entry_on_sheet(state: State, stop: Path, today: Date) -> (Advice, Date?)? {
-  found = try state.notes.winner(stop, :entry, today)
-  (found.note.advice, found.last_day)
-}
-
-// Whether two states differ only in their tips, and in entry notes that aren't for today or aren't
-// at or around any of these stops. Such a note may say something else in one state, or not be there
-// at all.
+// Whether two states differ only in their tips and their entry notes, and today's sheet would tell
+// the same of those for these stops. Any other entry note may say something else in one state, or
+// not be there at all, even if it's hidden at one of the stops by a nearer or a temporary one.
 spec fn differ_only_in_secrets(one: State, other: State, stops: [Path], today: Date) -> Bool {
   identical(one.places, other.places)
     and identical(one.rounds, other.rounds)
+    and stops.all(
+      stop => one.notes.entry_on_sheet(stop, today) == other.notes.entry_on_sheet(stop, today)
+    )
     and every place: Path {
       every topic: Topic {
         every date: Date {
-          if topic != :entry or (date == today and stops.any(stop => place.covers(stop))) {
+          if topic != :entry {
             one.notes.own_on(place, topic, date, today)
               == other.notes.own_on(place, topic, date, today)
           }
@@ -38,7 +34,7 @@ spec fn differ_only_in_secrets(one: State, other: State, stops: [Path], today: D
 }
 
 // A driver's sheet, for any date, is the same whatever the tips say, and whatever the entry notes
-// say away from that driver's stops for today, or for other days.
+// say that aren't on that driver's sheet for today.
 pub proof fn sheet_keeps_secrets(
   one: State,
   other: State,
@@ -94,8 +90,7 @@ pub proof fn lookup_keeps_secrets(
 }
 
 // Whatever a driver guesses, and about whichever place, their tip's `note_says` is the same in any
-// two states that give them the same advice and marks on today's sheet, and whose standing notes
-// differ only about entry.
+// two states whose standing notes differ only about entry, if today's sheet tells the same of that.
 pub proof fn note_says_keeps_secrets(
   one: State,
   other: State,
@@ -112,7 +107,7 @@ pub proof fn note_says_keeps_secrets(
   }
 
   require every stop in one.rounds.assigned(caller.id, today.date) {
-    entry_on_sheet(one, stop, today.date) == entry_on_sheet(other, stop, today.date)
+    one.notes.entry_on_sheet(stop, today.date) == other.notes.entry_on_sheet(stop, today.date)
   }
 
   claim if one.rounds.own(caller, today.date, today) returns round {

@@ -61,7 +61,9 @@ pub fn view(state: State, member: MaybeStaff<Text>, wanted: Wanted, today: Today
           and item.note_says == mark_for(
             told,
             state.notes.advice_at(key.0, item.topic),
-            member.staff is not none or stops.has(key.0),
+            member.staff is not none
+              or (stops.has(key.0)
+                and state.notes.entry_on_sheet(key.0, today.date) is not some((_, some(_)))),
           )
       }
     }

@@ -138,7 +138,7 @@ test "case 3: a tip is compared with its door's own note, while it has one" {
   })
 }
 
-test "case 4: temporary notes play no part in what the note says" {
+test "case 4: temporary notes play no part in what the note says, on other topics than entry" {
   with_oak_street((Oak { admin, ann, street, building, one, two, .. }) => {
     ids = [(street, parking("side_street")), (building, entrance("side"))].map(
       ((place, advice)) => {
@@ -224,11 +224,11 @@ test "a driver's entry tip is compared only at a place that's itself their stop 
   })
 }
 
-test "an entry tip is compared with the standing code, until the depot's midnight" {
+test "an entry tip is compared with the standing code, from and until the depot's midnight" {
   with_oak_street((Oak { admin, ann, bo, building, one, .. }) => {
     expect assign_stops(admin, ann.id, [one], "2027-04-01").status() == 200
     expect assign_stops(admin, bo.id, [one], "2027-04-02").status() == 200
-    expect publish_for(admin, one, entry("2222"), "2027-04-01", "2027-04-02").status() == 201
+    expect publish_for(admin, one, entry("2222"), "2027-04-03", "2027-04-03").status() == 201
     tip(ann.client, one, entry("2222"))
     tip(bo.client, one, entry("1111"))
     expect says(ann.client, one, "entry") == "nothing"
@@ -240,6 +240,13 @@ test "an entry tip is compared with the standing code, until the depot's midnigh
     move_clock(6h)
     expect says(ann.client, one, "entry") == "nothing"
     expect says(bo.client, one, "entry") == "same"
+
+    // The temporary code hides it, for just its own day.
+    for (date, expected) in [("2027-04-03", "nothing"), ("2027-04-04", "same")] {
+      expect assign_stops(admin, bo.id, [one], date).status() == 200
+      move_clock(day)
+      expect says(bo.client, one, "entry") == expected
+    }
   })
 }
 

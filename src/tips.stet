@@ -110,10 +110,11 @@ pub fn Tips.own(
     }
   }
 
+  // `note_says` is called outside `page`, so that the prover knows that it returned.
   rows = @rows.all_with_key(it => it.driver, caller.id)
-  paging.reply(rows.page<OwnTip>(wanted.from, wanted.limit, (key, tip) => {
-    tip.as_own(key.0, note_says(tip.advice, key.0))
-  }))
+  page = rows.page<(TipKey, Tip)>(wanted.from, wanted.limit, (key, tip) => (key, tip))
+  items = page.items.map(((key, tip)) => tip.as_own(key.0, note_says(tip.advice, key.0)))
+  Page { items, next: page.next }
 }
 
 // The tips about a place itself, each with its driver.
