@@ -1,5 +1,9 @@
+import json
 import server/scenarios { anonymous, kill, start }
-import ./scenes { add_place, hire, logged_in, with_server }
+import ./paths { Level }
+import ./scenes {
+  Flats, add_place, entrance, entry, hire, logged_in, publish_for, tip, with_server, with_two_flats,
+}
 
 with scenarios
 
@@ -52,5 +56,68 @@ test "a driver browses from the streets down to the doors, a page at a time" {
     expect inside.json_at("items.0.address") == `{"street":"Elm","building":"12","entrance":"A"}`
     expect inside.json_at("items.1.address") == `{"street":"Elm","building":"12","apartment":"5"}`
     expect ann.get("/places/nowhere/places").status() == 404
+  })
+}
+
+test "an address is one place, whatever its i's, invisible marks and spaces beside digits" {
+  with_server(() => {
+    admin = logged_in("admin")
+    first = admin.post("/places", `{"street":"İstiklal Caddesi","building":"12A","apartment":"B4"}`)
+    expect first.status() == 201
+    for spelling in [
+      `{"street":"İSTİKLAL CADDESİ","building":"12 A","apartment":"b 4"}`,
+      `{"street":"İstiklal Caddesi","building":"12A\u200e","apartment":"B4"}`,
+    ] {
+      again = admin.post("/places", spelling)
+      expect again.status() == 200 and again.body == first.body
+    }
+
+    expect add_place(admin, "Işık Sokak") == add_place(admin, "IŞIK SOKAK")
+    expect add_place(admin, "Oak/1//1 2") != add_place(admin, "Oak/1//12")
+    expect add_place(admin, "Park Way") != add_place(admin, "Parkway")
+    expect add_place(admin, "Oak/1/4") != add_place(admin, "Oak/1//4")
+  })
+}
+
+test "a name or advice that can't be seen is refused just as spaces are" {
+  with_two_flats((Flats { admin, ann, one, .. }) => {
+    refusals = [" ", each("\u{200b}", " \u{200e} \u{feff}", "\u{0}")].map(blank => {
+      var replies = Level.all.map(level => {
+        var address = json.object()
+        for part in Level.all {
+          address = address.put(part.name, if part == level { blank } else { "9" })
+        }
+
+        admin.post("/places", address.finish())
+      })
+
+      for advice in [entrance(blank), entry(blank)] {
+        for place in [one, "nowhere"] {
+          replies.push(ann.client.post("/places/{place}/tips", advice))
+          replies.push(admin.post("/places/{place}/notes", advice))
+          replies.push(publish_for(admin, place, advice, "2027-04-01", "2027-04-01"))
+        }
+      }
+
+      replies.map(reply => (reply.status(), reply.body))
+    })
+
+    expect refusals[0].all(it => it.0 == 400) and refusals[1] == refusals[0]
+    expect admin.get("/streets").int_at("items.size") == 1
+  })
+}
+
+test "advice isn't compared as places are" {
+  with_two_flats((Flats { admin, ann, bo, one, .. }) => {
+    (first, second) = each([
+      (entry("Code 47 11"), entry("Code 4711")),
+      (entry("Code 4711"), entry("Code 4711\u{200b}")),
+      (entrance("12A"), entrance("12 A")),
+      (entrance("kapı"), entrance("KAPI")),
+    ])
+
+    tip(ann.client, one, first)
+    tip(bo.client, one, second)
+    expect admin.get("/review").int_at("items.0.contradictions.0.tips.size") == 2
   })
 }
