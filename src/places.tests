@@ -1,4 +1,5 @@
 import settings
+import sim
 import zone { Zone }
 import server/http { Request, Response, Staff }
 import server/members
@@ -71,8 +72,8 @@ test "saved places that now match, or are blank, keep their ids, notes and tips"
 
     codes = [(second, entry("2222")), (first, entry("1111")), (blank, entry("3333"))]
     for (building, code) in codes { publish(admin, building, code) }
-    unseen = [entrance("\u{200b}"), entry("\u{200b}")]
-    for advice in unseen { tip(admin, first, advice) }
+    blanks = [entrance("\u{200b}"), entry("\u{200b}")]
+    for advice in blanks { tip(admin, first, advice) }
 
     start(["BUILD=new"])
     listed = admin.get("/places/{street}/places")
@@ -103,11 +104,71 @@ test "saved places that now match, or are blank, keep their ids, notes and tips"
     }
 
     // The blank tips are still there, and can be dismissed.
-    for at, advice in unseen {
+    for at, advice in blanks {
       expect admin.post("/places/{first}/dismissals", advice).status() == 204
       tips = admin.get("/places/{first}/tips")
       expect tips.json_at("items.{at}.advice") == advice
       expect tips.json_at("items.{at}.is_dismissed") == "true"
     }
   })
+}
+
+// What a person reads in a name, and the ways of writing it, between slashes.
+table Sign | is_digit: Bool | forms: Str {
+  one      | true           | "1"
+  three    | true           | "\u{663}"
+  a        | false          | "a/A"
+  e_acute  | false          | "é/É/e\u{301}/E\u{200b}\u{301}"
+  i        | false          | "i/ı/I/İ/I\u{307}"
+  i_acute  | false          | "í/Í/ı\u{301}/İ\u{301}"
+  i_dotted | false          | "ị/Ị/İ\u{323}"
+  z        | false          | "z/Z"
+  z_dotted | false          | "ż/Ż"
+  ki       | false          | "कि"
+}
+
+const unseen: List<Text> = ["", "\u{200b}", "\u{200e}", "\u{ad}", "\u{feff}", "\u{fe0f}", "\u{7f}"]
+const spaces: List<Text> = [" ", "  ", "\u{a0}", "\t", " \u{200b} "]
+
+data Written { sign: Sign, follows_space: Bool }
+type Signs = List<Written> where 1 <= it.size <= 5
+
+fn spell(signs: [Written]) -> Text {
+  signs
+    .map(it => {
+      space = if it.follows_space { sim.one_of(spaces) } else { "" }
+      "{space}{sim.one_of(it.sign.forms.split('/').list())}{sim.one_of(unseen)}"
+    })
+    .join("")
+}
+
+// A space only counts between two digits or two letters.
+fn as_read(signs: [Written]) -> List<Written> {
+  List.filled_by(signs.size, at => {
+    is_between_alike = at > 0 and signs[at - 1].sign.is_digit == signs[at].sign.is_digit
+    Written { ..signs[at], follows_space: signs[at].follows_space and is_between_alike }
+  })
+}
+
+fn address_with(level: Level, name: Str) -> Address {
+  parts = Level.all.map(it => Name.of(if it == level { name } else { "1" }) else panic("a name"))
+  Address { street: parts[0], building: parts[1], entrance: parts[2], apartment: parts[3] }
+}
+
+fn dee() -> Tx { saved_state.fake_tx("dee", Moment.epoch(), 1) }
+
+test "two spellings are one place just when a person would read the same in them" (
+  level: Level,
+  signs: Signs,
+  edited: Written,
+) {
+  var other = copy signs
+  at = Sim.below(signs.size)
+  other[at].follows_space = edited.follows_space
+  if Sim.below(2) == 0 { other[at].sign = edited.sign }
+
+  var places = Places(), tx = dee()
+  _ = places.add(access.dispatcher_in(tx), edit tx, address_with(level, spell(signs)))
+  _ = places.add(access.dispatcher_in(tx), edit tx, address_with(level, spell(other)))
+  expect (places.rows.size() == Level.all.size) == (as_read(signs) == as_read(other))
 }
