@@ -1,7 +1,9 @@
 # Notes
 
 ## Open questions
-None.
+- Where two places that were saved earlier now match, should an address reach into the other one? For
+  now an old spelling picks its own. So if only "12 A" has flat 5, adding flat 5 of "12A" makes a new
+  flat there, as it always did. A new spelling of the building finds the flat that exists.
 
 ## Rules that must always hold
 1. A door's own exception, standing or temporary, always beats advice from its entrance, building or
@@ -26,18 +28,24 @@ None.
     `different` unless it disagrees.
 13. Reading a list of tips changes no tip and no note.
 14. Every tip that disputes a temporary note shows in the review.
+15. No saved place, note or tip is lost or moved because names are compared differently.
 
 ## Other rules
 Places and advice
-- Only dispatchers add places, and none is renamed or removed. Names that differ only in case or
-  spacing are the same, and the first spelling is shown. "Elm St" isn't "Elm Street".
+- Only dispatchers add places, and none is renamed or removed. README.md says which names are the
+  same, and the first spelling is shown.
+- Places that were saved before they matched stay apart. A name that differs from one of theirs only
+  in case or extra spaces finds that one. Any other spelling finds the oldest that has the rest of
+  the address, or else adds the rest to the oldest.
+- A blank name that was saved earlier is still found by its old spelling, and a blank tip can still
+  be dismissed. Blank advice can't be published, as a standing note or a temporary one.
 - Apartment 4 with its entrance and without it are two doors. An exception on one doesn't apply to
   the other, and they can't be merged.
 - Tips agree if they're equal once tidied. An entrance's name is put in lower case, with "ß" as
   "ss". Desk hours are sorted and merged, and entry instructions keep their case but not their line
   breaks. A shift past midnight is written as two.
-- Entry instructions have to be the same but for spacing. "Code 4711" contradicts "code 4711", and so
-  does an accent that's typed as two characters instead of one.
+- Entry instructions have to be the same but for extra spaces. "Code 4711" contradicts "code 4711"
+  and "Code 47 11", and so does an accent that's typed as two characters instead of one.
 - Any member, even a dispatcher, may tip about any place, assigned to them or not.
 - Dispatchers see every tip, and who sent it.
 - Drivers can't read back the entry instructions in their own tips.

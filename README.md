@@ -61,6 +61,17 @@ at its place, and `"different"` if it doesn't. It's left out if there's no such 
 tip has it only while its place is one of their stops today and no temporary code applies there, so
 guessing finds no code that isn't on their sheet.
 
+Two names of places are the same if they differ only in:
+- case, extra spaces, or how an accent was typed;
+- spaces between a digit and a letter, so "12A" is "12 A" and "B4" is "b 4";
+- i, ı, I and İ, which are one letter;
+- characters that can't be seen, such as U+200B, U+200E and control characters.
+
+Other spaces count, so "1 2" isn't "12" and "Park Way" isn't "Parkway". So do accents, punctuation and
+abbreviations. The last three rules are only for places, and not for advice: the entrances "12A" and
+"12 A" contradict each other. A new name, entrance or entry instruction with nothing to see gets 400.
+Places that were saved as two stay two, and each is found by its old spelling.
+
 | For every member | |
 |-|-|
 | `POST /login`, `POST /logout` | Log in with `name` and `password`, for a bearer `token` |
@@ -174,6 +185,7 @@ Changes
 - Only a dispatcher can publish or withdraw a note, add a place or assign a stop. Nobody can write or
   reword a tip from another account. These are checked at every change too. A dispatcher can still
   reset a driver's password, and then log in as them.
+- No saved place is changed or removed, whatever address is added. That's checked at every change too.
 - Every note is stored under its own topic. The proofs about lookups and secrets rely on that.
 
 The tables are private to their modules, so reading other drivers' tips, or entry instructions other
@@ -195,8 +207,8 @@ that need none.
 - That a lookup's reply shows the notes that were found, and the addresses and JSON in every reply.
 - That setting a round that's too old is refused, and that the dispatcher's view of a round goes by
   today's date.
-- Which spellings count as the same, that tips and notes are tidied before they're saved, and reading
-  `TIME_ZONE`.
+- Which spellings count as the same or as blank, and which saved place each finds.
+- That tips and notes are tidied before they're saved, and reading `TIME_ZONE`.
 - Accounts and roles, and that signing in finds the right member.
 - That acknowledged changes survive races, crashes, power cuts and full disks.
 - A building of 1,000 doors, a round of 1,000 stops and a year of one-day notes, with the longest

@@ -1,5 +1,6 @@
 // What a tip or a note says. Advice is structured so that the service can tell when two drivers
 // agree: they do if their advice is equal once it's normalized.
+import error
 import json { Json }
 import ./desk_hours { Shift }
 import ./names { Name }
@@ -44,6 +45,19 @@ pub fn Advice.topic(self) -> Topic {
 }
 
 pub fn Advice.is_private(self) -> Bool { self is :entry(_) }
+
+// Fails with 400 if its text is blank. The types can't ask that, since saved advice may be, and has
+// to be dismissed by its text. `within` is the path to the advice in the request's body.
+pub fn Advice.check_new(self, within: Str = "") {
+  match self {
+    :entrance(entrance) => names.check_new("{within}use", entrance.use)
+    :entry(entry) => {
+      seen = if names.is_blank(entry.instructions) { none } else { some(entry) }
+      _ = error.check_field("{within}instructions", seen, "must be 1 to 1000 bytes, and not blank")
+    }
+    :parking(_) | :front_desk(_) => {}
+  }
+}
 
 pub fn Advice.normalized(self) -> Advice {
   match self {

@@ -73,6 +73,7 @@ data Published is Json { advice: Advice, exceptions: List<NoteView> }
 // The body is the advice itself and not a proposal's id, so a dispatcher publishes just what they
 // saw.
 fn publish_note(caller: Staff<Text>, request: Request, id: Str, sent: Advice) -> Response {
+  sent.check_new()
   database.write(request, caller, (state, tx) => {
     (dispatcher, place, advice) =
       (access.dispatcher_in(tx), state.places.path_of(id), sent.normalized())

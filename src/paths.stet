@@ -19,13 +19,14 @@ pub data Address {
 
 pub Address is Json
 
-// An address in the form that's compared. A part that it doesn't have is empty, so in sorted order
-// a place is directly followed by everything inside it.
+// A place's address, as the keys of its parts' first spellings. A part that it doesn't have is
+// empty, so in sorted order a place is directly followed by everything inside it.
 pub data Path { street: Text, building: Text = "", entrance: Text = "", apartment: Text = "" }
   where building != "" or (entrance == "" and apartment == "")
 
 pub Path is Ordered
 
+// The place may be saved under another spelling's path, which `Places.add` finds.
 pub fn Address.path(self) -> Path {
   Path {
     street: names.key(@street),
@@ -78,6 +79,16 @@ pub fn Path.parent(self) -> Path? {
     :building => Path { street: @street }
     :entrance => Path { street: @street, building: @building }
     :apartment => Path { street: @street, building: @building, entrance: @entrance }
+  }
+}
+
+// The place with this one's name and level that's directly inside `outer`. A street stays as it is.
+pub fn Path.moved_into(self, outer: Path) -> Path {
+  match @level() {
+    :street => self
+    :building => Path { ..outer, building: @building }
+    :entrance => Path { ..outer, entrance: @entrance }
+    :apartment => Path { ..outer, apartment: @apartment }
   }
 }
 

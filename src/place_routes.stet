@@ -14,8 +14,8 @@ pub fn add_routes(edit router: http.Router<Text>) {
 
 fn add(caller: Staff<Text>, request: Request, address: Address) -> Response {
   database.write(request, caller, (state, tx) => {
-    is_new = state.places.add(access.dispatcher_in(tx), edit tx, address)
-    http.json_of(if is_new { 201 } else { 200 }, state.places.view(address.path()))
+    (path, is_new) = state.places.add(access.dispatcher_in(tx), edit tx, address)
+    http.json_of(if is_new { 201 } else { 200 }, state.places.view(path))
   })
 }
 

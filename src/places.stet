@@ -11,8 +11,19 @@ import ./paths { Address, Level, Path }
 // `name` is the last part of the address, as it was first written.
 data Place { path: Path, name: Name }
 
+// What streets are inside.
+const no_place = Path { street: "" }
+
+// A place's parent, the name of its level, and the likeness of its name.
+type LikenessKey = (Path, Text, Text)
+
+fn likeness_key(path: Path, name: Str) -> LikenessKey {
+  (path.parent() else no_place, path.level().name, names.likeness(name))
+}
+
 data PlaceIndexes {
   path: store.Index<Path>,
+  likeness: store.Index<LikenessKey>,
   parent: store.Index<Path>,
   street: store.Index<Text>,
   site: store.Index<Path>,
@@ -21,6 +32,7 @@ data PlaceIndexes {
 PlaceIndexes is store.Indexes<Text, Place> {
   fn add_keys(edit self, _id: Text, place: Place) {
     @path.add_unique(place.path)
+    if not names.is_blank(place.name) { @likeness.add(likeness_key(place.path, place.name)) }
     if place.path.site() == place.path { @site.add(place.path) }
     if place.path.parent() is some(parent) {
       @parent.add(parent)
@@ -39,22 +51,36 @@ pub fn Places.new() -> Places { Places {} }
 pub data PlaceView { id: Text, level: Level, address: Address }
 pub PlaceView is Json
 
-// Adds whichever parts of the address are new, and returns whether any were.
-pub fn Places.add(edit self, _by: Dispatcher, edit tx: Tx, address: Address) -> Bool {
+// Adds whichever parts of the address are new, and returns its path and whether any were. Fails
+// with 400 if one of those is blank.
+pub fn Places.add(edit self, _by: Dispatcher, edit tx: Tx, address: Address) -> (Path, Bool) {
   claim tx.role == old tx.role and tx.user_id == old tx.user_id
   claim every id: Text {
     if (old @rows).row(id) is some(place) { @rows.row(id) == some(place) }
   }
 
-  var is_new = false
-  for path in address.path().lineage() {
-    if @rows.find(it => it.path, path) is not none { break }
-    name = address.name_at(path.level()) else panic("a path has only the parts of its address")
-    @rows.insert(tx.new_id(), Place { path, name })
-    is_new = true
+  // The places that the address could mean so far, best first.
+  var found: List<Path> = [no_place], is_new = false
+  for part in reverse address.path().lineage() {
+    name = address.name_at(part.level()) else panic("a path has only the parts of its address")
+    path = part.moved_into(found[0])
+    found = found.flat_map(outer => @matching(part.moved_into(outer), name))
+    if found.is_empty() {
+      names.check_new(part.level().name, name)
+      @rows.insert(tx.new_id(), Place { path, name })
+      found.push(path)
+      is_new = true
+    }
   }
 
-  is_new
+  (found[0], is_new)
+}
+
+// The place at that path, or else those beside it whose names are alike, oldest first. Only places
+// that were saved before `names.likeness` was used can be alike.
+fn Places.matching(self, path: Path, name: Str) -> List<Path> {
+  if @rows.find(it => it.path, path) is not none { return [path] }
+  @rows.all_with_key(it => it.likeness, likeness_key(path, name)).map(row => row.value().path)
 }
 
 // Fails with 404 if there's no such place.

@@ -61,6 +61,7 @@ data NewNote is Json { advice: Advice, first_day: Date, last_day: Date }
 data Published is Json { note: Flat<TemporaryView>, exceptions: List<NoteView> }
 
 fn publish_note(caller: Staff<Text>, request: Request, id: Str, sent: NewNote) -> Response {
+  sent.advice.check_new(within: "advice.")
   database.write(request, caller, (state, tx) => {
     (dispatcher, place, advice) =
       (access.dispatcher_in(tx), state.places.path_of(id), sent.advice.normalized())

@@ -96,6 +96,7 @@ spec fn mark_for(told: Advice, standing: Advice?, may_know_entry: Bool) -> NoteS
 // The reply is the same whether or not the tip agrees with others or echoes a note, so it can't
 // confirm a guessed code.
 fn submit(caller: SignedIn<Text>, request: Request, id: Str, advice: Advice) -> Response {
+  advice.check_new()
   database.write(request, caller, (state, tx) => {
     state.submit_tip(tx, state.places.path_of(id), advice.normalized(), depot.date_at(tx.now))
     http.empty(204)
