@@ -1,5 +1,8 @@
 import server/scenarios { TestClient }
-import ./scenes { add_place, entrance, entry, hire, logged_in, publish, with_server }
+import ./scenes {
+  Flats, add_place, assign_stops, entrance, entry, hire, logged_in, parking, publish, publish_for,
+  with_server, with_two_flats,
+}
 
 with scenarios
 
@@ -67,5 +70,30 @@ test "a dispatcher who looks up a door gets its own code, and otherwise the buil
     publish(admin, building, entry("2222"))
     expect advice_at(admin, odd_door) == [entry("1111")]
     expect advice_at(admin, usual_door) == [entry("2222")]
+  })
+}
+
+test "publishing lists the temporary notes that will hide the new one, and leaves them in force" {
+  with_two_flats((Flats { admin, ann, street, building, one, two, .. }) => {
+    _ = publish_for(admin, one, entry("1111"), "2027-05-01", "2027-05-02")
+    for (place, advice) in [
+      (building, entry("2222")),
+      (street, entry("0000")),
+      (building, parking("garage")),
+    ] {
+      _ = publish_for(admin, place, advice, "2027-04-01", "2027-04-09")
+    }
+
+    listed = admin.get("/temporary-notes")
+    reply = admin.post("/places/{building}/notes", entry("3333"))
+    expect reply.json_at("exceptions") == "[]"
+    expect reply.json_at("temporary_notes")
+      == "[{listed.json_at("items.0")},{listed.json_at("items.3")}]"
+    expect reply.text_at("temporary_notes.0.place.id") == building
+    expect reply.text_at("temporary_notes.1.place.id") == one
+
+    expect assign_stops(admin, ann.id, [one], "2027-04-01").status() == 200
+    expect ann.client.get("/sheets/today").json_at("notes.1.advice") == entry("2222")
+    expect admin.post("/places/{two}/notes", entry("4444")).json_at("temporary_notes") == "[]"
   })
 }
