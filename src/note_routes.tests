@@ -1,4 +1,6 @@
-import server/scenarios { TestClient }
+import server/scenarios { TestClient, day, move_clock }
+import ./paging { Page }
+import ./temporary_note_routes { TemporaryView }
 import ./scenes {
   Flats, add_place, assign_stops, entrance, entry, hire, logged_in, parking, publish, publish_for,
   with_server, with_two_flats,
@@ -95,5 +97,50 @@ test "publishing lists the temporary notes that will hide the new one, and leave
     expect assign_stops(admin, ann.id, [one], "2027-04-01").status() == 200
     expect ann.client.get("/sheets/today").json_at("notes.1.advice") == entry("2222")
     expect admin.post("/places/{two}/notes", entry("4444")).json_at("temporary_notes") == "[]"
+  })
+}
+
+// Each of these is inside those that its address begins with.
+const addresses: List<Text> = [
+  "Elm/", "Elm/1/", "Elm/1/A/", "Elm/1/A/1/", "Elm/1//1/", "Elm/10/", "Oak/",
+]
+
+type Where = Int where 0 <= it < 7
+type Day = Int where 1 <= it <= 4
+
+// A temporary note for some days of March, which may be refused.
+data Wish { at: Where, is_entry: Bool, is_same: Bool, first: Day, last: Day }
+type Wishes = List<Wish> where it.size <= 8
+
+test "publishing warns of just the temporary notes at or inside its place" (
+  wishes: Wishes,
+  today: Day,
+) {
+  with_server(() => {
+    admin = logged_in("admin")
+    ids = addresses.map(it => add_place(admin, it.trim_suffix("/")))
+    for wish in wishes {
+      advice = if not wish.is_entry {
+        entrance("rear")
+      } else if wish.is_same {
+        entry("new")
+      } else {
+        entry("old")
+      }
+
+      _ = publish_for(admin, ids[wish.at], advice, "2027-03-0{wish.first}", "2027-03-0{wish.last}")
+    }
+
+    move_clock(day * (today - 1))
+    listed = json.decode<Page<TemporaryView>>(admin.get("/temporary-notes").body).items
+    for at, address in addresses {
+      hiding = listed.filter(it => {
+        it.advice is :entry(_)
+          and addresses[ids.find(it.place.id) else panic("a place")].starts_with(address)
+      })
+
+      reply = admin.post("/places/{ids[at]}/notes", entry("new"))
+      expect reply.json_at("temporary_notes") == json.encode(hiding)
+    }
   })
 }
