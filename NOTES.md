@@ -71,6 +71,8 @@ Temporary notes
 - It ends at the depot's midnight after its last day. It then shows nowhere, even on sheets for past
   dates, cancelling it gets 404, and the service deletes it within a day of running.
 - Dispatchers' list has those that haven't ended, by first day and then by order of publishing.
+- The reply to publishing a standing note has `temporary_notes`, which is the part of that list that's
+  on its topic and at its place or inside it, whatever they say. They stay in force.
 - A tip is an *echo* if it says the same as the temporary note that applies today at its own place,
   and the standing advice there is different or missing.
 - A tip that's an echo when it's sent replaces the driver's last one, but is saved as dismissed for

@@ -87,7 +87,7 @@ Places that were saved as two stay two, and each is found by its old spelling.
 | `POST /places` | Add or find a `street`, with an optional `building`, `entrance` and `apartment` |
 | `GET /review` | `proposals`, `contradictions` and `disputes`, by building or street. A dispute has a `place`, the `temporary_note` that applies there today, and the `tips` against it |
 | `GET /places/:id/tips` | The tips about one place, and who sent them |
-| `POST /places/:id/notes` | Publish a standing note. The reply lists the standing exceptions that still override it |
+| `POST /places/:id/notes` | Publish a standing note. The reply has the standing `exceptions` that still override it, and the `temporary_notes` on that topic, there or further inside, that haven't ended |
 | `DELETE /places/:id/notes/:topic` | Withdraw a standing note |
 | `POST /places/:id/temporary-notes` | Publish advice for certain days, up to 365 days ahead. The reply has its `id`, and the same exceptions |
 | `GET /temporary-notes`, `DELETE /temporary-notes/:id` | List those that haven't ended, or cancel one |
@@ -199,8 +199,8 @@ that need none.
 - That the review lists exactly what NOTES.md says, against a plain model. That covers the rule
   about one entrance, leaving out repeats, and that a temporary note dismisses nothing when it
   starts, ends or is cancelled.
-- The `exceptions` in the reply to publishing, the list of temporary notes, the order of a stop's
-  marks, and which refusal comes first.
+- The `exceptions` and `temporary_notes` in the reply to publishing, the list of temporary notes, the
+  order of a stop's marks, and which refusal comes first.
 - That publishing, cancelling and sending a tip go by today's date.
 - That the review's pages reach every building, and show the right drivers, weights, doors and sides
   of a contradiction or a dispute.

@@ -10,6 +10,7 @@ import ./notes { Notes, PlacedNote }
 import ./paths { Path }
 import ./places { Places, PlaceView }
 import ./state { database, State }
+import ./temporary_note_routes { TemporaryView }
 
 pub fn add_routes(edit router: http.Router<Text>) {
   router.read("GET /places/:id/notes", list)
@@ -67,8 +68,12 @@ fn readable(notes: Notes, caller: MaybeStaff<Text>, place: Path, today: Date) ->
   })
 }
 
-// `exceptions` shows the dispatcher where the new note won't apply.
-data Published is Json { advice: Advice, exceptions: List<NoteView> }
+// The lists show the dispatcher where and when the new note won't apply.
+data Published is Json {
+  advice: Advice,
+  exceptions: List<NoteView>,
+  temporary_notes: List<TemporaryView>,
+}
 
 // The body is the advice itself and not a proposal's id, so a dispatcher publishes just what they
 // saw.
@@ -79,9 +84,12 @@ fn publish_note(caller: Staff<Text>, request: Request, id: Str, sent: Advice) ->
       (access.dispatcher_in(tx), state.places.path_of(id), sent.normalized())
     state.publish(dispatcher, place, advice, tx.now)
     exceptions = state.notes.exceptions(dispatcher, place, advice.topic())
+    temporary =
+      state.notes.temporary.within(dispatcher, place, advice.topic(), depot.date_at(tx.now))
     http.json_of(200, Published {
       advice,
       exceptions: exceptions.map(it => view(state.places, it)),
+      temporary_notes: temporary.map(it => temporary_note_routes.view(state.places, it)),
     })
   })
 }

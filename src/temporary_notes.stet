@@ -204,6 +204,24 @@ pub fn TemporaryNotes.list(
   }))
 }
 
+// Those on a topic, at a place or inside it, that haven't ended. They're in the order of `list`.
+pub fn TemporaryNotes.within(
+  self,
+  _by: Dispatcher,
+  place: Path,
+  topic: Topic,
+  today: Date,
+) -> List<TemporaryNote> {
+  var found = List<TemporaryNote>()
+  for row in @rows.all().from(place) {
+    key = row.key()
+    if not place.covers(key.0) { break }
+    if key.1 == topic.name and not has_ended(key.2, today) { found.push(row.value().with_key(key)) }
+  }
+
+  found.sorted_by(it => (it.period.first_day, it.id[..]))
+}
+
 pub fn TemporaryNotes.ended(self, today: Date) -> List<TemporaryKey> {
   claim every key: TemporaryKey {
     result.has(key) == (@rows.row(key) is not none and key.2 < today)
