@@ -1,38 +1,12 @@
 #!/usr/bin/env python3
 """Puts a tower of 1000 doors, with the longest names and advice, through every route that grows."""
-import time
 from concurrent.futures import ThreadPoolExecutor
 
 from support.server import Server
+from support.towers import date_in, desk, entry, longest, timed, wait_out_midnight
 
 DOORS = 1000
-DAYS = ["mon", "tue", "wed", "thu", "fri", "sat", "sun"]
-DESK = {
-    "topic": "front_desk",
-    "hours": [
-        {"day": DAYS[n % 7], "from": f"{n // 7:02}:00", "to": f"{n // 7:02}:30"} for n in range(50)
-    ],
-}
-
-
-def longest(text, size=200):
-    return str(text).rjust(size, "x")
-
-
-def entry(text):
-    return {"topic": "entry", "instructions": longest(text, 1000)}
-
-
-def date_in(days):
-    return time.strftime("%F", time.gmtime(time.time() + days * 86400))
-
-
-def timed(client, method, path, *rest):
-    began = time.monotonic()
-    reply = client(method, path, *rest)
-    print(f"{time.monotonic() - began:6.3f} s  {method} {path}")
-    return reply
-
+DESK = desk()
 
 with Server() as server, ThreadPoolExecutor(8) as pool:
     admin = server.log_in("admin")
@@ -81,9 +55,7 @@ with Server() as server, ThreadPoolExecutor(8) as pool:
     timed(admin, "DELETE", f"/places/{tower}/notes/front_desk", None, 204)
 
     # A note for today has to be asked for and saved on the same date.
-    until_midnight = -time.time() % 86400
-    if until_midnight < 20:
-        time.sleep(until_midnight + 1)
+    wait_out_midnight(20)
 
     def for_one_day(place, advice, ahead):
         body = {"advice": advice, "first_day": date_in(ahead), "last_day": date_in(ahead)}
