@@ -14,7 +14,7 @@ os.environ.setdefault("PROGRAM", str(TOP / "tmp/main"))
 os.environ.setdefault("PORT", "8099")
 
 from support.server import Server
-from support.towers import WRITTEN_SIZE, Depot, desk, entry, is_too_large, timed
+from support.towers import WRITTEN_SIZE, Depot, desk, each, entry, is_too_large, longest, timed
 
 
 def differing_hours(depot):
@@ -49,7 +49,46 @@ def decisions(depot):
         assert depot.review() == []
 
 
-for case in [differing_hours, short_texts, decisions]:
+def escaped_texts(depot):
+    """JSON takes six bytes for each NUL, and every door has notes of its own."""
+    tower, doors = depot.add_tower(1, WRITTEN_SIZE, name=lambda text: longest(text, fill="\0"))
+    old, new, detour = (entry(text, fill="\0") for text in ("old", "new", "detour"))
+    depot.tip(doors, [old] * 4)
+    depot.publish(tower, old)
+    timed(depot.admin, "POST", f"/places/{tower}/notes", new)
+
+    each(lambda door: (depot.publish(door, new), depot.publish_from_today(door, detour)), doors)
+    depot.tip(doors, [entry(n, fill="\0") for n in range(4)])
+    [site] = depot.review()
+    assert len(site["contradictions"]) == len(site["disputes"]) == WRITTEN_SIZE
+    reply = timed(depot.admin, "POST", f"/places/{tower}/notes", old)
+    assert len(reply["exceptions"]) == len(reply["temporary_notes"]) == WRITTEN_SIZE
+
+
+def in_a_row(depot):
+    """One page can't hold them all."""
+    for number in range(4):
+        tower, doors = depot.add_tower(number, WRITTEN_SIZE)
+        depot.publish(tower, desk(30))
+        depot.publish_from_today(tower, desk(29))
+        depot.tip(doors, [desk(31 + n) for n in range(4)])
+
+    assert [len(site["disputes"]) for site in depot.review(limit=200)] == [WRITTEN_SIZE] * 4
+
+
+def growing(depot):
+    """Short tips against long notes make the largest reply for their size. No size may fail."""
+    tower, doors = depot.add_tower(1, 90_000, name=str)
+    depot.publish(tower, desk(30))
+    depot.publish_from_today(tower, desk(29))
+    for start in range(0, len(doors), 15_000):
+        depot.drivers = [depot.hire(f"driver{start}")]  # One driver can't have that many tips.
+        depot.tip(doors[start : start + 15_000], [{"topic": "front_desk", "hours": []}])
+        [site] = depot.review()
+        assert is_too_large(site) or len(site["disputes"]) == start + 15_000
+
+
+for case in [differing_hours, short_texts, decisions, escaped_texts, in_a_row, growing]:
     if case.__name__ in sys.argv or len(sys.argv) == 1:
         print(case.__name__, flush=True)
         with tempfile.TemporaryDirectory() as folder:
