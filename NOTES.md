@@ -27,7 +27,8 @@
 12. A tip is never marked `same` unless the standing advice at its place agrees with it, nor
     `different` unless it disagrees.
 13. Reading a list of tips changes no tip and no note.
-14. Every tip that disputes a temporary note shows in the review.
+14. Every tip that disputes a temporary note shows in the review, unless its building or street is
+    listed as too large.
 15. No saved place, note or tip is lost or moved because names are compared differently.
 
 ## Other rules
@@ -145,8 +146,14 @@ Rounds and accounts
 Limits
 - A name takes up to 200 bytes, entry instructions 1,000, desk hours 50 shifts and a round 1,000
   stops. A driver may have 20,000 tips.
-- A building is reviewed whole, and a decision is one change. With the longest texts, that has room
-  for about 10,000 doors with four tips each. Far past that, those requests fail and save nothing,
-  and the review's pages can't get past that building.
+- A building is reviewed whole, and a decision is one change. With the longest texts, both have room
+  for 4,000 doors with four tips each. A decision about a street has that room for all its buildings
+  together. Past that, a decision may fail, and then saves nothing.
+- A building or street is too large to review past about 21,000 of the longest tips, or 75,000 short
+  ones, not counting those that are dismissed for their own place. A street has only its own tips.
+  It's then listed with `"too_large": true` and empty lists, even if it has nothing to decide, and the
+  pages go on. Other items have no `too_large`.
+- A page of the review has 30 seconds, in which it passes over any buildings with nothing to decide.
+  That's enough for over a million such tips.
 - Publishing a temporary note is one change too, even for a street. With the longest texts, it has
   room to dismiss about 30,000 tips.

@@ -12,7 +12,9 @@ roadworks. NOTES.md has the exact rules.
     ADMIN_NAME=admin ADMIN_PASSWORD='a long password' TIME_ZONE=Europe/Berlin tmp/main
 
 `TIME_ZONE` (default UTC) decides which day is today. `HOST` and `PORT` default to 127.0.0.1:8080,
-and `DATA` to the folder data/, which holds door codes unencrypted.
+and `DATA` to the folder data/, which holds door codes unencrypted. A building has room for 4,000
+doors with four tips each. Reviewing one of that size with the longest texts takes about 400 MB of
+memory, and no request may take over 2 GiB.
 
 In another shell, two drivers report on three doors, and the building gets a note:
 
@@ -85,7 +87,7 @@ Places that were saved as two stay two, and each is found by its old spelling.
 | For dispatchers | |
 |-|-|
 | `POST /places` | Add or find a `street`, with an optional `building`, `entrance` and `apartment` |
-| `GET /review` | `proposals`, `contradictions` and `disputes`, by building or street. A dispute has a `place`, the `temporary_note` that applies there today, and the `tips` against it |
+| `GET /review` | `proposals`, `contradictions` and `disputes`, by building or street. A dispute has a `place`, the `temporary_note` that applies there today, and the `tips` against it. One that's too large to review has `"too_large": true` and empty lists |
 | `GET /places/:id/tips` | The tips about one place, and who sent them |
 | `POST /places/:id/notes` | Publish a standing note. The reply has the standing `exceptions` that still override it, and the `temporary_notes` on that topic, there or further inside, that haven't ended |
 | `DELETE /places/:id/notes/:topic` | Withdraw a standing note |
@@ -102,7 +104,8 @@ NOTES.md explains the words used here, such as *door*, *lifted* and *dismissed*,
 `stet prove --list-claims` prints the claims themselves. The proofs share three gaps:
 - They take the store and the server library on trust. A rule marked † also assumes that the store,
   when asked for its rows from some place on, starts at the right one. That's tested, on awkward names.
-- They don't promise that a request succeeds. A very large one can fail, and then saves nothing.
+- They don't promise that a request succeeds. A very large one can fail, and then saves nothing. What
+  they say of the review leaves out a building or street that's listed as too large.
 - Most are about the function that works out an answer or makes a change. That a route hands it the
   place, driver, date and advice that were sent, and sends back its answer, is mostly only tested.
 
@@ -211,8 +214,10 @@ that need none.
 - That tips and notes are tidied before they're saved, and reading `TIME_ZONE`.
 - Accounts and roles, and that signing in finds the right member.
 - That acknowledged changes survive races, crashes, power cuts and full disks.
-- A building of 1,000 doors, a round of 1,000 stops and a year of one-day notes, with the longest
-  texts allowed.
+- Which buildings are too large to review, and that they're listed as such.
+- A building of 4,000 doors with four tips each, a round of 1,000 stops and a year of one-day notes,
+  with the longest texts allowed. slow/towers.py, which the gate doesn't run, tries larger and odder
+  buildings.
 
 ### Checked at run time
 The limits on sizes, and a driver's quota of tips.

@@ -9,13 +9,16 @@ import ./depot { Today }
 import ./notes { Notes, PlacedNote }
 import ./paths { Path }
 import ./places { Places, PlaceView }
+import ./room
 import ./state { database, State }
 import ./temporary_note_routes { TemporaryView }
 
 pub fn add_routes(edit router: http.Router<Text>) {
   router.read("GET /places/:id/notes", list)
-  router.write("POST /places/:id/notes", publish_note)
-  router.write("DELETE /places/:id/notes/:topic", withdraw_note)
+  router.with(room.options, group => {
+    group.write("POST /places/:id/notes", publish_note)
+    group.write("DELETE /places/:id/notes/:topic", withdraw_note)
+  })
 }
 
 // `last_day` is left out of a standing note.

@@ -13,27 +13,31 @@ import ./paging { Page, Wanted }
 import ./paths { Path }
 import ./places { Places, PlaceView }
 import ./review { Evidence, Proposal, Review }
+import ./room
 import ./site_review
 import ./state { database }
 import ./temporary_note_routes { TemporaryView }
 import ./weighing { Support }
 
 pub fn add_routes(edit router: http.Router<Text>) {
-  // A building is reviewed whole, and one of 10,000 doors can need more than the usual 256 MiB.
-  router.with(http.Options { memory: 1 << 30 }, group => group.read("GET /review", list))
   router.read("GET /places/:id/tips", tips_at)
-  router.write("POST /places/:id/dismissals", dismiss)
+  router.with(room.options, group => {
+    group.read("GET /review", list)
+    group.write("POST /places/:id/dismissals", dismiss)
+  })
 }
 
+// `too_large` is left out unless it's true.
 data SiteView is Json {
   site: PlaceView,
-  proposals: List<ProposalView>,
-  contradictions: List<ContradictionView>,
-  disputes: List<DisputeView>,
+  too_large: Bool? = none,
+  proposals: List<ProposalView> = [],
+  contradictions: List<ContradictionView> = [],
+  disputes: List<DisputeView> = [],
 }
 
-// Lists the streets and buildings that have something to decide.
-fn list(caller: Staff<Text>, request: Request, wanted: Wanted) -> Page<SiteView> {
+// Lists the streets and buildings that have something to decide, or are too large to review.
+fn list(caller: Staff<Text>, request: Request, wanted: Wanted) -> Response {
   // Tips are aged by a time that this request has read off the clock.
   claim before site_review.of(_, _, _, at, _) {
     any Clock.now() returned time { at == time }
@@ -41,9 +45,14 @@ fn list(caller: Staff<Text>, request: Request, wanted: Wanted) -> Page<SiteView>
 
   (dispatcher, people, now) = (access.dispatcher(caller), database.members(), Clock.now())
   depot_zone = settings.Given<Zone>.get()
-  database.read(request, state => state.places.sites(wanted, site => {
-    site_view(state.places, people, site, site_review.of(state, dispatcher, site, now, depot_zone))
-  }))
+
+  // The JSON is written inside the read, where long work doesn't hold up other requests.
+  database.read(request, state => http.json_of(200, state.places.sites(wanted, site => {
+    match site_review.of(state, dispatcher, site, now, depot_zone) {
+      some(found) => site_view(state.places, people, site, found)
+      none => SiteView { site: state.places.view(site), too_large: true }
+    }
+  })))
 }
 
 fn site_view(places: Places, people: Members, site: Path, found: Review) -> SiteView? {

@@ -9,40 +9,42 @@ import ./review { Evidence, Proposal, Review }
 import ./state { State }
 import ./weighing { Report }
 
+// Is none if the site is too large to review.
 pub fn of(
   state: State,
   dispatcher: Dispatcher,
   site: Path,
   now: Moment,
   depot_zone: Zone,
-) -> Review {
+) -> Review? {
   require site.site() == site
+  claim (result is none) == (state.tips.reports(dispatcher, site, now) is none)
 
   // Every proposal is about this site, and has two drivers or more. Each of those has a stored tip
   // that says just that, about that place or a door in it, which is recent and isn't dismissed.
-  claim every proposal in result.proposals {
-    support = proposal.grounds.support()
-    proposal.place.site() == site
-      and support.sources.size >= 2
-      and every driver, _ in support.sources {
-        state.tips.backs(driver, support.advice, proposal.place, now)
-      }
+  claim if result is some(found) {
+    every proposal in found.proposals {
+      support = proposal.grounds.support()
+      proposal.place.site() == site
+        and support.sources.size >= 2
+        and every driver, _ in support.sources {
+          state.tips.backs(driver, support.advice, proposal.place, now)
+        }
+    }
   }
 
   // Weights and majorities are taken among the site's live tips on one topic, less those at doors
   // with a published exception to the place.
-  claim is_right(result, state.tips.reports(dispatcher, site, now), state.notes, dispatcher)
+  claim if result is some(found) and state.tips.reports(dispatcher, site, now) is some(live) {
+    is_right(found, live, state.notes, dispatcher)
+  }
 
   // No live tip against today's temporary note goes unheard.
-  claim disputes.are_right(
-    result.disputes,
-    state.tips.reports(dispatcher, site, now),
-    state.notes,
-    depot_zone.to_local(now).date,
-    depot_zone,
-  )
+  claim if result is some(found) and state.tips.reports(dispatcher, site, now) is some(live) {
+    disputes.are_right(found.disputes, live, state.notes, depot_zone.to_local(now).date, depot_zone)
+  }
 
-  reports = state.tips.reports(dispatcher, site, now)
+  reports = try state.tips.reports(dispatcher, site, now)
   all = without_repeats(state, dispatcher, site, now, reports)
   prove every proposal in all.proposals { proposal.place.site() == site } by {
     backed_if_right(proposal, reports, state.notes, dispatcher)
@@ -72,13 +74,10 @@ fn without_repeats(
   // Most buildings have nothing to propose, and so needn't have their street reviewed too.
   if alone.proposals.is_empty() { return alone }
   street = site.parent() else return alone
-  on_street = by_topic(
-    state.tips.reports(dispatcher, street, now),
-    false,
-    [],
-    state.notes,
-    dispatcher,
-  ).proposals
+
+  // A street that's too large to review has no proposals to repeat.
+  about_street = state.tips.reports(dispatcher, street, now) else return alone
+  on_street = by_topic(about_street, false, [], state.notes, dispatcher).proposals
   if on_street.is_empty() { return alone }
   by_topic(reports, has_one_entrance, on_street, state.notes, dispatcher)
 }

@@ -4,7 +4,7 @@
 import time { Date }
 import server/saved_state { Tx }
 import ./access
-import ./advice { Advice, Entrance, Entry }
+import ./advice { Advice, Entrance, Entry, Instructions }
 import ./notes { Note }
 import ./paths { Address, Level }
 import ./names
@@ -378,6 +378,7 @@ fn Depot.findings(self, topic: Topic) -> Findings {
   var found = Findings {}
   for site in [Spot.elm, :n12, :n14] {
     listed = of(@state, access.dispatcher_in(dee()), site.path(), @now, Zone.new_utc())
+      else panic("a small site")
     for proposal in listed.proposals {
       support = proposal.grounds.support()
       if support.advice.topic() != topic { continue }
@@ -493,4 +494,24 @@ test "the review agrees with a plain model, under any notes on the way to one od
   }
 
   expect_agreement(steps + [:tip(:cy, odd, each(Said.front, Said.rear, Said.side))])
+}
+
+test "a street that's too large to review doesn't stop its buildings, or hide their proposals" {
+  set_time_limit(120s)
+  var depot = Depot()
+  for step in [Step.tip(:ann, :n12, :knock), :tip(:bo, :n12, :knock)] { depot.apply(step) }
+  long =
+    Advice.entry(Entry { instructions: Instructions.of("x".repeat(1000)) else panic("it fits") })
+  for driver in 0..40_000 {
+    depot.state.tips.submit(saved_state.fake_tx("{driver}", depot.now), Spot.elm.path(), long)
+  }
+
+  dispatcher = access.dispatcher_in(dee())
+  expect of(depot.state, dispatcher, Spot.elm.path(), depot.now, Zone.new_utc()) is none
+  expect of(depot.state, dispatcher, Spot.n12.path(), depot.now, Zone.new_utc())?.proposals.size
+    == 1
+
+  // Only the tips that still count take room.
+  depot.state.tips.dismiss(dispatcher, Spot.elm.path(), _ => true)
+  expect of(depot.state, dispatcher, Spot.elm.path(), depot.now, Zone.new_utc()) is not none
 }

@@ -12,12 +12,13 @@ import ./note_routes { NoteView }
 import ./notes { Note }
 import ./paging { Page, Wanted }
 import ./places { Places, PlaceView }
+import ./room
 import ./state { database }
 import ./temporary_notes { Period, TemporaryNote }
 
 pub fn add_routes(edit router: http.Router<Text>) {
   router.read("GET /temporary-notes", list)
-  router.write("POST /places/:id/temporary-notes", publish_note)
+  router.with(room.options, group => group.write("POST /places/:id/temporary-notes", publish_note))
   router.write("DELETE /temporary-notes/:id", cancel)
 
   // This only frees the space. Whether a note has ended is checked whenever it's read.

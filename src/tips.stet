@@ -7,6 +7,7 @@ import ./advice { Advice, Topic }
 import ./notes { NoteSays }
 import ./paging { Page, Wanted }
 import ./paths { Level, Path }
+import ./room
 import ./weighing { Report }
 
 pub const max_tips_per_driver = 20_000
@@ -181,27 +182,30 @@ pub spec fn walk_starts_at(place: Path) -> Bool {
   every key: TipKey { start.follows(key) == (key.0 < place) }
 }
 
-// The recent tips about anywhere in a building, or about a street itself.
-pub fn Tips.reports(self, _by: Dispatcher, site: Path, now: Moment) -> List<Report> {
+// The recent tips about anywhere in a building, or about a street itself. Is none if there's no
+// room to review them.
+pub fn Tips.reports(self, _by: Dispatcher, site: Path, now: Moment) -> List<Report>? {
   require site.entrance == "" and site.apartment == ""
 
   // Every report is a live tip.
-  claim every report in result {
-    any key: TipKey {
-      @is_live(key, site, now) and @is_reported_as(key, report, now)
-    }
-  }
-
-  // No live tip is missed, so none that disagrees is left out of a majority.
-  claim if walk_starts_at(site) {
-    every key: TipKey {
-      if @is_live(key, site, now) {
-        any report in result { @is_reported_as(key, report, now) }
+  claim if result is some(found) {
+    every report in found {
+      any key: TipKey {
+        @is_live(key, site, now) and @is_reported_as(key, report, now)
       }
     }
   }
 
-  var reports = List<Report>()
+  // No live tip is missed, so none that disagrees is left out of a majority.
+  claim if walk_starts_at(site) and result is some(found) {
+    every key: TipKey {
+      if @is_live(key, site, now) {
+        any report in found { @is_reported_as(key, report, now) }
+      }
+    }
+  }
+
+  var reports = List<Report>(), load = 0
   for row in @rows.all().from(site) {
     invariant every report in reports {
       any key: TipKey {
@@ -220,7 +224,10 @@ pub fn Tips.reports(self, _by: Dispatcher, site: Path, now: Moment) -> List<Repo
     (place, _, driver) = row.key()
     proof paths.sites_are_unbroken(site, place)  // This is why it can stop at another site.
     if place.site() != site { break }
-    if row.value().report(driver, place, now) is some(report) { reports.push(report) }
+    report = row.value().report(driver, place, now) else continue
+    load += room.load_of(place, report.advice)
+    if load > room.max_load { return none }
+    reports.push(report)
   }
 
   reports

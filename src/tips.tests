@@ -45,7 +45,7 @@ test "a site's reports are all of its own tips, and none of a neighbor's" {
   places = awkward_places().sorted()
   tips = tips_at_each(places)
   for site in places.filter(place => place.entrance == "" and place.apartment == "") {
-    expect tips.reports(dispatcher(), site, Moment.epoch()).map(report => report.place)
+    expect tips.reports(dispatcher(), site, Moment.epoch())?.map(report => report.place)
       == places.filter(place => place.street == site.street and place.building == site.building)
   }
 }
