@@ -57,7 +57,7 @@ A member's own tips
 - It's never compared with a temporary note. Dismissals play no part, nor whose tips led to the note.
 - A driver's entry tip has it only while its own place is one of their stops today, and no temporary
   entry note applies there today (rule 2). A stop inside that place or around it isn't enough. A
-  dispatcher's always has it.
+  dispatcher's has it anywhere, whatever temporary notes there are.
 
 Temporary notes
 - A note is *standing* unless it's published for certain days. Both its first and its last day are

@@ -13,8 +13,8 @@ roadworks. NOTES.md has the exact rules.
 
 `TIME_ZONE` (default UTC) decides which day is today. `HOST` and `PORT` default to 127.0.0.1:8080,
 and `DATA` to the folder data/, which holds door codes unencrypted. A building has room for 4,000
-doors with four tips each. Reviewing one of that size with the longest texts takes about 400 MB of
-memory, and no request may take over 2 GiB.
+doors with four tips each. Reviewing one of that size with the longest texts takes 400 MB of memory
+or more, and no request may take over 2 GiB.
 
 In another shell, two drivers report on three doors, and the building gets a note:
 
