@@ -1,10 +1,5 @@
 # Notes
 
-## Open questions
-- Where two places that were saved earlier now match, should an address reach into the other one? For
-  now an old spelling picks its own. So if only "12 A" has flat 5, adding flat 5 of "12A" makes a new
-  flat there, as it always did. A new spelling of the building finds the flat that exists.
-
 ## Rules that must always hold
 1. A door's own exception, standing or temporary, always beats advice from its entrance, building or
    street.
@@ -37,7 +32,8 @@ Places and advice
   same, and the first spelling is shown.
 - Places that were saved before they matched stay apart. A name that differs from one of theirs only
   in case or extra spaces finds that one. Any other spelling finds the oldest that has the rest of
-  the address, or else adds the rest to the oldest.
+  the address, or else adds the rest to the oldest. So if only "12 A" has flat 5, adding flat 5 of
+  "12A" makes a new flat there.
 - A blank name that was saved earlier is still found by its old spelling, and a blank tip can still
   be dismissed. Blank advice can't be published, as a standing note or a temporary one.
 - Apartment 4 with its entrance and without it are two doors. An exception on one doesn't apply to
@@ -84,9 +80,11 @@ Temporary notes
 - Temporary notes dismiss nothing else, and bring no tip back. One that's published ahead dismisses
   nothing when it starts, since earlier tips were about ordinary days.
 - A tip *disputes* the temporary note that applies today at its own place if it says something else,
-  still counts there, and was sent after the note was published, on one of its days.
+  still counts there, and was sent after the note was published, on one of its days. Times are kept
+  to the millisecond, and a tip from the same millisecond as the note counts as earlier.
 - The review has one dispute for each place and topic with such tips, and one is enough to list its
-  building or street. Disputes are ordered as contradictions are, by topic and then by place.
+  building or street. Within one, topics come in the order of their first tips, going by place, and
+  each topic's disputes are by place.
 - Proposals, contradictions, and publishing or withdrawing a standing note go by standing notes
   alone. So under Weighing and Deciding, a note is a standing one.
 
