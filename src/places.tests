@@ -7,6 +7,7 @@ import server/scenarios { start }
 import server/verbs { Verbs }
 import ./accounts
 import ./advice { Advice }
+import ./fixtures { dee, tx_of }
 import ./main
 import ./note_routes
 import ./scenes { add_place, entrance, entry, logged_in, publish, tip }
@@ -155,8 +156,6 @@ fn address_with(level: Level, name: Str) -> Address {
   Address { street: parts[0], building: parts[1], entrance: parts[2], apartment: parts[3] }
 }
 
-fn dee() -> Tx { saved_state.fake_tx("dee", Moment.epoch(), 1) }
-
 test "two spellings are one place just when a person would read the same in them" (
   level: Level,
   signs: Signs,
@@ -167,8 +166,8 @@ test "two spellings are one place just when a person would read the same in them
   other[at].follows_space = edited.follows_space
   if Sim.below(2) == 0 { other[at].sign = edited.sign }
 
-  var places = Places(), tx = dee()
-  _ = places.add(access.dispatcher_in(tx), edit tx, address_with(level, spell(signs)))
-  _ = places.add(access.dispatcher_in(tx), edit tx, address_with(level, spell(other)))
+  var places = Places(), tx = tx_of("dee", :dispatcher)
+  _ = places.add(dee(), edit tx, address_with(level, spell(signs)))
+  _ = places.add(dee(), edit tx, address_with(level, spell(other)))
   expect (places.rows.size() == Level.all.size) == (as_read(signs) == as_read(other))
 }

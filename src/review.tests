@@ -1,4 +1,4 @@
-import ./notes { Note }
+import ./fixtures { note_of }
 import ./reports { at, report, use }
 
 // Each note is a door and the entrance that it says to use, and the nearest comes first.
@@ -9,8 +9,7 @@ fn reviewed(
 ) -> Review {
   of(reports, has_one_entrance, place => {
     (door, entrance) = try published.first_where(((door, _)) => at(door).covers(place))
-    note = Note { advice: use(entrance), published_by: "dee", published_at: Moment.epoch() }
-    PlacedNote { place: at(door), note }
+    PlacedNote { place: at(door), note: note_of(use(entrance)) }
   })
 }
 

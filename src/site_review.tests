@@ -2,10 +2,8 @@
 // code with it. The proofs say that what's proposed is justified, and this also says that nothing
 // is missed.
 import time { Date }
-import server/saved_state { Tx }
-import ./access
 import ./advice { Advice, Entrance, Entry, Instructions }
-import ./notes { Note }
+import ./fixtures { dee, note_of, tx_of }
 import ./paths { Address, Level }
 import ./names
 import ./temporary_notes { Period, TemporaryNote }
@@ -331,44 +329,38 @@ type Depot { state: State = State {}, now: Moment = Moment.epoch(), published: I
 
 fn Depot.date_in(self, days: Int) -> Date { time.date(@now + 24h * days) }
 
-fn dee() -> Tx { saved_state.fake_tx("dee", Moment.epoch(), 1) }
-
 fn Depot.new() -> Depot {
-  var depot = Depot {}, tx = dee()
-  for spot in Spot.all {
-    _ = depot.state.places.add(access.dispatcher_in(tx), edit tx, spot.address())
-  }
+  var depot = Depot {}, tx = tx_of("dee", :dispatcher)
+  for spot in Spot.all { _ = depot.state.places.add(dee(), edit tx, spot.address()) }
 
   depot
 }
 
 fn Depot.apply(edit self, step: Step) {
   @now += 1ms
-  (dispatcher, today) = (access.dispatcher_in(dee()), @date_in(0))
+  today = @date_in(0)
   match step {
     :tip(driver, at, said) =>
-      @state.submit_tip(saved_state.fake_tx(driver.name, @now), at.path(), said.advice(), today)
+      @state.submit_tip(tx_of(driver.name, :driver, @now), at.path(), said.advice(), today)
     :tip_every_door(driver, at, said) => for door in at.doors() { @apply(:tip(driver, door, said)) }
     :retract(driver, at, said) =>
-      _ = @state.tips.retract(saved_state.fake_tx(driver.name, @now), at.path(), said.topic)
-    :publish(at, said) => @state.publish(dispatcher, at.path(), said.advice(), @now)
-    :withdraw(at, said) => _ = @state.withdraw(dispatcher, at.path(), said.topic)
-    :dismiss(at, said) => @state.tips.dismiss(dispatcher, at.path(), told => told == said.advice())
+      _ = @state.tips.retract(tx_of(driver.name, :driver, @now), at.path(), said.topic)
+    :publish(at, said) => @state.publish(dee(), at.path(), said.advice(), @now)
+    :withdraw(at, said) => _ = @state.withdraw(dee(), at.path(), said.topic)
+    :dismiss(at, said) => @state.tips.dismiss(dee(), at.path(), told => told == said.advice())
     :publish_for(at, said, span) => {
       new = TemporaryNote {
         id: "{@published}",
         place: at.path(),
         period: Period { first_day: @date_in(span.first), last_day: @date_in(span.last) },
-        note: Note { advice: said.advice(), published_by: "dee", published_at: @now },
+        note: note_of(said.advice(), @now),
       }
 
       @published += 1
-      @state.publish_temporary(dispatcher, new, today) catch refusal {
-        expect refusal.status == 409
-      }
+      @state.publish_temporary(dee(), new, today) catch refusal { expect refusal.status == 409 }
     }
     :cancel_oldest => for id in 0..@published {
-      if @state.notes.temporary.cancel(dispatcher, "{id}", today) { break }
+      if @state.notes.temporary.cancel(dee(), "{id}", today) { break }
     }
     :wait(pause) => @now += 24h * pause.days
   }
@@ -377,8 +369,7 @@ fn Depot.apply(edit self, step: Step) {
 fn Depot.findings(self, topic: Topic) -> Findings {
   var found = Findings {}
   for site in [Spot.elm, :n12, :n14] {
-    listed = of(@state, access.dispatcher_in(dee()), site.path(), @now, Zone.new_utc())
-      else panic("a small site")
+    listed = of(@state, dee(), site.path(), @now, Zone.new_utc()) else panic("a small site")
     for proposal in listed.proposals {
       support = proposal.grounds.support()
       if support.advice.topic() != topic { continue }
@@ -503,15 +494,13 @@ test "a street that's too large to review doesn't stop its buildings, or hide th
   long =
     Advice.entry(Entry { instructions: Instructions.of("x".repeat(1000)) else panic("it fits") })
   for driver in 0..40_000 {
-    depot.state.tips.submit(saved_state.fake_tx("{driver}", depot.now), Spot.elm.path(), long)
+    depot.state.tips.submit(tx_of("{driver}", :driver, depot.now), Spot.elm.path(), long)
   }
 
-  dispatcher = access.dispatcher_in(dee())
-  expect of(depot.state, dispatcher, Spot.elm.path(), depot.now, Zone.new_utc()) is none
-  expect of(depot.state, dispatcher, Spot.n12.path(), depot.now, Zone.new_utc())?.proposals.size
-    == 1
+  expect of(depot.state, dee(), Spot.elm.path(), depot.now, Zone.new_utc()) is none
+  expect of(depot.state, dee(), Spot.n12.path(), depot.now, Zone.new_utc())?.proposals.size == 1
 
   // Only the tips that still count take room.
-  depot.state.tips.dismiss(dispatcher, Spot.elm.path(), _ => true)
-  expect of(depot.state, dispatcher, Spot.elm.path(), depot.now, Zone.new_utc()) is not none
+  depot.state.tips.dismiss(dee(), Spot.elm.path(), _ => true)
+  expect of(depot.state, dee(), Spot.elm.path(), depot.now, Zone.new_utc()) is not none
 }

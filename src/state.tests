@@ -3,20 +3,14 @@
 import settings
 import time { Date }
 import tzdata
-import ./access { Role }
 import ./advice { Entrance }
-import ./notes { Note }
+import ./fixtures { dee, note_of, rear, tx_of }
 import ./paths { Address }
 import ./temporary_notes { Period, TemporaryNote }
 
 with settings.Given = settings.give(tzdata.load("Asia/Tokyo") else panic("a zone"))
 
 const building = Address { street: "Elm Street", building: "12" }
-const rear = Advice.entrance(Entrance { use: "rear" })
-
-fn tx_of(name: Str, role: Role) -> Tx { saved_state.fake_tx(name, Moment.epoch(), role.rank) }
-
-fn dispatcher() -> Dispatcher { access.dispatcher_in(tx_of("dee", :dispatcher)) }
 
 fn allows(take tx: Tx, before: State, after: State) -> Bool {
   saved_state.run_rules(before, after, edit tx)
@@ -25,7 +19,7 @@ fn allows(take tx: Tx, before: State, after: State) -> Bool {
 
 test "places are only added, and only by a dispatcher" {
   var after = State {}, tx = tx_of("dee", :dispatcher)
-  _ = after.places.add(dispatcher(), edit tx, building)
+  _ = after.places.add(dee(), edit tx, building)
   expect allows(tx_of("dee", :dispatcher), State {}, after)
   expect not allows(tx_of("ann", :driver), State {}, after)
   expect not allows(tx_of("dee", :dispatcher), after, State {})
@@ -33,7 +27,7 @@ test "places are only added, and only by a dispatcher" {
 
 test "only a dispatcher changes a note" {
   var after = State {}
-  after.notes.publish(dispatcher(), building.path(), rear, Moment.epoch())
+  after.notes.publish(dee(), building.path(), rear, Moment.epoch())
   expect allows(tx_of("dee", :dispatcher), State {}, after)
   expect not allows(tx_of("ann", :driver), State {}, after)
   expect not allows(tx_of("ann", :driver), after, State {})
@@ -47,10 +41,10 @@ fn with_temporary_note() -> State {
     id: "1",
     place: building.path(),
     period: Period { first_day: date, last_day: date },
-    note: Note { advice: rear, published_by: "dee", published_at: Moment.epoch() },
+    note: note_of(rear),
   }
 
-  state.notes.temporary.publish(dispatcher(), new, date)
+  state.notes.temporary.publish(dee(), new, date)
   state
 }
 
@@ -91,7 +85,7 @@ test "only a dispatcher dismisses another driver's tip, and nobody rewords it" {
   var before = State {}
   before.tips.submit(tx_of("ann", :driver), building.path(), rear)
   var dismissed = copy before, reworded = copy before
-  dismissed.tips.dismiss(dispatcher(), building.path(), _ => true)
+  dismissed.tips.dismiss(dee(), building.path(), _ => true)
   reworded.tips.submit(tx_of("ann", :driver), building.path(), :entrance(Entrance { use: "front" }))
   expect allows(tx_of("dee", :dispatcher), before, dismissed)
   expect not allows(tx_of("bo", :driver), before, dismissed)
@@ -100,16 +94,14 @@ test "only a dispatcher dismisses another driver's tip, and nobody rewords it" {
 
 test "only a dispatcher assigns a stop" {
   var after = State {}
-  after.rounds.assign(dispatcher(), "ann", time.date(Moment.epoch()), [building.path()])
+  after.rounds.assign(dee(), "ann", time.date(Moment.epoch()), [building.path()])
   expect allows(tx_of("dee", :dispatcher), State {}, after)
   expect not allows(tx_of("ann", :driver), State {}, after)
 }
 
 test "only a dispatcher removes a round before it's 90 days old at the depot" {
   var stored = State {}
-  stored.rounds.assign(dispatcher(), "ann", Date { year: 2027, month: 1, day: 2 }, [
-    building.path(),
-  ])
+  stored.rounds.assign(dee(), "ann", Date { year: 2027, month: 1, day: 2 }, [building.path()])
   midnight = time.parse("2027-04-02T00:00:00+09:00") else panic("a time")
   expect not allows(saved_state.fake_tx("", midnight - 1ms), stored, State {})
   expect allows(saved_state.fake_tx("", midnight), stored, State {})

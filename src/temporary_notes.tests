@@ -1,14 +1,7 @@
-import ./advice { Advice, Entrance, Entry }
+import ./advice { Advice, Entry }
+import ./fixtures { awkward_names, dee, note_of, rear }
 
-const rear = Advice.entrance(Entrance { use: "rear" })
 const knock = Advice.entry(Entry { instructions: "knock" })
-
-// Names that begin with one another, or have bytes that a key's encoding might treat specially.
-const awkward: List<Text> = ["1", "1\u{0}", "1\u{1}", "1 a", "10", "é", "\u{10ffff}"]
-
-fn dispatcher() -> Dispatcher {
-  access.dispatcher_in(saved_state.fake_tx("dee", Moment.epoch(), 1))
-}
 
 // The days run over the end of a year.
 fn date(days: Int) -> Date {
@@ -20,14 +13,14 @@ fn new_note(id: Int, place: Path, advice: Advice, first: Int, last: Int) -> Temp
     id: "{id}",
     place,
     period: Period { first_day: date(first), last_day: date(last) },
-    note: Note { advice, published_by: "dee", published_at: Moment.epoch() },
+    note: note_of(advice),
   }
 }
 
 // The proofs take this as a condition, in `walks_start_right`.
 test "a walk skips just the keys before its start, whether or not that's stored" {
-  places = awkward.flat_map(street => {
-    [Path { street }] + awkward.flat_map(building => [
+  places = awkward_names.flat_map(street => {
+    [Path { street }] + awkward_names.flat_map(building => [
       Path { street, building },
       Path { street, building, entrance: "1" },
       Path { street, building, apartment: "1" },
@@ -38,7 +31,7 @@ test "a walk skips just the keys before its start, whether or not that's stored"
   for place in places {
     for advice in [rear, knock] {
       for last in [1, 4, 300] {
-        notes.publish(dispatcher(), new_note(keys.size, place, advice, last, last), date(0))
+        notes.publish(dee(), new_note(keys.size, place, advice, last, last), date(0))
         keys.push((place, advice.topic().name, date(last)))
       }
     }
@@ -69,11 +62,11 @@ test "publishing and finding agree with a plain calendar" (wishes: List<Wish>, t
     new = new_note(id, place, advice, wish.first, wish.last)
     days = List.filled_by(8, n => n).filter(n => wish.first <= n <= wish.last)
     if days.is_empty() {
-      expect notes.publish(dispatcher(), new, date(0)) fails error.Error { status: 400, .. }
+      expect notes.publish(dee(), new, date(0)) fails error.Error { status: 400, .. }
     } else if days.any(n => calendar.has((place, advice.topic(), n))) {
-      expect notes.publish(dispatcher(), new, date(0)) fails error.Error { status: 409, .. }
+      expect notes.publish(dee(), new, date(0)) fails error.Error { status: 409, .. }
     } else {
-      notes.publish(dispatcher(), new, date(0))
+      notes.publish(dee(), new, date(0))
       for n in days { calendar[(place, advice.topic(), n)] = (new.id, wish.last) }
     }
   }
