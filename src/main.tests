@@ -6,7 +6,8 @@ import server/request_search
 import server/scenarios { TestClient, anonymous }
 import server/two_worlds
 import ./scenes {
-  add_place, assign_stops, entrance, entry, hire, logged_in, publish, publish_for, tip, with_server,
+  add_place, assign_stops, entrance, entry, hire, logged_in, parking, publish, publish_for, tip,
+  with_server,
 }
 
 with scenarios
@@ -29,9 +30,8 @@ fn set_up_driver(name: Str) -> Customer {
 
   // A leak is recognized by `name`, so that's in all that's private here and in nothing else.
   door = add_place(dispatcher, "Elm/12/A/{name.first_bytes(1)}")
-  parking = `{"topic":"parking","spot":"garage"}`
   desk = `{"topic":"front_desk","hours":[{"day":"mon","from":"08:00","to":"17:00"}]}`
-  for advice in [entrance("rear"), parking, desk, entry("{name}'s code")] {
+  for advice in [entrance("rear"), parking("garage"), desk, entry("{name}'s code")] {
     publish(dispatcher, door, advice)
 
     // The first is cancelled, so that it doesn't overlap when it's sent again.
@@ -40,7 +40,7 @@ fn set_up_driver(name: Str) -> Customer {
     expect publish_for(dispatcher, door, advice, "2027-03-01", "2027-03-02").status() == 201
   }
 
-  for advice in [entrance("{name}'s way"), parking, desk, entry("{name}'s knock")] {
+  for advice in [entrance("{name}'s way"), parking("garage"), desk, entry("{name}'s knock")] {
     for person in [driver, spare] { tip(person.client, door, advice) }
   }
 

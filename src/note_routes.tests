@@ -2,8 +2,8 @@ import server/scenarios { TestClient, day, move_clock }
 import ./paging { Page }
 import ./temporary_note_routes { TemporaryView }
 import ./scenes {
-  Flats, add_place, assign_stops, entrance, entry, hire, logged_in, parking, publish, publish_for,
-  with_server, with_two_flats,
+  OakStreet, add_place, assign_stops, entrance, entry, hire, logged_in, parking, publish,
+  publish_for, with_server, with_oak_street,
 }
 
 with scenarios
@@ -21,24 +21,24 @@ test "the nearest note wins, topic by topic, whichever was published last" {
       "Elm", "Elm/12", "Elm/12/A", "Elm/12/A/1", "Elm/12/A/2", "Elm/12a",
     ].map(it => add_place(admin, it)) else panic("six places")
 
-    parking = `{"topic":"parking","spot":"loading_bay"}`
+    bay = parking("loading_bay")
     publish(admin, odd_door, entrance("Garden"))
-    publish(admin, street, parking)
+    publish(admin, street, bay)
     published = admin.post("/places/{building}/notes", entrance("rear"))
     expect published.int_at("exceptions.size") == 1
       and published.text_at("exceptions.0.from.id") == odd_door
 
-    expect advice_at(ann, odd_door) == [entrance("garden"), parking]
-    expect advice_at(ann, usual_door) == [entrance("rear"), parking]
-    expect advice_at(ann, next_door) == [parking]
+    expect advice_at(ann, odd_door) == [entrance("garden"), bay]
+    expect advice_at(ann, usual_door) == [entrance("rear"), bay]
+    expect advice_at(ann, next_door) == [bay]
 
     publish(admin, stairs, entrance("side"))
-    expect advice_at(ann, usual_door) == [entrance("side"), parking]
-    expect advice_at(ann, building) == [entrance("rear"), parking]
+    expect advice_at(ann, usual_door) == [entrance("side"), bay]
+    expect advice_at(ann, building) == [entrance("rear"), bay]
 
     expect admin.delete("/places/{odd_door}/notes/entrance").status() == 204
     expect admin.delete("/places/{odd_door}/notes/entrance").status() == 404
-    expect advice_at(ann, odd_door) == [entrance("side"), parking]
+    expect advice_at(ann, odd_door) == [entrance("side"), bay]
   })
 }
 
@@ -76,8 +76,8 @@ test "a dispatcher who looks up a door gets its own code, and otherwise the buil
 }
 
 test "publishing lists the temporary notes that will hide the new one, and leaves them in force" {
-  with_two_flats((Flats { admin, ann, street, building, one, two, .. }) => {
-    _ = publish_for(admin, one, entry("1111"), "2027-05-01", "2027-05-02")
+  with_oak_street((OakStreet { admin, ann, street, building, flat_1, flat_2, .. }) => {
+    _ = publish_for(admin, flat_1, entry("1111"), "2027-05-01", "2027-05-02")
     for (place, advice) in [
       (building, entry("2222")),
       (street, entry("0000")),
@@ -92,11 +92,11 @@ test "publishing lists the temporary notes that will hide the new one, and leave
     expect reply.json_at("temporary_notes")
       == "[{listed.json_at("items.0")},{listed.json_at("items.3")}]"
     expect reply.text_at("temporary_notes.0.place.id") == building
-    expect reply.text_at("temporary_notes.1.place.id") == one
+    expect reply.text_at("temporary_notes.1.place.id") == flat_1
 
-    expect assign_stops(admin, ann.id, [one], "2027-04-01").status() == 200
+    expect assign_stops(admin, ann.id, [flat_1], "2027-04-01").status() == 200
     expect ann.client.get("/sheets/today").json_at("notes.1.advice") == entry("2222")
-    expect admin.post("/places/{two}/notes", entry("4444")).json_at("temporary_notes") == "[]"
+    expect admin.post("/places/{flat_2}/notes", entry("4444")).json_at("temporary_notes") == "[]"
   })
 }
 

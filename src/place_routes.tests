@@ -2,7 +2,8 @@ import json
 import server/scenarios { anonymous, kill, start }
 import ./paths { Level }
 import ./scenes {
-  Flats, add_place, entrance, entry, hire, logged_in, publish_for, tip, with_server, with_two_flats,
+  OakStreet, add_place, entrance, entry, hire, logged_in, publish_for, tip, with_server,
+  with_oak_street,
 }
 
 with scenarios
@@ -80,7 +81,7 @@ test "an address is one place, whatever its i's, invisible marks and spaces besi
 }
 
 test "a name or advice that can't be seen is refused just as spaces are" {
-  with_two_flats((Flats { admin, ann, one, .. }) => {
+  with_oak_street((OakStreet { admin, ann, flat_1, .. }) => {
     refusals = [" ", each("\u{200b}", " \u{200e} \u{feff}", "\u{0}")].map(blank => {
       var replies = Level.all.map(level => {
         var address = json.object()
@@ -92,7 +93,7 @@ test "a name or advice that can't be seen is refused just as spaces are" {
       })
 
       for advice in [entrance(blank), entry(blank)] {
-        for place in [one, "nowhere"] {
+        for place in [flat_1, "nowhere"] {
           replies.push(ann.client.post("/places/{place}/tips", advice))
           replies.push(admin.post("/places/{place}/notes", advice))
           replies.push(publish_for(admin, place, advice, "2027-04-01", "2027-04-01"))
@@ -108,7 +109,7 @@ test "a name or advice that can't be seen is refused just as spaces are" {
 }
 
 test "advice isn't compared as places are" {
-  with_two_flats((Flats { admin, ann, bo, one, .. }) => {
+  with_oak_street((OakStreet { admin, ann, bo, flat_1, .. }) => {
     (first, second) = each([
       (entry("Code 47 11"), entry("Code 4711")),
       (entry("Code 4711"), entry("Code 4711\u{200b}")),
@@ -116,8 +117,8 @@ test "advice isn't compared as places are" {
       (entrance("kapı"), entrance("KAPI")),
     ])
 
-    tip(ann.client, one, first)
-    tip(bo.client, one, second)
+    tip(ann.client, flat_1, first)
+    tip(bo.client, flat_1, second)
     expect admin.get("/review").int_at("items.0.contradictions.0.tips.size") == 2
   })
 }

@@ -1,7 +1,7 @@
 import server/scenarios { TestClient, day, move_clock }
 import ./scenes {
-  Flats, add_place, assign_stops, entrance, entry, hire, logged_in, parking, publish, publish_for,
-  tip, with_server, with_two_flats,
+  OakStreet, add_place, all_report, assign_stops, entrance, entry, hire, logged_in, parking,
+  publish, publish_for, tip, with_server, with_oak_street,
 }
 
 with scenarios
@@ -56,16 +56,13 @@ test "three doors and two drivers lift advice to the building, once a dispatcher
 test "advice stays at its entrance if the building has another, and never reaches the street" {
   with_depot((Depot { admin, ann, bo, doors, .. }) => {
     others = ["Elm/12/B", "Elm/14", "Elm/16", "Elm/18"].map(it => add_place(admin, it))
-    for door in doors {
-      for driver in [ann, bo] { tip(driver, door, entrance("a")) }
-    }
-
+    all_report([ann, bo], doors, entrance("a"))
     for at, house in others[1..] { tip([ann, bo][at % 2], house, entrance("a")) }
     expect proposed(admin) == [(add_place(admin, "Elm/12/A"), entrance("a"))]
 
     street = add_place(admin, "Elm")
-    for driver in [ann, bo] { tip(driver, street, `{"topic":"parking","spot":"garage"}`) }
-    expect proposed(admin)[0] == (street, `{"topic":"parking","spot":"garage"}`)
+    for driver in [ann, bo] { tip(driver, street, parking("garage")) }
+    expect proposed(admin)[0] == (street, parking("garage"))
     expect admin.get("/review?limit=1").json_at("next") != "null"
   })
 }
@@ -126,10 +123,7 @@ test "a dismissed proposal stays away until two drivers report it afresh" {
 
 test "advice that's dismissed for a building falls back to its entrance, and then to its doors" {
   with_depot((Depot { admin, ann, bo, building, doors }) => {
-    for door in doors {
-      for driver in [ann, bo] { tip(driver, door, entrance("rear")) }
-    }
-
+    all_report([ann, bo], doors, entrance("rear"))
     stairs = add_place(admin, "Elm/12/A")
     _ = admin.post("/places/{building}/dismissals", entrance("rear"))
     expect proposed(admin) == [(stairs, entrance("rear"))]
@@ -160,10 +154,7 @@ test "publishing settles a contradiction, and leaves other topics and a door's e
 
 test "a code that's been replaced or withdrawn isn't proposed again on the old tips" {
   with_depot((Depot { admin, ann, bo, building, doors }) => {
-    for door in doors {
-      for driver in [ann, bo] { tip(driver, door, entry("1111")) }
-    }
-
+    all_report([ann, bo], doors, entry("1111"))
     publish(admin, building, entry("1111"))
     if each(true, false) {
       publish(admin, building, entry("2222"))
@@ -220,18 +211,11 @@ test "withdrawing a building's note leaves a proposal to correct a door's own" {
   })
 }
 
-fn Depot.both_report(self, places: [Text], advice: Str) {
-  for place in places {
-    for driver in [@ann, @bo] { tip(driver, place, advice) }
-  }
-}
-
 test "an entrance's first code doesn't bring the building's back as a proposal" {
-  with_depot(depot => {
-    Depot { admin, ann, building, doors, .. } = depot
+  with_depot((Depot { admin, ann, bo, building, doors }) => {
     behind_b: List<Text> = [add_place(admin, "Elm/12/B/1"), add_place(admin, "Elm/12/B/2")]
     publish(admin, building, entry("Code 1111"))
-    depot.both_report(doors[1..3] + behind_b, entry("Code 1111"))
+    all_report([ann, bo], doors[1..3] + behind_b, entry("Code 1111"))
     publish(admin, add_place(admin, "Elm/12/A"), entry("Code 2222"))
     expect proposed(admin) == [] and contradicted(admin) == []
 
@@ -240,20 +224,19 @@ test "an entrance's first code doesn't bring the building's back as a proposal" 
     expect sites(admin)[0].contradictions[0].tips
       .any(side => side.drivers == ["bo"] and json.encode(side.advice) == entry("Code 1111"))
 
-    depot.both_report([doors[1]], entry("Code 1111"))
+    all_report([ann, bo], [doors[1]], entry("Code 1111"))
     expect proposed(admin) == [(doors[1], entry("Code 1111"))]
   })
 }
 
 test "a building's first note dismisses its doors' tips for the street's, if there was one" {
-  with_depot(depot => {
-    Depot { admin, building, .. } = depot
-    (flat, curb) = (add_place(admin, "Elm/12//1"), `{"topic":"parking","spot":"front_curb"}`)
+  with_depot((Depot { admin, ann, bo, building, .. }) => {
+    (flat, curb) = (add_place(admin, "Elm/12//1"), parking("front_curb"))
     street_has_note = each(true, false)
     if street_has_note { publish(admin, add_place(admin, "Elm"), curb) }
-    depot.both_report([flat], curb)
+    all_report([ann, bo], [flat], curb)
 
-    publish(admin, building, `{"topic":"parking","spot":"garage"}`)
+    publish(admin, building, parking("garage"))
     if street_has_note {
       expect proposed(admin) == [] and contradicted(admin) == []
     } else {
@@ -269,7 +252,7 @@ fn Depot.flats(self, numbers: [Int]) -> List<Text> {
 
 test "doors with published exceptions neither speak for their building nor block its other doors" {
   with_depot(depot => {
-    Depot { admin, building, .. } = depot
+    Depot { admin, ann, bo, building, .. } = depot
     (garden, ordinary) = (depot.flats([1, 2, 3]), depot.flats([4, 5, 6]))
     publish(
       admin,
@@ -277,10 +260,10 @@ test "doors with published exceptions neither speak for their building nor block
       entrance("front"),
     )
     for flat in garden { publish(admin, flat, entrance("garden")) }
-    depot.both_report(garden, entrance("garden"))
+    all_report([ann, bo], garden, entrance("garden"))
     expect proposed(admin) == [] and contradicted(admin) == []
 
-    depot.both_report(ordinary, entrance("rear"))
+    all_report([ann, bo], ordinary, entrance("rear"))
     expect proposed(admin) == [(building, entrance("rear"))]
     proposal = sites(admin)[0].proposals[0]
     expect proposal.doors.map(door => door.id) == ordinary and proposal.dissenting_doors.is_empty()
@@ -301,22 +284,21 @@ test "a tip at a door with a published exception isn't a second driver for the b
 
 test "notes that were published door by door can grow into a building's first" {
   with_depot(depot => {
-    Depot { admin, building, .. } = depot
+    Depot { admin, ann, bo, building, .. } = depot
     flats = depot.flats([1, 2, 3])
     for flat in flats[..2] { publish(admin, flat, entrance("rear")) }
-    depot.both_report(flats, entrance("rear"))
+    all_report([ann, bo], flats, entrance("rear"))
     expect proposed(admin) == [(building, entrance("rear"))]
     expect sites(admin)[0].proposals[0].doors.map(door => door.id) == flats
   })
 }
 
 test "the doors behind an entrance with a published exception speak only for that entrance" {
-  with_depot(depot => {
-    Depot { admin, building, doors, .. } = depot
+  with_depot((Depot { admin, ann, bo, building, doors }) => {
     stairs = add_place(admin, "Elm/12/A")
     publish(admin, building, entrance("front"))
     publish(admin, stairs, entrance("side"))
-    depot.both_report(doors[1..], entrance("rear"))
+    all_report([ann, bo], doors[1..], entrance("rear"))
     expect proposed(admin) == [(stairs, entrance("rear"))] and not contradicted(admin).has(building)
 
     proposal = sites(admin)[0].proposals[0]
@@ -345,7 +327,7 @@ fn only_dispute(admin: TestClient, site: Str) -> (Text, Text, Text) {
 }
 
 test "tips against a temporary code are a dispute, until they're dismissed or it's cancelled" {
-  with_two_flats((Flats { admin, ann, bo, cy, building, .. }) => {
+  with_oak_street((OakStreet { admin, ann, bo, cy, building, .. }) => {
     publish(admin, building, entry("1111"))
     tip(cy.client, building, entry("1111"))
     id = publish_for(admin, building, entry("2222"), "2027-04-01", "2027-04-09").text_at("id")
@@ -369,17 +351,18 @@ test "tips against a temporary code are a dispute, until they're dismissed or it
 }
 
 test "a tip disputes only the note that applies at its place, if it was sent on one of its days" {
-  with_two_flats((Flats { admin, ann, bo, street, building, one, two, .. }) => {
+  with_oak_street((OakStreet { admin, ann, bo, street, building, flat_1, flat_2, .. }) => {
     _ = publish_for(admin, street, parking("side_street"), "2027-04-01", "2027-04-09")
-    publish(admin, two, parking("garage"))
+    publish(admin, flat_2, parking("garage"))
     _ = publish_for(admin, building, entrance("side"), "2027-04-02", "2027-04-09")
-    for flat in [one, two] { tip(ann.client, flat, parking("garage")) }
-    tip(ann.client, one, entrance("rear"))
-    tip(bo.client, one, parking("side_street"))
+    for flat in [flat_1, flat_2] { tip(ann.client, flat, parking("garage")) }
+    tip(ann.client, flat_1, entrance("rear"))
+    tip(bo.client, flat_1, parking("side_street"))
 
     note = admin.get("/temporary-notes").json_at("items.0")
     for pause in [day, day * 7, day] {
-      expect only_dispute(admin, building) == (one, note, one_side(parking("garage"), ["ann"], 3))
+      expect only_dispute(admin, building)
+        == (flat_1, note, one_side(parking("garage"), ["ann"], 3))
       move_clock(pause)
     }
 
@@ -388,7 +371,7 @@ test "a tip disputes only the note that applies at its place, if it was sent on 
 }
 
 test "a temporary note's days are the depot's, for the tips that dispute it too" {
-  with_two_flats((Flats { admin, ann, bo, street, .. }) => {
+  with_oak_street((OakStreet { admin, ann, bo, street, .. }) => {
     _ = publish_for(admin, street, entrance("side"), "2027-04-02", "2027-04-02")
     note = admin.get("/temporary-notes").json_at("items.0")
     move_clock(5h + 55m)
@@ -405,16 +388,16 @@ test "a temporary note's days are the depot's, for the tips that dispute it too"
 }
 
 test "disputes are in the order of contradictions, each with its heaviest side first" {
-  with_two_flats((Flats { admin, ann, bo, cy, street, building, one, two }) => {
+  with_oak_street((OakStreet { admin, ann, bo, cy, street, building, flat_1, flat_2, .. }) => {
     for advice in [entrance("side"), parking("side_street"), entry("2222")] {
       _ = publish_for(admin, street, advice, "2027-04-01", "2027-04-09")
     }
 
     for (place, odd, usual) in [
-      (two, entrance("front"), entrance("rear")),
-      (two, parking("garage"), parking("driveway")),
-      (one, entry("0000"), entry("1111")),
-      (one, entrance("front"), entrance("rear")),
+      (flat_2, entrance("front"), entrance("rear")),
+      (flat_2, parking("garage"), parking("driveway")),
+      (flat_1, entry("0000"), entry("1111")),
+      (flat_1, entrance("front"), entrance("rear")),
       (building, parking("garage"), parking("driveway")),
     ] {
       tip(ann.client, place, odd)
@@ -422,7 +405,7 @@ test "disputes are in the order of contradictions, each with its heaviest side f
     }
 
     site = sites(admin)[0]
-    expect site.disputes.map(it => it.place.id) == [building, two, one, two, one]
+    expect site.disputes.map(it => it.place.id) == [building, flat_2, flat_1, flat_2, flat_1]
     expect site.disputes.map(it => (it.place, it.tips))
       == site.contradictions.map(it => (it.place, it.tips))
     expect site.disputes[0].tips.map(side => side.drivers) == [["bo", "cy"], ["ann"]]

@@ -48,6 +48,10 @@ pub fn publish(dispatcher: TestClient, place: Str, advice: Str) {
   expect dispatcher.post("/places/{place}/notes", advice).status() == 200
 }
 
+pub fn withdraw(dispatcher: TestClient, place: Str, topic: Str) {
+  expect dispatcher.delete("/places/{place}/notes/{topic}").status() == 204
+}
+
 // Asks for a temporary note.
 pub fn publish_for(client: TestClient, place: Str, advice: Str, first: Str, last: Str) -> Reply {
   body = "\{\"advice\":{advice},\"first_day\":\"{first}\",\"last_day\":\"{last}\"}"
@@ -56,6 +60,13 @@ pub fn publish_for(client: TestClient, place: Str, advice: Str, first: Str, last
 
 pub fn tip(driver: TestClient, place: Str, advice: Str) {
   expect driver.post("/places/{place}/tips", advice).status() == 204
+}
+
+// Each of the drivers sends the same tip about each of the places.
+pub fn all_report(drivers: [TestClient], places: [Text], advice: Str) {
+  for place in places {
+    for driver in drivers { tip(driver, place, advice) }
+  }
 }
 
 // A scene begins on 2027-03-01, just after 09:00 UTC.
@@ -68,30 +79,46 @@ pub fn assign_stops(
   dispatcher.put("/members/{driver}/rounds/{date}", json.object().put("stops", stops).finish())
 }
 
-// `one` and `two` are the flats of Oak Street's building 1.
-pub data Flats {
+// Kills the server, and after a pause starts it for a depot in Tokyo, which is 9 hours ahead of
+// UTC.
+pub fn restart_in_tokyo(pause: Duration = 0s) {
+  kill()
+  move_clock(pause)
+  start(["TIME_ZONE=Asia/Tokyo"])
+}
+
+// `building` is number 1, which has the two flats, and `next_door` is number 2.
+pub data OakStreet {
   admin: TestClient,
   ann: Person,
   bo: Person,
   cy: Person,
   street: Text,
   building: Text,
-  one: Text,
-  two: Text,
+  flat_1: Text,
+  flat_2: Text,
+  next_door: Text,
 }
 
 // There are no notes yet. It's just after 18:00 on 2027-04-01 at the depot, which is in Tokyo.
-pub fn with_two_flats(scene: fn(Flats)) {
+pub fn with_oak_street(scene: fn(OakStreet)) {
   with_server(() => {
-    kill()
-    move_clock(day * 31)
-    start(["TIME_ZONE=Asia/Tokyo"])
+    restart_in_tokyo(pause: day * 31)
     admin = logged_in("admin")
     (ann, bo, cy) = (hire(admin, "ann"), hire(admin, "bo"), hire(admin, "cy"))
-    [street, building, one, two] = ["", "/1", "/1//1", "/1//2"].map(
+    [street, building, flat_1, flat_2, next_door] = ["", "/1", "/1//1", "/1//2", "/2"].map(
       it => add_place(admin, "Oak Street{it}")
-    ) else panic("four places")
+    ) else panic("five places")
 
-    scene(Flats { admin, ann, bo, cy, street, building, one, two })
+    scene(OakStreet { admin, ann, bo, cy, street, building, flat_1, flat_2, next_door })
+  })
+}
+
+// The same, once the street has the standing parking `front_curb`, and `next_door` has `garage`.
+pub fn with_parking_notes(scene: fn(OakStreet)) {
+  with_oak_street(oak => {
+    publish(oak.admin, oak.street, parking("front_curb"))
+    publish(oak.admin, oak.next_door, parking("garage"))
+    scene(oak)
   })
 }

@@ -1,6 +1,7 @@
-import server/scenarios { TestClient, checkpoint, day, kill, move_clock, start }
+import server/scenarios { TestClient, checkpoint, day, move_clock }
 import ./scenes {
-  add_place, assign_stops, entrance, entry, hire, logged_in, publish, tip, with_server,
+  add_place, assign_stops, entrance, entry, hire, logged_in, publish, restart_in_tokyo, tip,
+  with_server,
 }
 
 with scenarios
@@ -63,8 +64,7 @@ test "entry instructions appear and vanish at the depot's midnight" {
     with_code = without_code + ["{entry("4711")} [1]"]
 
     // It's just after 18:00 there.
-    kill()
-    start(["TIME_ZONE=Asia/Tokyo"])
+    restart_in_tokyo()
     move_clock(5h + 55m)
     expect lines(ann.client) == [] and lines(ann.client, "2027-03-02") == without_code
     move_clock(5m)
