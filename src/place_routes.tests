@@ -108,6 +108,24 @@ test "a name or advice that can't be seen is refused just as spaces are" {
   })
 }
 
+test "punctuation tells places apart, and ß is ss" {
+  with_oak_street((OakStreet { admin, .. }) => {
+    expect add_place(admin, "Oak Street/12A") != add_place(admin, "Oak Street/12-A")
+    first = admin.post("/places", `{"street":"Straße 1"}`)
+    again = admin.post("/places", `{"street":"STRASSE1"}`)
+    expect first.status() == 201 and again.status() == 200 and again.body == first.body
+  })
+}
+
+test "an address with a blank part is refused by that part's name, and none of it is added" {
+  with_oak_street((OakStreet { admin, .. }) => {
+    reply = admin.post("/places", `{"street":"Pine Road","building":"3","apartment":"\u200b"}`)
+    expect reply.status() == 400 and reply.text_at("field") == "apartment"
+    expect reply.text_at("message") == "apartment: must be 1 to 200 bytes, and not blank"
+    expect not admin.get("/streets").contains("Pine Road")
+  })
+}
+
 test "advice isn't compared as places are" {
   with_oak_street((OakStreet { admin, ann, bo, flat_1, .. }) => {
     (first, second) = each([

@@ -63,9 +63,14 @@ fn either_build() -> u8 {
   0
 }
 
-test "saved places that now match, or are blank, keep their ids, notes and tips" with scenarios {
+// The scene goes on with today's build once it calls `start(["BUILD=new"])`.
+fn with_old_build(scene: fn()) {
   as_before = ["BUILD=old", "ADMIN_NAME=admin", "ADMIN_PASSWORD=admin password"]
-  scenarios.run(either_build, settings: as_before, () => {
+  scenarios.run(either_build, settings: as_before, scene)
+}
+
+test "saved places that now match, or are blank, keep their ids, notes and tips" with scenarios {
+  with_old_build(() => {
     admin = logged_in("admin")
     [street, first, second, blank, flat] = ["", "/12A", "/12 A", "/\u{200b}", "/12 A//B4"].map(
       it => add_place(admin, "Oak Street{it}")
@@ -111,6 +116,25 @@ test "saved places that now match, or are blank, keep their ids, notes and tips"
       expect tips.json_at("items.{at}.advice") == advice
       expect tips.json_at("items.{at}.is_dismissed") == "true"
     }
+  })
+}
+
+test "an old spelling picks its own building, and a new one the one that has the flat"
+    with scenarios {
+  with_old_build(() => {
+    admin = logged_in("admin")
+    first = add_place(admin, "Oak Street/12A")
+    old_flat = add_place(admin, "Oak Street/12 A//5")
+
+    start(["BUILD=new"])
+    [unseen_mark, joined, spaced] = ["12\u{200b}A", "12A", "12 A"].map(building => {
+      address = json.object().put("street", "Oak Street").put("building", building)
+      reply = admin.post("/places", address.put("apartment", "5").finish())
+      (reply.status(), reply.text_at("id"))
+    }) else panic("three replies")
+
+    expect unseen_mark == (200, old_flat) and spaced == (200, old_flat)
+    expect joined == (201, admin.get("/places/{first}/places").text_at("items.0.id"))
   })
 }
 

@@ -1,7 +1,7 @@
 import server/scenarios { TestClient, day, move_clock }
 import ./scenes {
-  OakStreet, add_place, all_report, assign_stops, entrance, entry, hire, logged_in, parking,
-  publish, publish_for, tip, with_server, with_oak_street,
+  OakStreet, add_place, all_report, assign_stops, dismissed, entrance, entry, hire, logged_in,
+  parking, publish, publish_for, tip, with_server, with_oak_street,
 }
 
 with scenarios
@@ -409,5 +409,75 @@ test "disputes are in the order of contradictions, each with its heaviest side f
     expect site.disputes.map(it => (it.place, it.tips))
       == site.contradictions.map(it => (it.place, it.tips))
     expect site.disputes[0].tips.map(side => side.drivers) == [["bo", "cy"], ["ann"]]
+  })
+}
+
+test "a note that's cancelled and published again is disputed only by later tips" {
+  with_oak_street((OakStreet { admin, ann, building, flat_1, .. }) => {
+    id = publish_for(admin, building, entry("2222"), "2027-04-01", "2027-04-09").text_at("id")
+    tip(ann.client, flat_1, entry("1111"))
+    expect only_dispute(admin, building).0 == flat_1
+
+    expect admin.delete("/temporary-notes/{id}").status() == 204
+    again = publish_for(admin, building, entry("2222"), "2027-04-01", "2027-04-09").text_at("id")
+    expect sites(admin).is_empty()
+
+    tip(ann.client, flat_1, entry("1111"))
+    note = admin.get("/temporary-notes").json_at("items.0")
+    expect again != id and json.decode<TemporaryView>(note).id == again
+    expect only_dispute(admin, building) == (flat_1, note, one_side(entry("1111"), ["ann"], 3))
+  })
+}
+
+test "once a building's temporary note is cancelled, its doors' tips are held to the street's" {
+  with_oak_street((OakStreet { admin, ann, bo, cy, street, building, flat_1, flat_2, .. }) => {
+    _ = publish_for(admin, street, parking("side_street"), "2027-04-01", "2027-04-09")
+    id = publish_for(admin, building, parking("driveway"), "2027-04-01", "2027-04-09").text_at("id")
+    on_street = admin.get("/temporary-notes").json_at("items.0")
+    tip(ann.client, flat_1, parking("side_street"))
+    tip(bo.client, flat_2, parking("garage"))
+    tip(cy.client, flat_2, parking("driveway"))
+
+    [site] = sites(admin) else panic("one site")
+    expect site.proposals.is_empty() and site.contradictions.is_empty()
+    expect site.disputes.map(it => (it.place.id, it.temporary_note.id))
+      == [(flat_1, id), (flat_2, id)]
+    expect site.disputes.map(it => it.tips.flat_map(side => side.drivers)) == [["ann"], ["bo"]]
+
+    expect admin.delete("/temporary-notes/{id}").status() == 204
+    expect only_dispute(admin, building)
+      == (flat_2, on_street, one_side(parking("garage"), ["bo"], 3))
+    expect dismissed(admin, flat_1) == [false]
+    tips = json.decode<Page<TipView>>(admin.get("/places/{flat_2}/tips").body).items
+    expect tips.map(it => (it.driver, it.is_dismissed)).sorted() == [("bo", false), ("cy", true)]
+  })
+}
+
+test "a dispatcher's tip counts as a driver's does, and so does a disabled driver's" {
+  with_oak_street((OakStreet { admin, ann, building, .. }) => {
+    tip(ann.client, building, entrance("rear"))
+    expect sites(admin).is_empty()
+    tip(admin, building, entrance("rear"))
+    expect proposed(admin) == [(building, entrance("rear"))]
+    support = sites(admin)[0].proposals[0].proposed
+    expect support.drivers == ["admin", "ann"] and support.weight == 6
+
+    before = admin.get("/review").body
+    expect admin.put("/members/{ann.id}/disabled", `{"disabled":true}`).status() == 204
+    expect admin.get("/review").body == before
+  })
+}
+
+test "a place's tips are listed a page at a time, without those of its doors" {
+  with_oak_street((OakStreet { admin, ann, bo, cy, building, flat_1, .. }) => {
+    all_report([ann.client, bo.client, cy.client], [building], entrance("rear"))
+    tip(ann.client, flat_1, entrance("rear"))
+    path = "/places/{building}/tips"
+    first = json.decode<Page<TipView>>(admin.get("{path}?limit=2").body)
+    from = first.next else panic("a second page")
+    second = json.decode<Page<TipView>>(admin.get("{path}?limit=2&from={from}").body)
+    expect first.items.size == 2 and second.next is none
+    expect (first.items + second.items).map(it => it.driver).sorted() == ["ann", "bo", "cy"]
+    expect [200, 0, 201].map(limit => admin.get("{path}?limit={limit}").status()) == [200, 400, 400]
   })
 }

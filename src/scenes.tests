@@ -69,6 +69,12 @@ pub fn all_report(drivers: [TestClient], places: [Text], advice: Str) {
   }
 }
 
+// Whether each of the tips about a place shows as dismissed.
+pub fn dismissed(admin: TestClient, place: Str) -> List<Bool> {
+  reply = admin.get("/places/{place}/tips")
+  List.filled_by(reply.int_at("items.size"), n => reply.json_at("items.{n}.is_dismissed") == "true")
+}
+
 // A scene begins on 2027-03-01, just after 09:00 UTC.
 pub fn assign_stops(
   dispatcher: TestClient,

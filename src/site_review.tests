@@ -504,3 +504,15 @@ test "a street that's too large to review doesn't stop its buildings, or hide th
   depot.state.tips.dismiss(dee(), Spot.elm.path(), _ => true)
   expect of(depot.state, dee(), Spot.elm.path(), depot.now, Zone.new_utc()) is not none
 }
+
+test "a tip from the same millisecond as a temporary note doesn't dispute it" {
+  var depot = Depot()
+  depot.apply(:publish_for(:n12, :rear, :today))
+  for (driver, delay) in [("ann", 0ms), ("bo", 1ms)] {
+    tx = tx_of(driver, :driver, depot.now + delay)
+    depot.state.submit_tip(tx, Spot.n12.path(), Said.front.advice(), depot.date_in(0))
+  }
+
+  depot.now += 1ms
+  expect depot.findings(:entrance).objections.map(it => it.driver) == ["bo"]
+}

@@ -5,8 +5,8 @@ import server/scenarios {
 import ./note_routes { NotesView }
 import ./sheet_routes { SheetView }
 import ./scenes {
-  OakStreet, Person, add_place, all_report, assign_stops, entrance, entry, hire, parking, publish,
-  publish_for, restart_in_tokyo, tip, with_parking_notes,
+  OakStreet, Person, add_place, all_report, assign_stops, dismissed, entrance, entry, hire, parking,
+  publish, publish_for, restart_in_tokyo, tip, with_oak_street, with_parking_notes, withdraw,
 }
 
 with scenarios
@@ -75,6 +75,18 @@ test "overlaps and bad periods are refused, and the list is by first day" {
     expect publish_for(ann.client, building, detour, april(1), april(2)).status() == 403
     expect ann.client.get("/temporary-notes").status() == 403
     expect cancel_status(ann.client, first) == 403
+  })
+}
+
+test "a request that's repeated with its idempotency key publishes one note" {
+  with_oak_street((OakStreet { admin, building, .. }) => {
+    [first, repeat, other] = ["one", "one", "another"].map(key => {
+      client = admin.with_header("Idempotency-Key", key)
+      publish_for(client, building, parking("garage"), april(1), april(9))
+    }) else panic("three replies")
+
+    expect first.status() == 201 and repeat.status() == 201 and repeat.body == first.body
+    expect refusal(other) == (409, "overlap") and listed(admin) == [first.text_at("id")]
   })
 }
 
@@ -261,6 +273,21 @@ test "a standing note that's published meanwhile takes over on cancelling" {
   })
 }
 
+test "a flat's temporary code isn't withdrawn, and outlasts its building's standing one" {
+  with_oak_street((OakStreet { admin, ann, building, flat_1, flat_2, .. }) => {
+    publish(admin, building, entry("1111"))
+    _ = in_april(admin, flat_1, entry("2222"), 1, 1)
+    assign_days(admin, ann, [flat_1, flat_2, flat_1], [1])
+    code: List<Text> = ["{entry("2222")} [1, 3]"]
+    temporary: List<Text> = ["1: entry until 2027-04-01", "3: entry until 2027-04-01"]
+    expect sheet_for(ann, 1) == code + ["{entry("1111")} [2]"] + temporary
+
+    expect admin.delete("/places/{flat_1}/notes/entry").status() == 404
+    withdraw(admin, building, "entry")
+    expect sheet_for(ann, 1) == code + temporary
+  })
+}
+
 test "a stop's temporary notes are in the order of their topics, even if nothing has changed" {
   with_parking_notes((OakStreet { admin, ann, street, building, .. }) => {
     _ = in_april(admin, building, entry("Code 2222"), 1, 2)
@@ -277,12 +304,6 @@ test "a stop's temporary notes are in the order of their topics, even if nothing
 
     expect sheet_for(ann, 1)[4..] == marks and sheet_for(ann, 2)[3..] == marks[..3]
   })
-}
-
-// Whether each of the tips about a place shows as dismissed.
-fn dismissed(admin: TestClient, place: Str) -> List<Bool> {
-  reply = admin.get("/places/{place}/tips")
-  List.filled_by(reply.int_at("items.size"), n => reply.json_at("items.{n}.is_dismissed") == "true")
 }
 
 test "an echo replaces the driver's last tip, and looks to them like any other" {
