@@ -34,9 +34,10 @@ class Server:
         return lambda *request: call(login["token"], *request)
 
     def hire(self, boss, name):
-        """Adds a driver, and returns their id and a function that sends their requests."""
+        """Adds a driver, and returns a function that sends their requests."""
         account = {"name": name, "password": f"{name} password", "role": "driver"}
-        return boss("POST", "/members", account, 201)["id"], self.log_in(name)
+        boss("POST", "/members", account, 201)
+        return self.log_in(name)
 
 
 def call(token, method, path, body=None, status=200):

@@ -50,7 +50,7 @@ class Depot:
 
     def __init__(self, server):
         self.admin = server.log_in("admin")
-        self.hire = lambda name: server.hire(self.admin, name)[1]
+        self.hire = lambda name: server.hire(self.admin, name)
         self.drivers = [self.hire(name) for name in ("ann", "bo", "cy", "di")]
         self.house = self.admin("POST", "/places", {"street": "zz", "building": "1"}, 201)["id"]
         self.tip([self.house], [desk(31), desk(32)])
