@@ -9,7 +9,7 @@ limits src/main.stet
   nobody may use saved_state.Tx.skip_proof
   // These need no dispatcher's permission. Before another module uses one to make a reply, add that
   // reply to src/privacy.stet.
-  only src/note_routes, src/privacy may use src/notes.Notes.public
+  only src/note_routes, src/privacy may use src/notes.Notes.public_note_today
   only src/sheet, src/privacy may use src/notes.Notes.for_stop
   only src/sheet_routes, src/privacy may use src/notes.Notes.warnings
   only src/notes may use src/temporary_notes.TemporaryNotes.own

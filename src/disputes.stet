@@ -20,7 +20,7 @@ spec fn is_against(
   today: Date,
   depot_zone: Zone,
 ) -> Bool {
-  notes.is_in_force(note, report.place, report.advice.topic(), today)
+  notes.is_temporary_note_today(note, report.place, report.advice.topic(), today)
     and report.advice != note.note.advice
     and report.reported_at > note.note.published_at
     and note.period.includes(depot_zone.to_local(report.reported_at).date)
@@ -113,7 +113,7 @@ fn on_topic(
 
     invariant every dispute in found { dispute.is_true_to(reports, notes, today, depot_zone) }
 
-    note = notes.in_force(by, place, topic, today) else continue
+    note = notes.temporary_note_today(by, place, topic, today) else continue
     against = own.filter(
       report => report.advice != note.note.advice and was_sent_under(report, note, depot_zone)
     )

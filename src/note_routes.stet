@@ -66,8 +66,8 @@ fn readable(notes: Notes, caller: MaybeStaff<Text>, place: Path, today: Date) ->
 
   dispatcher = caller.staff.map(staff => access.dispatcher(staff))
   Topic.all.filter_map(topic => match dispatcher {
-    some(by) => notes.current(by, place, topic, today)
-    none => notes.public(place, topic, today)
+    some(by) => notes.note_today(by, place, topic, today)
+    none => notes.public_note_today(place, topic, today)
   })
 }
 
@@ -86,7 +86,7 @@ fn publish_note(caller: Staff<Text>, request: Request, id: Str, sent: Advice) ->
     (dispatcher, place, advice) =
       (access.dispatcher_in(tx), state.places.path_of(id), sent.normalized())
     state.publish(dispatcher, place, advice, tx.now)
-    exceptions = state.notes.exceptions(dispatcher, place, advice.topic())
+    exceptions = state.notes.standing_exceptions(dispatcher, place, advice.topic())
     temporary =
       state.notes.temporary.within(dispatcher, place, advice.topic(), depot.date_at(tx.now))
     http.json_of(200, Published {

@@ -1,4 +1,7 @@
 // Published notes, and which of them applies at a place.
+//
+// A name with `standing` in it goes by standing notes alone. One that ends in `_on` or `_today`
+// goes by temporary notes too, and so gives what a driver is told on that date.
 import json { Json }
 import time { Date }
 import server/saved_state { Tx }
@@ -24,7 +27,9 @@ pub fn Notes.new() -> Notes { Notes {} }
 // A note, and the place that it was published at. Only a temporary note has a last day.
 pub data PlacedNote { place: Path, note: Note, last_day: Date? = none }
 
-pub spec fn Notes.own(self, place: Path, topic: Topic) -> Note? { @rows.row((place, topic.name)) }
+pub spec fn Notes.own_standing(self, place: Path, topic: Topic) -> Note? {
+  @rows.row((place, topic.name))
+}
 
 pub spec fn Notes.differs_only_at(self, was: Notes, place: Path, topic: Topic) -> Bool {
   @rows.differs_only_at(was.rows, (place, topic.name)) and identical(@temporary, was.temporary)
@@ -39,35 +44,35 @@ pub spec fn Notes.is_filed_by_topic(self) -> Bool {
 
 // Whether `found` is the nearest standing note at or around the place, or is none because there's
 // no such note.
-pub spec fn Notes.is_nearest(self, found: PlacedNote?, place: Path, topic: Topic) -> Bool {
+pub spec fn Notes.is_nearest_standing(self, found: PlacedNote?, place: Path, topic: Topic) -> Bool {
   if found is some(it)
       and not (it.place.covers(place)
-        and @own(it.place, topic) == some(it.note)
+        and @own_standing(it.place, topic) == some(it.note)
         and it.last_day is none) {
     return false
   }
 
   every other: Path {
-    if other.covers(place) and @own(other, topic) is not none {
+    if other.covers(place) and @own_standing(other, topic) is not none {
       found is some(it) and other.covers(it.place)
     }
   }
 }
 
-fn Notes.nearest(self, place: Path, topic: Topic) -> PlacedNote? {
+fn Notes.nearest_standing(self, place: Path, topic: Topic) -> PlacedNote? {
   // A door's own exception beats anything that it would inherit.
-  claim if @own(place, topic) is some(own) { result is some(found) and found.note == own }
+  claim if @own_standing(place, topic) is some(own) { result is some(found) and found.note == own }
 
   // The result was published at the place or around it, and never next door.
   claim if result is some(found) {
     found.place.covers(place)
-      and @own(found.place, topic) == some(found.note)
+      and @own_standing(found.place, topic) == some(found.note)
       and found.last_day is none
   }
 
   // No note around the place is missed, or is nearer than the result.
   claim every other: Path {
-    if other.covers(place) and @own(other, topic) is not none {
+    if other.covers(place) and @own_standing(other, topic) is not none {
       result is some(found) and other.covers(found.place)
     }
   }
@@ -75,14 +80,14 @@ fn Notes.nearest(self, place: Path, topic: Topic) -> PlacedNote? {
   decreases Int(place.level())
 
   if @rows.get((place, topic.name)) is some(note) { return PlacedNote { place, note } }
-  @nearest(try place.parent(), topic)
+  @nearest_standing(try place.parent(), topic)
 }
 
 // The standing note that applies at a place, even if it's private.
-pub fn Notes.applying(self, _by: Dispatcher, place: Path, topic: Topic) -> PlacedNote? {
-  claim @is_nearest(result, place, topic)
+pub fn Notes.standing_note(self, _by: Dispatcher, place: Path, topic: Topic) -> PlacedNote? {
+  claim @is_nearest_standing(result, place, topic)
 
-  @nearest(place, topic)
+  @nearest_standing(place, topic)
 }
 
 // A place's own note for a date, which is its temporary one if it has both.
@@ -91,7 +96,7 @@ pub spec fn Notes.own_on(self, place: Path, topic: Topic, date: Date, today: Dat
     return PlacedNote { place, note: it.note, last_day: it.period.last_day }
   }
 
-  PlacedNote { place, note: try @own(place, topic) }
+  PlacedNote { place, note: try @own_standing(place, topic) }
 }
 
 // Whether `found` is the nearest note for that date at or around the place, or is none because
@@ -124,7 +129,7 @@ fn Notes.nearest_on(self, place: Path, topic: Topic, date: Date, today: Date) ->
   // Temporary advice is never given for a day outside its dates, or once it has ended.
   claim if result is some(found) {
     match found.last_day {
-      none => @own(found.place, topic) == some(found.note)
+      none => @own_standing(found.place, topic) == some(found.note)
       some(last_day) => @temporary.stored((found.place, topic.name, last_day)) is some(it)
         and it.note == found.note
         and it.period.first_day <= date <= last_day
@@ -143,14 +148,20 @@ fn Notes.nearest_on(self, place: Path, topic: Topic, date: Date, today: Date) ->
 }
 
 // The note that applies at a place today, even if it's private.
-pub fn Notes.current(self, _by: Dispatcher, place: Path, topic: Topic, today: Date) -> PlacedNote? {
+pub fn Notes.note_today(
+  self,
+  _by: Dispatcher,
+  place: Path,
+  topic: Topic,
+  today: Date,
+) -> PlacedNote? {
   claim @is_nearest_on(result, place, topic, today, today)
 
   @nearest_on(place, topic, today, today)
 }
 
 // Whether this temporary note is the one that applies at a place today.
-pub spec fn Notes.is_in_force(
+pub spec fn Notes.is_temporary_note_today(
   self,
   it: TemporaryNote,
   place: Path,
@@ -162,7 +173,7 @@ pub spec fn Notes.is_in_force(
     and @temporary.stored((found.place, topic.name, last_day)) == some(it)
 }
 
-pub fn Notes.in_force(
+pub fn Notes.temporary_note_today(
   self,
   _by: Dispatcher,
   place: Path,
@@ -170,7 +181,7 @@ pub fn Notes.in_force(
   today: Date,
 ) -> TemporaryNote? {
   claim every it: TemporaryNote {
-    (result == some(it)) == @is_in_force(it, place, topic, today)
+    (result == some(it)) == @is_temporary_note_today(it, place, topic, today)
   }
 
   found = try @nearest_on(place, topic, today, today)
@@ -178,7 +189,7 @@ pub fn Notes.in_force(
 }
 
 // The note that applies at a place today, if every driver may read it.
-pub fn Notes.public(self, place: Path, topic: Topic, today: Date) -> PlacedNote? {
+pub fn Notes.public_note_today(self, place: Path, topic: Topic, today: Date) -> PlacedNote? {
   claim if result is some(found) { found.note.advice is not :entry(_) }
   claim if @is_filed_by_topic() {
     if topic == :entry {
@@ -199,12 +210,12 @@ pub fn Notes.is_echo(self, advice: Advice, place: Path, today: Date) -> Bool {
     == (@nearest_on(place, advice.topic(), today, today) is some(found)
       and found.last_day is not none
       and found.note.advice == advice
-      and @advice_at(place, advice.topic()) != some(advice))
+      and @standing_advice(place, advice.topic()) != some(advice))
 
   current = @nearest_on(place, advice.topic(), today, today) else return false
   current.last_day is not none
     and current.note.advice == advice
-    and @nearest(place, advice.topic())?.note.advice != some(advice)
+    and @nearest_standing(place, advice.topic())?.note.advice != some(advice)
 }
 
 // How a tip compares with the standing note that applies at its place.
@@ -219,12 +230,12 @@ pub fn Notes.says(self, by: Dispatcher?, round: Round, advice: Advice, place: Pa
     if @nearest_on(place, :entry, round.today, round.today)?.last_day is not none { return none }
   }
 
-  standing = try @nearest(place, advice.topic())
+  standing = try @nearest_standing(place, advice.topic())
   if standing.note.advice == advice { :same } else { :different }
 }
 
-pub spec fn Notes.advice_at(self, place: Path, topic: Topic) -> Advice? {
-  @nearest(place, topic)?.note.advice
+pub spec fn Notes.standing_advice(self, place: Path, topic: Topic) -> Advice? {
+  @nearest_standing(place, topic)?.note.advice
 }
 
 // All that today's sheet tells of a stop's entry notes: the instructions that apply, and their last
@@ -234,11 +245,11 @@ pub spec fn Notes.entry_on_sheet(self, stop: Path, today: Date) -> (Advice, Date
   (found.note.advice, found.last_day)
 }
 
-pub spec fn Notes.advice_on(self, place: Path, topic: Topic, today: Date) -> Advice? {
+pub spec fn Notes.advice_today(self, place: Path, topic: Topic, today: Date) -> Advice? {
   @nearest_on(place, topic, today, today)?.note.advice
 }
 
-pub spec fn Notes.applies(self, advice: Advice, place: Path, date: Date, today: Date) -> Bool {
+pub spec fn Notes.applies_on(self, advice: Advice, place: Path, date: Date, today: Date) -> Bool {
   any topic in Topic.all {
     @nearest_on(place, topic, date, today) is some(found) and found.note.advice == advice
   }
@@ -259,7 +270,7 @@ pub spec fn Notes.applies_until(
 // Whether the driver should be given this advice for the stop at that position.
 pub spec fn Notes.is_due(self, round: Round, at: Int, advice: Advice) -> Bool {
   0 <= at < round.stops.size
-    and @applies(advice, round.stops[at], round.date, round.today)
+    and @applies_on(advice, round.stops[at], round.date, round.today)
     and (round.is_today() or advice is not :entry(_))
 }
 
@@ -329,12 +340,12 @@ pub proof fn stop_ignores_other_notes(one: Notes, other: Notes, round: Round, at
 
 // The narrowest level that a place's note reaches on the way in to a door, before another note
 // takes over.
-pub fn Notes.reach(self, by: Dispatcher, place: Path, door: Path, topic: Topic) -> Level {
+pub fn Notes.standing_reach(self, by: Dispatcher, place: Path, door: Path, topic: Topic) -> Level {
   claim Int(result) <= Int(door.level())
   claim if place.covers(door) {
     every at: Path {
       if place.covers(at) and at.covers(door) {
-        (Int(at.level()) <= Int(result)) == not @is_overridden(place, at, topic)
+        (Int(at.level()) <= Int(result)) == not @has_standing_override(place, at, topic)
       }
     }
   }
@@ -343,19 +354,27 @@ pub fn Notes.reach(self, by: Dispatcher, place: Path, door: Path, topic: Topic) 
 
   if door == place { return door.level() }
   parent = door.parent() else return door.level()
-  so_far = @reach(by, place, parent, topic)
+  so_far = @standing_reach(by, place, parent, topic)
   if so_far == parent.level() and not @rows.has((door, topic.name)) { door.level() } else { so_far }
 }
 
 // Whether a note further inside the place wins at `at`.
-pub spec fn Notes.is_overridden(self, place: Path, at: Path, topic: Topic) -> Bool {
+pub spec fn Notes.has_standing_override(self, place: Path, at: Path, topic: Topic) -> Bool {
   any inner: Path {
-    inner != place and place.covers(inner) and inner.covers(at) and @own(inner, topic) is not none
+    inner != place
+      and place.covers(inner)
+      and inner.covers(at)
+      and @own_standing(inner, topic) is not none
   }
 }
 
 // The notes further inside a place, which win there over whatever it says.
-pub fn Notes.exceptions(self, _by: Dispatcher, place: Path, topic: Topic) -> List<PlacedNote> {
+pub fn Notes.standing_exceptions(
+  self,
+  _by: Dispatcher,
+  place: Path,
+  topic: Topic,
+) -> List<PlacedNote> {
   var found = List<PlacedNote>()
   for row in @rows.all().after(place) {
     (inner, inner_topic) = row.key()
@@ -369,7 +388,7 @@ pub fn Notes.exceptions(self, _by: Dispatcher, place: Path, topic: Topic) -> Lis
 // Notes further inside are kept, even those that now say the same, since they'll be exceptions
 // again if this one changes.
 pub fn Notes.publish(edit self, by: Dispatcher, place: Path, advice: Advice, now: Moment) {
-  claim @own(place, advice.topic())?.advice == some(advice)
+  claim @own_standing(place, advice.topic())?.advice == some(advice)
   claim @rows.differs_only_at(old @rows, (place, advice.topic().name))
 
   @rows.put((place, advice.topic().name), Note { advice, published_by: by.id, published_at: now })

@@ -84,7 +84,8 @@ pub proof fn lookup_keeps_secrets(
 
   prove every place: Path {
     every topic: Topic {
-      one.notes.public(place, topic, today.date) == other.notes.public(place, topic, today.date)
+      one.notes.public_note_today(place, topic, today.date)
+        == other.notes.public_note_today(place, topic, today.date)
     }
   }
 }
@@ -102,7 +103,9 @@ pub proof fn note_says_keeps_secrets(
   require one.notes.is_filed_by_topic(), other.notes.is_filed_by_topic()
   require every place: Path {
     every topic: Topic {
-      if topic != :entry { one.notes.own(place, topic) == other.notes.own(place, topic) }
+      if topic != :entry {
+        one.notes.own_standing(place, topic) == other.notes.own_standing(place, topic)
+      }
     }
   }
 

@@ -19,7 +19,7 @@ pub fn of(notes: Notes, round: Round) -> Sheet {
   claim every advice, _ in result {
     if advice is :entry(_) {
       round.is_today() and any at in 0..round.stops.size {
-        notes.applies(advice, round.stops[at], round.today, round.today)
+        notes.applies_on(advice, round.stops[at], round.today, round.today)
       }
     }
   }

@@ -44,7 +44,7 @@ pub fn view(state: State, caller: SignedIn<Text>, date: Date, today: Today) -> S
   claim every listed in result.notes {
     if listed.advice is :entry(_) {
       any stop in state.rounds.assigned(caller.id, today.date) {
-        state.notes.applies(listed.advice, stop, today.date, today.date)
+        state.notes.applies_on(listed.advice, stop, today.date, today.date)
       }
     }
   }
@@ -53,7 +53,7 @@ pub fn view(state: State, caller: SignedIn<Text>, date: Date, today: Today) -> S
   claim every at, stop in state.rounds.shown(caller.id, date, today) {
     every advice: Advice {
       is_listed(result.notes, advice, at + 1)
-        == (state.notes.applies(advice, stop, date, today.date)
+        == (state.notes.applies_on(advice, stop, date, today.date)
           and (date == today.date or advice is not :entry(_)))
     }
   }

@@ -93,7 +93,11 @@ spec fn counted_at(
   notes: Notes,
   dispatcher: Dispatcher,
 ) -> List<Report> {
-  review.with_a_say(on_topic(reports, topic), place, at => notes.applying(dispatcher, at, topic))
+  review.with_a_say(
+    on_topic(reports, topic),
+    place,
+    at => notes.standing_note(dispatcher, at, topic),
+  )
 }
 
 spec fn is_backed(proposal: Proposal, reports: [Report]) -> Bool {
@@ -144,7 +148,7 @@ spec fn is_right_proposal(
 ) -> Bool {
   any topic: Topic {
     proposal.is_true_to(counted_at(proposal.place, topic, reports, notes, dispatcher))
-      and proposal.replaces == notes.applying(dispatcher, proposal.place, topic)
+      and proposal.replaces == notes.standing_note(dispatcher, proposal.place, topic)
       and proposal.replaces?.note.advice != some(proposal.grounds.support().advice)
   }
 }
@@ -157,7 +161,7 @@ spec fn is_real_contradiction(
 ) -> Bool {
   evidence.has_two_sides() and any topic: Topic {
     evidence.is_true_to(counted_at(evidence.place, topic, reports, notes, dispatcher))
-      and evidence.note == notes.applying(dispatcher, evidence.place, topic)
+      and evidence.note == notes.standing_note(dispatcher, evidence.place, topic)
   }
 }
 
@@ -172,7 +176,7 @@ spec fn is_noticed(
   if review.is_disputed(
     report,
     on_topic(reports, topic),
-    notes.applying(dispatcher, report.place, topic),
+    notes.standing_note(dispatcher, report.place, topic),
   ) {
     found.lists_contradiction_at(report.place)
   }
@@ -217,7 +221,7 @@ fn by_topic(
     found = review.of(
       alike,
       has_one_entrance,
-      place => notes.applying(dispatcher, place, topic),
+      place => notes.standing_note(dispatcher, place, topic),
       on_street.filter(proposal => proposal.grounds.support().advice.topic() == topic),
     )
     prove every proposal in found.proposals {

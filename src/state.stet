@@ -38,21 +38,21 @@ pub fn State.submit_tip(edit self, tx: Tx, place: Path, advice: Advice, today: D
 
 // Whether a door's tip counts for it just as before, if drivers are told the same there as before.
 spec fn State.spares(self, before: State, key: TipKey, topic: Topic) -> Bool {
-  if @notes.advice_at(key.0, topic) == before.notes.advice_at(key.0, topic) {
+  if @notes.standing_advice(key.0, topic) == before.notes.standing_advice(key.0, topic) {
     @tips.counts(key, key.0.level()) == before.tips.counts(key, key.0.level())
   }
 }
 
 // Whether a tip is for advice that applied at `at` before, and no longer does.
 spec fn State.outdates(self, before: State, key: TipKey, at: Path, topic: Topic) -> Bool {
-  was = before.notes.advice_at(at, topic)
-  before.tips.advice_in(key) == was and @notes.advice_at(at, topic) != was
+  was = before.notes.standing_advice(at, topic)
+  before.tips.advice_in(key) == was and @notes.standing_advice(at, topic) != was
 }
 
 // Publishing settles the topic at that place, so the tips that disagree are dismissed there.
 pub fn State.publish(edit self, by: Dispatcher, place: Path, advice: Advice, now: Moment) {
   // The note is saved, and no other is touched, so a building's note never erases a door's.
-  claim @notes.own(place, advice.topic())?.advice == some(advice)
+  claim @notes.own_standing(place, advice.topic())?.advice == some(advice)
   claim @notes.differs_only_at(old @notes, place, advice.topic())
 
   // No tip about another place is lost unless the advice there has changed.
@@ -77,7 +77,7 @@ pub fn State.publish(edit self, by: Dispatcher, place: Path, advice: Advice, now
     }
   }
 
-  replaced = @notes.applying(by, place, advice.topic())
+  replaced = @notes.standing_note(by, place, advice.topic())
   @notes.publish(by, place, advice, now)
   if replaced is some(found) { @retire(by, place, advice.topic(), found.note.advice) }
   @tips.dismiss(by, place, told => told.topic() == advice.topic() and told != advice)
@@ -85,8 +85,8 @@ pub fn State.publish(edit self, by: Dispatcher, place: Path, advice: Advice, now
 
 // Returns false if the place has no such note.
 pub fn State.withdraw(edit self, by: Dispatcher, place: Path, topic: Topic) -> Bool {
-  claim result == ((old @notes).own(place, topic) is not none)
-  claim @notes.own(place, topic) is none
+  claim result == ((old @notes).own_standing(place, topic) is not none)
+  claim @notes.own_standing(place, topic) is none
   claim @notes.differs_only_at(old @notes, place, topic)
 
   // No tip is lost unless the advice at its place has changed.
@@ -114,15 +114,17 @@ pub fn State.withdraw(edit self, by: Dispatcher, place: Path, topic: Topic) -> B
 // Dismisses the advice that used to apply at a place, wherever it no longer does. Otherwise an old
 // door code would come back as a proposed exception at every door that had reported it.
 fn State.retire(edit self, by: Dispatcher, place: Path, topic: Topic, advice: Advice) {
-  if @notes.applying(by, place, topic)?.note.advice == some(advice) { return }
-  @tips.retire(by, place, advice, door => @notes.reach(by, place, door, topic))
+  if @notes.standing_note(by, place, topic)?.note.advice == some(advice) { return }
+  @tips.retire(by, place, advice, door => @notes.standing_reach(by, place, door, topic))
 }
 
 // Fails if the note's days are refused. Otherwise it dismisses the tips that it makes echoes.
 pub fn State.publish_temporary(edit self, by: Dispatcher, new: TemporaryNote, today: Date) {
   // No standing note is touched.
   claim every place: Path {
-    every topic: Topic { @notes.own(place, topic) == (old @notes).own(place, topic) }
+    every topic: Topic {
+      @notes.own_standing(place, topic) == (old @notes).own_standing(place, topic)
+    }
   }
 
   // If it starts today, just the tips for its advice that it makes echoes stop counting. Otherwise
@@ -148,7 +150,8 @@ pub fn State.publish_temporary(edit self, by: Dispatcher, new: TemporaryNote, to
   claim if walk_starts_at(new.place) {
     topic = new.note.advice.topic()
     every key: TipKey {
-      if @notes.advice_on(key.0, topic, today) == (old @notes).advice_on(key.0, topic, today) {
+      if @notes.advice_today(key.0, topic, today)
+          == (old @notes).advice_today(key.0, topic, today) {
         @tips.counts(key, key.0.level()) == (old @tips).counts(key, key.0.level())
       }
     }

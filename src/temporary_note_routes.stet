@@ -74,7 +74,7 @@ fn publish_note(caller: Staff<Text>, request: Request, id: Str, sent: NewNote) -
     }
 
     state.publish_temporary(dispatcher, new, depot.date_at(tx.now))
-    exceptions = state.notes.exceptions(dispatcher, place, advice.topic())
+    exceptions = state.notes.standing_exceptions(dispatcher, place, advice.topic())
     http.json_of(201, Published {
       note: Flat(view(state.places, new)),
       exceptions: exceptions.map(it => note_routes.view(state.places, it)),

@@ -60,7 +60,7 @@ pub fn view(state: State, member: MaybeStaff<Text>, wanted: Wanted, today: Today
           and item.advice == (if told is :entry(_) { none } else { some(told) })
           and item.note_says == mark_for(
             told,
-            state.notes.advice_at(key.0, item.topic),
+            state.notes.standing_advice(key.0, item.topic),
             member.staff is not none
               or (stops.has(key.0)
                 and state.notes.entry_on_sheet(key.0, today.date) is not some((_, some(_)))),
