@@ -10,11 +10,12 @@ limits src/main.stet
   // These need no dispatcher's permission. Before another module uses one to make a reply, add that
   // reply to src/privacy.stet.
   only src/note_routes, src/privacy may use src/notes.Notes.public_note_today
-  only src/sheet, src/privacy may use src/notes.Notes.for_stop
-  only src/sheet_routes, src/privacy may use src/notes.Notes.warnings
+  only src/sheet, src/note_says may use src/notes.Notes.nearest_on
+  only src/note_says may use src/notes.Notes.nearest_standing
   only src/notes may use src/temporary_notes.TemporaryNotes.own
-  only src/sheet_routes, src/privacy may use src/sheet.of
-  only src/tip_routes, src/privacy may use src/notes.Notes.says
+  only src/sheet_routes, src/privacy may use src/sheet.of, src/sheet.temporary_at_stop
+  only src/privacy may use src/sheet.advice_at_stop
+  only src/tip_routes, src/privacy may use src/note_says.of
   only src/tip_routes may use src/tips.Tips.own, src/tips.Tips.expiries
   only src/round_routes may use src/rounds.Rounds.too_old
   only src/temporary_note_routes may use src/temporary_notes.TemporaryNotes.ended

@@ -6,7 +6,7 @@ import server/http { MaybeStaff, SignedIn }
 import ./advice { Advice, Topic }
 import ./depot { Today }
 import ./note_routes { NotesView }
-import ./notes
+import ./note_says
 import ./paths { Path }
 import ./sheet
 import ./sheet_routes
@@ -19,7 +19,7 @@ spec fn differ_only_in_secrets(one: State, other: State, stops: [Path], today: D
   identical(one.places, other.places)
     and identical(one.rounds, other.rounds)
     and stops.all(
-      stop => one.notes.entry_on_sheet(stop, today) == other.notes.entry_on_sheet(stop, today)
+      stop => one.notes.entry_today(stop, today) == other.notes.entry_today(stop, today)
     )
     and every place: Path {
       every topic: Topic {
@@ -52,10 +52,11 @@ pub proof fn sheet_keeps_secrets(
 
   round = one.rounds.own(caller, date, today)
   prove every at in 0..round.stops.size {
-    one.notes.for_stop(round, at) == other.notes.for_stop(round, at)
-      and one.notes.warnings(round, at) == other.notes.warnings(round, at)
+    sheet.advice_at_stop(one.notes, round, at) == sheet.advice_at_stop(other.notes, round, at)
+      and sheet.temporary_at_stop(one.notes, round, at)
+        == sheet.temporary_at_stop(other.notes, round, at)
   } by {
-    notes.stop_ignores_other_notes(one.notes, other.notes, round, at)
+    sheet.stop_ignores_other_notes(one.notes, other.notes, round, at)
   }
 }
 
@@ -110,10 +111,11 @@ pub proof fn note_says_keeps_secrets(
   }
 
   require every stop in one.rounds.assigned(caller.id, today.date) {
-    one.notes.entry_on_sheet(stop, today.date) == other.notes.entry_on_sheet(stop, today.date)
+    one.notes.entry_today(stop, today.date) == other.notes.entry_today(stop, today.date)
   }
 
   claim if one.rounds.own(caller, today.date, today) returns round {
-    one.notes.says(none, round, guess, about) == other.notes.says(none, round, guess, about)
+    note_says.of(one.notes, none, round, guess, about)
+      == note_says.of(other.notes, none, round, guess, about)
   }
 }

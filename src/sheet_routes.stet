@@ -4,9 +4,8 @@ import server/http { Request, SignedIn }
 import server/verbs { Verbs }
 import ./advice { Advice }
 import ./depot { Today }
-import ./notes { Warning }
 import ./places { PlaceView }
-import ./sheet { Sheet }
+import ./sheet { Sheet, TemporaryTopic }
 import ./state { database, State }
 
 pub fn add_routes(edit router: http.Router<Text>) {
@@ -15,7 +14,7 @@ pub fn add_routes(edit router: http.Router<Text>) {
 }
 
 // Stops are numbered from 1.
-pub data StopView is Json { number: Int, place: PlaceView, temporary: List<Warning> }
+pub data StopView is Json { number: Int, place: PlaceView, temporary: List<TemporaryTopic> }
 pub data AdviceView is Json { advice: Advice, stops: List<Int> }
 pub data SheetView is Json { date: Date, stops: List<StopView>, notes: List<AdviceView> }
 
@@ -58,11 +57,11 @@ pub fn view(state: State, caller: SignedIn<Text>, date: Date, today: Today) -> S
     }
   }
 
-  // Each stop is marked with just the temporary notes among those.
+  // Each stop's `temporary` has just the temporary notes among those.
   claim every at, stop in state.rounds.shown(caller.id, date, today) {
-    every it: Warning {
+    every it: TemporaryTopic {
       result.stops[at].temporary.has(it)
-        == (state.notes.applies_until(it.last_day, stop, it.topic, date, today.date)
+        == (it.is_true_at(stop, state.notes, date, today.date)
           and (date == today.date or it.topic != :entry))
     }
   }
@@ -76,7 +75,7 @@ pub fn view(state: State, caller: SignedIn<Text>, date: Date, today: Today) -> S
     stops: List.filled_by(round.stops.size, at => StopView {
       number: at + 1,
       place: state.places.view(round.stops[at]),
-      temporary: state.notes.warnings(round, at),
+      temporary: sheet.temporary_at_stop(state.notes, round, at),
     }),
     notes: numbered(sheet.of(state.notes, round)),
   }

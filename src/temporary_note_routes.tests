@@ -295,14 +295,14 @@ test "a stop's temporary notes are in the order of their topics, even if nothing
     _ = in_april(admin, building, parking("front_curb"), 1, 5)
     _ = in_april(admin, street, entrance("rear"), 1, 4)
     assign_days(admin, ann, [building], [1, 2])
-    marks: List<Text> = [
+    temporary: List<Text> = [
       "1: entrance until 2027-04-04",
       "1: parking until 2027-04-05",
       "1: front_desk until 2027-04-03",
       "1: entry until 2027-04-02",
     ]
 
-    expect sheet_for(ann, 1)[4..] == marks and sheet_for(ann, 2)[3..] == marks[..3]
+    expect sheet_for(ann, 1)[4..] == temporary and sheet_for(ann, 2)[3..] == temporary[..3]
   })
 }
 

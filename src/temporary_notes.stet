@@ -1,4 +1,4 @@
-// Notes for certain days. src/notes.stet decides whether one applies at a place.
+// Notes for certain days. src/notes/picking.stet decides whether one applies at a place.
 import error
 import time { Date }
 import server/saved_state { Tx }

@@ -7,7 +7,7 @@ import server/verbs { Verbs }
 import ./access
 import ./advice { Advice, Topic }
 import ./depot { Today }
-import ./notes { NoteSays }
+import ./note_says { NoteSays }
 import ./paging { Page, Wanted }
 import ./places { PlaceView }
 import ./state { database, State }
@@ -47,8 +47,8 @@ fn list(member: MaybeStaff<Text>, request: Request, wanted: Wanted) -> Page<TipV
 }
 
 pub fn view(state: State, member: MaybeStaff<Text>, wanted: Wanted, today: Today) -> Page<TipView> {
-  // Each item is one of the member's own tips. It's marked just when there's standing advice at its
-  // place that they may know of, and then by whether the two agree.
+  // Each item is one of the member's own tips. It has `note_says` just when there's standing advice
+  // at its place that they may know of, and then by whether the two agree.
   spec stops = state.rounds.assigned(member.caller.id, today.date)
   claim if succeeds {
     every item in result.items {
@@ -58,12 +58,12 @@ pub fn view(state: State, member: MaybeStaff<Text>, wanted: Wanted, today: Today
           and item.place == state.places.view(key.0)
           and item.topic == told.topic()
           and item.advice == (if told is :entry(_) { none } else { some(told) })
-          and item.note_says == mark_for(
+          and item.note_says == expected_note_says(
             told,
             state.notes.standing_advice(key.0, item.topic),
             member.staff is not none
               or (stops.has(key.0)
-                and state.notes.entry_on_sheet(key.0, today.date) is not some((_, some(_)))),
+                and state.notes.entry_today(key.0, today.date) is not some((_, some(_)))),
           )
       }
     }
@@ -74,7 +74,7 @@ pub fn view(state: State, member: MaybeStaff<Text>, wanted: Wanted, today: Today
   dispatcher = member.staff.map(staff => access.dispatcher(staff))
   round = state.rounds.own(member.caller, today.date, today)
   page = state.tips.own(member.caller, wanted, (advice, place) => {
-    state.notes.says(dispatcher, round, advice, place)
+    note_says.of(state.notes, dispatcher, round, advice, place)
   })
 
   items = page.items.map(tip => TipView {
@@ -88,7 +88,7 @@ pub fn view(state: State, member: MaybeStaff<Text>, wanted: Wanted, today: Today
   Page { items, next: page.next }
 }
 
-spec fn mark_for(told: Advice, standing: Advice?, may_know_entry: Bool) -> NoteSays? {
+spec fn expected_note_says(told: Advice, standing: Advice?, may_know_entry: Bool) -> NoteSays? {
   if standing is none or (told is :entry(_) and not may_know_entry) { return none }
   if standing == some(told) { :same } else { :different }
 }

@@ -4,7 +4,7 @@ import server/saved_state { Tx }
 import server/store
 import ./access { Dispatcher }
 import ./advice { Advice, Topic }
-import ./notes { NoteSays }
+import ./note_says { NoteSays }
 import ./paging { Page, Wanted }
 import ./paths { Level, Path }
 import ./room
