@@ -134,7 +134,7 @@ fn reports_backing(
     report => report.advice == advice
       and leads.get(report.place) is some(some(lead))
       and lead == advice
-      and report.may_be_lifted_to(outer)
+      and report.counts_at(outer.level())
   )
 }
 

@@ -109,7 +109,7 @@ spec fn is_backed(proposal: Proposal, reports: [Report]) -> Bool {
         and (report.place == proposal.place
           or (proposal.place.covers(report.place)
             and proposal.place.level() != :street
-            and report.may_be_lifted_to(proposal.place)))
+            and report.counts_at(proposal.place.level())))
     }
   }
 }

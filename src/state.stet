@@ -10,7 +10,7 @@ import ./paths { Level, Path }
 import ./places { Places }
 import ./rounds { Rounds }
 import ./temporary_notes { TemporaryNote, walks_start_right }
-import ./tips { TipKey, Tips, max_tips_per_driver, walk_starts_at }
+import ./tips { TipKey, Tips, max_tips_per_driver, walk_starts_right }
 
 pub type State {
   pub places: Places = Places(),
@@ -56,12 +56,12 @@ pub fn State.publish(edit self, by: Dispatcher, place: Path, advice: Advice, now
   claim @notes.differs_only_at(old @notes, place, advice.topic())
 
   // No tip about another place is lost unless the advice there has changed.
-  claim if walk_starts_at(place) {
+  claim if walk_starts_right(place) {
     every key: TipKey { key.0 == place or @spares(old self, key, advice.topic()) }
   }
 
   // At the place and inside it, just the outdated and the disagreeing tips stop counting.
-  claim if walk_starts_at(place) {
+  claim if walk_starts_right(place) {
     every key: TipKey {
       every at: Path {
         if place.covers(at) and at.covers(key.0) and at.building == key.0.building {
@@ -90,12 +90,12 @@ pub fn State.withdraw(edit self, by: Dispatcher, place: Path, topic: Topic) -> B
   claim @notes.differs_only_at(old @notes, place, topic)
 
   // No tip is lost unless the advice at its place has changed.
-  claim if walk_starts_at(place) {
+  claim if walk_starts_right(place) {
     every key: TipKey { @spares(old self, key, topic) }
   }
 
   // At the place and inside it, just the outdated tips stop counting.
-  claim if walk_starts_at(place) {
+  claim if walk_starts_right(place) {
     every key: TipKey {
       every at: Path {
         if place.covers(at) and at.covers(key.0) {
@@ -115,7 +115,12 @@ pub fn State.withdraw(edit self, by: Dispatcher, place: Path, topic: Topic) -> B
 // door code would come back as a proposed exception at every door that had reported it.
 fn State.retire(edit self, by: Dispatcher, place: Path, topic: Topic, advice: Advice) {
   if @notes.standing_note(by, place, topic)?.note.advice == some(advice) { return }
-  @tips.retire(by, place, advice, door => @notes.standing_reach(by, place, door, topic))
+  @tips.dismiss_by_door(
+    by,
+    place,
+    told => told == advice,
+    door => { some(@notes.standing_reach(by, place, door, topic)) },
+  )
 }
 
 // Fails if the note's days are refused. Otherwise it dismisses the tips that it makes echoes.
@@ -129,7 +134,7 @@ pub fn State.publish_temporary(edit self, by: Dispatcher, new: TemporaryNote, to
 
   // If it starts today, just the tips for its advice that it makes echoes stop counting. Otherwise
   // none does, and either way none starts to.
-  claim if walk_starts_at(new.place) {
+  claim if walk_starts_right(new.place) {
     every key: TipKey {
       every at: Path {
         if at.covers(key.0) {
@@ -147,7 +152,7 @@ pub fn State.publish_temporary(edit self, by: Dispatcher, new: TemporaryNote, to
   }
 
   // No tip is lost unless today's advice at its place has changed.
-  claim if walk_starts_at(new.place) {
+  claim if walk_starts_right(new.place) {
     topic = new.note.advice.topic()
     every key: TipKey {
       if @notes.advice_today(key.0, topic, today)
@@ -161,9 +166,15 @@ pub fn State.publish_temporary(edit self, by: Dispatcher, new: TemporaryNote, to
   @notes.temporary.publish(by, new, today)
   if new.period.first_day != today { return }
   advice = new.note.advice
-  @tips.dismiss_at_own_place(by, new.place, advice, door => {
-    @notes.is_echo(advice, door, today) and not before.is_echo(advice, door, today)
-  })
+  @tips.dismiss_by_door(
+    by,
+    new.place,
+    told => told == advice,
+    door => {
+      is_made_echo = @notes.is_echo(advice, door, today) and not before.is_echo(advice, door, today)
+      if is_made_echo { some(door.level()) } else { none }
+    },
+  )
 }
 
 pub proof fn new_notes_are_filed_by_topic() { claim State {}.notes.is_filed_by_topic() }

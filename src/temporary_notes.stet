@@ -9,6 +9,7 @@ import ./depot
 import ./notes { Note }
 import ./paging { Page, Wanted }
 import ./paths { Path }
+import ./walks
 
 const max_days_ahead = 365
 
@@ -85,12 +86,11 @@ pub spec fn TemporaryNotes.has_no_overlaps(self) -> Bool {
   }
 }
 
-// Whether `from(start)` always skips just the keys before it. Like `tips.walk_starts_at`, this is
-// the store's promise, which the prover can't show of our keys. So it's a condition, and is tested.
+// The proofs' assumption about the store (src/walks.stet), for every walk through these notes.
 pub spec fn walks_start_right() -> Bool {
   every start: TemporaryKey {
     prefix: store.Prefix<TemporaryKey> = start
-    every key: TemporaryKey { prefix.follows(key) == (key < start) }
+    walks.starts_right(prefix, key => key < start)
   }
 }
 

@@ -8,6 +8,7 @@ import ./note_says { NoteSays }
 import ./paging { Page, Wanted }
 import ./paths { Level, Path }
 import ./room
+import ./walks
 import ./weighing { Report }
 
 pub const max_tips_per_driver = 20_000
@@ -19,7 +20,7 @@ pub data Tip { advice: Advice, reported_at: Moment, dismissed_for: Level? = none
 pub fn Tip.counts_at(self, level: Level) -> Bool {
   claim result == not (@dismissed_for is some(dismissed) and Int(dismissed) >= Int(level))
 
-  (@dismissed_for else return true).is_wider_than(level)
+  weighing.still_counts(@dismissed_for, level)
 }
 
 fn Tip.expiry(self) -> Moment { @reported_at + weighing.tip_lifetime }
@@ -174,12 +175,10 @@ pub spec fn Tips.backs(self, driver: Str, advice: Advice, place: Path, now: Mome
   }
 }
 
-// Whether `from(place)` skips just the keys whose places sort before it. The store promises that,
-// but the prover can't show it of a key that holds a record, so it's a condition here and is
-// tested.
-pub spec fn walk_starts_at(place: Path) -> Bool {
+// The proofs' assumption about the store (src/walks.stet), for a walk through tips from this place.
+pub spec fn walk_starts_right(place: Path) -> Bool {
   start: store.Prefix<TipKey> = place
-  every key: TipKey { start.follows(key) == (key.0 < place) }
+  walks.starts_right(start, key => key.0 < place)
 }
 
 // The recent tips about anywhere in a building, or about a street itself. Is none if there's no
@@ -197,7 +196,7 @@ pub fn Tips.reports(self, _by: Dispatcher, site: Path, now: Moment) -> List<Repo
   }
 
   // No live tip is missed, so none that disagrees is left out of a majority.
-  claim if walk_starts_at(site) and result is some(found) {
+  claim if walk_starts_right(site) and result is some(found) {
     every key: TipKey {
       if @is_live(key, site, now) {
         any report in found { @is_reported_as(key, report, now) }
@@ -213,7 +212,7 @@ pub fn Tips.reports(self, _by: Dispatcher, site: Path, now: Moment) -> List<Repo
       }
     }
 
-    invariant if walk_starts_at(site) {
+    invariant if walk_starts_right(site) {
       every key: TipKey {
         if @is_live(key, site, now) and not _rest.rows_left().has(key) {
           any report in reports { @is_reported_as(key, report, now) }
@@ -254,11 +253,11 @@ spec fn Tips.is_picked(self, key: TipKey, place: Path, is_meant: fn(Advice) -> B
 
 // Stops the tips that `is_meant` picks from counting for a place. Those that are about a door
 // inside it still count for that door.
-pub fn Tips.dismiss(edit self, _by: Dispatcher, place: Path, is_meant: fn(Advice) -> Bool) {
+pub fn Tips.dismiss(edit self, by: Dispatcher, place: Path, is_meant: fn(Advice) -> Bool) {
   claim @says_the_same_as(old self)
 
   // Those tips stop counting there and further out, and nothing else changes.
-  claim if walk_starts_at(place) {
+  claim if walk_starts_right(place) {
     every key: TipKey {
       every level: Level {
         is_dismissed = (old self).is_picked(key, place, is_meant)
@@ -269,97 +268,53 @@ pub fn Tips.dismiss(edit self, _by: Dispatcher, place: Path, is_meant: fn(Advice
     }
   }
 
-  keys = @keys_within(place, is_meant)
-  for done, key in keys {
-    invariant every other: TipKey {
-      every level: Level {
-        is_dismissed = keys[..done].has(other)
-          and other.0.building == place.building
-          and Int(level) <= Int(place.level())
-        @counts(other, level) == ((old self).counts(other, level) and not is_dismissed)
-      }
-    }
-
-    // A street takes no account of its buildings' tips.
-    if key.0.site() == place.site() { @dismiss_one(key, place.level()) }
-  }
+  // A street takes no account of its buildings' tips.
+  @dismiss_by_door(by, place, is_meant, door => {
+    if door.site() == place.site() { some(place.level()) } else { none }
+  })
 }
 
-// Stops the tips for some advice, at or inside a place, from counting at the level that `reach`
-// gives for their door, and further out.
-pub fn Tips.retire(
+// Stops the tips that `is_meant` picks, at or inside a place, from counting at the level that
+// `level_for` gives for their door, and further out. A door for which it gives none keeps its tips.
+pub fn Tips.dismiss_by_door(
   edit self,
   _by: Dispatcher,
   place: Path,
-  advice: Advice,
-  reach: fn(Path) -> Level,
+  is_meant: fn(Advice) -> Bool,
+  level_for: fn(Path) -> Level?,
 ) {
   claim @says_the_same_as(old self)
 
   // Those tips stop counting that far in, and nothing else changes.
-  claim if walk_starts_at(place) {
+  claim if walk_starts_right(place) {
     every key: TipKey {
       every level: Level {
-        is_retired = (old self).is_picked(key, place, told => told == advice)
-          and Int(level) <= Int(reach(key.0))
-        @counts(key, level) == ((old self).counts(key, level) and not is_retired)
-      }
-    }
-  }
-
-  keys = @keys_within(place, told => told == advice)
-  for done, key in keys {
-    invariant every other: TipKey {
-      every level: Level {
-        is_retired = keys[..done].has(other) and Int(level) <= Int(reach(other.0))
-        @counts(other, level) == ((old self).counts(other, level) and not is_retired)
-      }
-    }
-
-    @dismiss_one(key, reach(key.0))
-  }
-}
-
-// Stops the tips for some advice, at or inside a place, from counting at all if `is_meant` picks
-// the place that they're about.
-pub fn Tips.dismiss_at_own_place(
-  edit self,
-  _by: Dispatcher,
-  place: Path,
-  advice: Advice,
-  is_meant: fn(Path) -> Bool,
-) {
-  claim @says_the_same_as(old self)
-
-  // Those tips stop counting, and nothing else changes.
-  claim if walk_starts_at(place) {
-    every key: TipKey {
-      every level: Level {
-        is_dismissed = (old self).is_picked(key, place, told => told == advice)
-          and is_meant(key.0)
-          and Int(level) <= Int(key.0.level())
+        is_dismissed = (old self).is_picked(key, place, is_meant)
+          and level_for(key.0) is some(narrowest)
+          and Int(level) <= Int(narrowest)
         @counts(key, level) == ((old self).counts(key, level) and not is_dismissed)
       }
     }
   }
 
-  keys = @keys_within(place, told => told == advice)
+  keys = @keys_within(place, is_meant)
   for done, key in keys {
     invariant every other: TipKey {
       every level: Level {
-        is_dismissed =
-          keys[..done].has(other) and is_meant(other.0) and Int(level) <= Int(other.0.level())
+        is_dismissed = keys[..done].has(other)
+          and level_for(other.0) is some(narrowest)
+          and Int(level) <= Int(narrowest)
         @counts(other, level) == ((old self).counts(other, level) and not is_dismissed)
       }
     }
 
-    if is_meant(key.0) { @dismiss_one(key, key.0.level()) }
+    if level_for(key.0) is some(level) { @dismiss_one(key, level) }
   }
 }
 
 fn Tips.keys_within(self, place: Path, is_meant: fn(Advice) -> Bool) -> List<TipKey> {
   claim every key in result { @is_picked(key, place, is_meant) }
-  claim if walk_starts_at(place) {
+  claim if walk_starts_right(place) {
     every key: TipKey {
       if @is_picked(key, place, is_meant) { result.has(key) }
     }
@@ -369,7 +324,7 @@ fn Tips.keys_within(self, place: Path, is_meant: fn(Advice) -> Bool) -> List<Tip
   var keys = List<TipKey>()
   for row in @rows.all().from(place) {
     invariant every key in keys { @is_picked(key, place, is_meant) }
-    invariant if walk_starts_at(place) {
+    invariant if walk_starts_right(place) {
       every key: TipKey {
         if @is_picked(key, place, is_meant) and not _rest.rows_left().has(key) { keys.has(key) }
       }

@@ -22,7 +22,7 @@ fn tips_at_each(places: [Path]) -> Tips {
   tips
 }
 
-// The proofs take this as a condition, in `walk_starts_at`.
+// The proofs take this as a condition, in `walk_starts_right`.
 test "a walk from a place skips just the places that sort before it" {
   places = awkward_places().sorted()
   tips = tips_at_each(places)

@@ -30,9 +30,12 @@ pub data Report {
   dismissed_for: Level? = none,
 }
 
-pub fn Report.may_be_lifted_to(self, outer: Path) -> Bool {
-  (@dismissed_for else return true).is_wider_than(outer.level())
+// A dismissal stops a tip from counting at that level and further out, but not at a narrower one.
+pub fn still_counts(dismissed_for: Level?, level: Level) -> Bool {
+  (dismissed_for else return true).is_wider_than(level)
 }
+
+pub fn Report.counts_at(self, level: Level) -> Bool { still_counts(@dismissed_for, level) }
 
 // The weight of a driver's freshest report of some advice, or 0 if they've made none.
 pub spec fn freshest(reports: [Report], driver: Str, advice: Advice) -> Int {
