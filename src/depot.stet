@@ -15,4 +15,16 @@ pub fn today() -> Today {
 }
 
 // Inside a change, pass `tx.now`.
-pub fn date_at(now: Moment) -> Date { settings.Given<Zone>.get().to_local(now).date }
+pub fn date_at(now: Moment) -> Date { calendar().date_at(now) }
+
+// Gives the depot's date at any time. Pass one down to code that dates many tips, since the proofs
+// about those don't go through if the setting is read afresh for each.
+pub data Calendar { zone: Frozen<Zone> }
+
+pub fn calendar() -> Calendar { Calendar { zone: settings.Given<Zone>.get() } }
+
+pub fn Calendar.date_at(self, time: Moment) -> Date {
+  claim result == @zone.to_local(time).date
+
+  @zone.to_local(time).date
+}

@@ -1,8 +1,8 @@
 // Finds the tips that say that a temporary note is wrong.
 import time { Date }
-import zone { Zone }
 import ./access { Dispatcher }
 import ./advice { Topic }
+import ./depot { Calendar }
 import ./notes { Notes }
 import ./paths { Path }
 import ./temporary_notes { TemporaryNote }
@@ -18,12 +18,12 @@ spec fn is_against(
   note: TemporaryNote,
   notes: Notes,
   today: Date,
-  depot_zone: Zone,
+  calendar: Calendar,
 ) -> Bool {
   notes.is_temporary_note_today(note, report.place, report.advice.topic(), today)
     and report.advice != note.note.advice
     and report.reported_at > note.note.published_at
-    and note.period.includes(depot_zone.to_local(report.reported_at).date)
+    and note.period.includes(calendar.date_at(report.reported_at))
 }
 
 // Whether the report is in a dispute with any temporary note that it's against.
@@ -32,10 +32,10 @@ spec fn is_heard(
   found: [Dispute],
   notes: Notes,
   today: Date,
-  depot_zone: Zone,
+  calendar: Calendar,
 ) -> Bool {
   every note: TemporaryNote {
-    if is_against(report, note, notes, today, depot_zone) {
+    if is_against(report, note, notes, today, calendar) {
       any dispute in found { dispute.note == note and dispute.reports.has(report) }
     }
   }
@@ -46,12 +46,12 @@ spec fn Dispute.is_true_to(
   reports: [Report],
   notes: Notes,
   today: Date,
-  depot_zone: Zone,
+  calendar: Calendar,
 ) -> Bool {
   not @reports.is_empty() and every report in @reports {
     reports.has(report)
       and report.place == @place
-      and is_against(report, @note, notes, today, depot_zone)
+      and is_against(report, @note, notes, today, calendar)
   }
 }
 
@@ -61,10 +61,10 @@ pub spec fn are_right(
   reports: [Report],
   notes: Notes,
   today: Date,
-  depot_zone: Zone,
+  calendar: Calendar,
 ) -> Bool {
-  reports.all(report => is_heard(report, found, notes, today, depot_zone))
-    and found.all(dispute => dispute.is_true_to(reports, notes, today, depot_zone))
+  reports.all(report => is_heard(report, found, notes, today, calendar))
+    and found.all(dispute => dispute.is_true_to(reports, notes, today, calendar))
 }
 
 // There's one for each place and topic. Like contradictions, they're in the order of their topics'
@@ -74,48 +74,49 @@ pub fn among(
   notes: Notes,
   by: Dispatcher,
   today: Date,
-  depot_zone: Zone,
+  calendar: Calendar,
 ) -> List<Dispute> {
-  claim are_right(result, reports, notes, today, depot_zone)
+  claim are_right(result, reports, notes, today, calendar)
 
   var found = List<Dispute>()
   groups = reports.group_by(report => report.advice.topic())
   for topic, alike in groups {
     invariant every report in reports {
-      if not _rest.has(report.advice.topic()) { is_heard(report, found, notes, today, depot_zone) }
+      if not _rest.has(report.advice.topic()) { is_heard(report, found, notes, today, calendar) }
     }
 
-    invariant every dispute in found { dispute.is_true_to(reports, notes, today, depot_zone) }
+    invariant every dispute in found { dispute.is_true_to(reports, notes, today, calendar) }
 
-    found.extend(on_topic(topic, alike, notes, by, today, depot_zone))
+    found.extend(at_each_place(topic, alike, notes, by, today, calendar))
   }
 
   found
 }
 
-fn on_topic(
+// The disputes among reports that are all on one topic.
+fn at_each_place(
   topic: Topic,
   reports: [Report],
   notes: Notes,
   by: Dispatcher,
   today: Date,
-  depot_zone: Zone,
+  calendar: Calendar,
 ) -> List<Dispute> {
   proved require every report in reports { report.advice.topic() == topic }
-  claim are_right(result, reports, notes, today, depot_zone)
+  claim are_right(result, reports, notes, today, calendar)
 
   var found = List<Dispute>()
   groups = reports.group_by(report => report.place)
   for place, own in groups {
     invariant every report in reports {
-      if not _rest.has(report.place) { is_heard(report, found, notes, today, depot_zone) }
+      if not _rest.has(report.place) { is_heard(report, found, notes, today, calendar) }
     }
 
-    invariant every dispute in found { dispute.is_true_to(reports, notes, today, depot_zone) }
+    invariant every dispute in found { dispute.is_true_to(reports, notes, today, calendar) }
 
     note = notes.temporary_note_today(by, place, topic, today) else continue
     against = own.filter(
-      report => report.advice != note.note.advice and was_sent_under(report, note, depot_zone)
+      report => report.advice != note.note.advice and was_sent_under(report, note, calendar)
     )
     if not against.is_empty() { found.push(Dispute { place, note, reports: against }) }
   }
@@ -123,9 +124,9 @@ fn on_topic(
   found
 }
 
-// An earlier tip was about ordinary days.
-fn was_sent_under(report: Report, note: TemporaryNote, depot_zone: Zone) -> Bool {
-  day = depot_zone.to_local(report.reported_at).date
+// An earlier tip was about ordinary days. One from the same millisecond counts as earlier.
+fn was_sent_under(report: Report, note: TemporaryNote, calendar: Calendar) -> Bool {
+  day = calendar.date_at(report.reported_at)
   report.reported_at > note.note.published_at
     and note.period.first_day <= day <= note.period.last_day
 }

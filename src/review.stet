@@ -1,7 +1,6 @@
 // Turns reports into what a dispatcher has to decide: notes to publish, and contradictions to
 // settle. Nothing here is stored, so it can't fall out of step with the tips or the notes.
 import ./advice { Advice }
-import ./disputes { Dispute }
 import ./lifting { Shared }
 import ./notes { PlacedNote }
 import ./paths { Path }
@@ -99,17 +98,14 @@ fn Evidence.proposal(self) -> Proposal? {
   Proposal { place: @place, grounds, replaces: @note }
 }
 
-pub data Review {
-  proposals: List<Proposal> = [],
-  contradictions: List<Evidence> = [],
-  disputes: List<Dispute> = [],
-}
+pub data Review { proposals: List<Proposal> = [], contradictions: List<Evidence> = [] }
 
 pub spec fn Review.lists_contradiction_at(self, place: Path) -> Bool {
   @contradictions.any(evidence => evidence.place == place)
 }
 
-pub spec fn is_disputed(report: Report, reports: [Report], note: PlacedNote?) -> Bool {
+// Whether the report disagrees with the note at its place, or with another report there.
+pub spec fn is_contradicted(report: Report, reports: [Report], note: PlacedNote?) -> Bool {
   (note is some(current) and current.note.advice != report.advice)
     or reports.any(other => other.place == report.place and other.advice != report.advice)
 }
@@ -155,7 +151,7 @@ pub fn of(
 
   // No report that disagrees with another at its place, or with the note there, goes unnoticed.
   claim every report in reports {
-    if is_disputed(report, reports, note_at(report.place)) {
+    if is_contradicted(report, reports, note_at(report.place)) {
       result.lists_contradiction_at(report.place)
     }
   }
@@ -174,7 +170,8 @@ pub fn of(
   prove every report in reports { applying.get(report.place) == some(note_at(report.place)) }
   for done, place in places {
     invariant every report in reports {
-      if places[..done].has(report.place) and is_disputed(report, reports, note_at(report.place)) {
+      if places[..done].has(report.place)
+          and is_contradicted(report, reports, note_at(report.place)) {
         review.lists_contradiction_at(report.place)
       }
     }
@@ -202,7 +199,7 @@ pub fn of(
     proof lifting.filtering_keeps_doors_whole(reports, door => has_a_say(door, place, note_at))
     prove evidence.own == lifting.reports_at(reports, place)
     prove every report in reports {
-      if report.place == place and is_disputed(report, reports, evidence.note) {
+      if report.place == place and is_contradicted(report, reports, evidence.note) {
         evidence.says(report.advice) and evidence.has_two_sides()
       }
     }

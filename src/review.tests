@@ -17,7 +17,7 @@ fn Review.proposed(self) -> List<(Path, Advice)> {
   @proposals.map(proposal => (proposal.place, proposal.grounds.support().advice))
 }
 
-fn Review.disputed(self) -> List<Path> { @contradictions.map(evidence => evidence.place) }
+fn Review.contradicted(self) -> List<Path> { @contradictions.map(evidence => evidence.place) }
 
 fn Review.about(self, place: Path) -> Review {
   Review {
@@ -38,7 +38,7 @@ expect reviewed(both(["/1"], "rear")).proposed() == [(at("/1"), use("rear"))]
 test "doors that agree get one proposal, and the odd door gets an exception" {
   review = reviewed(both(["a/1", "a/2", "a/3", "b/4"], "rear") + both(["a/5"], "garden"))
   expect review.proposed() == [(at(""), use("rear")), (at("a/5"), use("garden"))]
-  expect review.disputed() == []
+  expect review.contradicted() == []
 }
 
 test "doors behind one entrance speak for the building only if it has no other" {
@@ -58,17 +58,17 @@ test "a door isn't left to a building's proposal that a nearer note would hide" 
 
 test "drivers who disagree about a door are a contradiction, and get no proposal" {
   review = reviewed([report("ann", "/1", "rear"), report("bo", "/1", "front")])
-  expect review.proposed() == [] and review.disputed() == [at("/1")]
+  expect review.proposed() == [] and review.contradicted() == [at("/1")]
 }
 
 test "one tip is enough to contradict a note, even an inherited one" {
   review = reviewed([report("ann", "/1", "front")], [("", "rear")])
-  expect review.proposed() == [] and review.disputed() == [at("/1")]
+  expect review.proposed() == [] and review.contradicted() == [at("/1")]
 }
 
 test "a building's own tips come before its doors, which contradict them" {
   review = reviewed(both([""], "front") + both(["/1", "/2", "/3"], "rear"))
-  expect review.proposed()[0] == (at(""), use("front")) and review.disputed() == [at("")]
+  expect review.proposed()[0] == (at(""), use("front")) and review.contradicted() == [at("")]
 }
 
 type Door = building | a | a1 | a2 | a3 | b1 | unit

@@ -1,20 +1,19 @@
 // What dispatchers have to decide, and the tips behind it.
 import json { Json }
-import settings
-import zone { Zone }
 import server/http { Request, Response, Staff }
 import server/members { Members }
 import server/verbs { Verbs }
 import ./access
 import ./advice { Advice }
+import ./depot
 import ./disputes { Dispute }
 import ./note_routes { NoteView }
 import ./paging { Page, Wanted }
 import ./paths { Path }
 import ./places { Places, PlaceView }
-import ./review { Evidence, Proposal, Review }
+import ./review { Evidence, Proposal }
 import ./room
-import ./site_review
+import ./site_review { Outcome }
 import ./state { database }
 import ./temporary_note_routes { TemporaryView }
 import ./weighing { Support }
@@ -44,54 +43,56 @@ fn list(caller: Staff<Text>, request: Request, wanted: Wanted) -> Response {
   }
 
   (dispatcher, people, now) = (access.dispatcher(caller), database.members(), Clock.now())
-  depot_zone = settings.Given<Zone>.get()
+  calendar = depot.calendar()
 
   // The JSON is written inside the read, where long work doesn't hold up other requests.
   database.read(request, state => http.json_of(200, state.places.sites(wanted, site => {
-    match site_review.of(state, dispatcher, site, now, depot_zone) {
-      some(found) => site_view(state.places, people, site, found)
-      none => SiteView { site: state.places.view(site), too_large: true }
-    }
+    site_view(state.places, people, site, site_review.of(state, dispatcher, site, now, calendar))
   })))
 }
 
-fn site_view(places: Places, people: Members, site: Path, found: Review) -> SiteView? {
+// Is none if there's nothing to decide, and the site is then left out of the list.
+fn site_view(places: Places, people: Members, site: Path, outcome: Outcome) -> SiteView? {
   claim (result is none)
-    == (found.proposals.is_empty()
-      and found.contradictions.is_empty()
+    == (outcome is :reviewed(found)
+      and found.standing.proposals.is_empty()
+      and found.standing.contradictions.is_empty()
       and found.disputes.is_empty())
 
   // The dispatcher is shown each proposal, contradiction and dispute, and no others.
-  claim if result is some(shown) {
-    shown.proposals.size == found.proposals.size and every at, proposal in found.proposals {
-      shown.proposals[at].place == places.view(proposal.place)
-        and shown.proposals[at].proposed.advice == proposal.grounds.support().advice
-    }
+  claim if outcome is :reviewed(found) and result is some(shown) {
+    shown.proposals.size == found.standing.proposals.size
+      and every at, proposal in found.standing.proposals {
+        shown.proposals[at].place == places.view(proposal.place)
+          and shown.proposals[at].proposed.advice == proposal.grounds.support().advice
+      }
   }
 
-  claim if result is some(shown) {
-    shown.contradictions.size == found.contradictions.size
-      and every at, evidence in found.contradictions {
+  claim if outcome is :reviewed(found) and result is some(shown) {
+    shown.contradictions.size == found.standing.contradictions.size
+      and every at, evidence in found.standing.contradictions {
         shown.contradictions[at].place == places.view(evidence.place)
       }
   }
 
-  claim if result is some(shown) {
+  claim if outcome is :reviewed(found) and result is some(shown) {
     shown.disputes.size == found.disputes.size and every at, dispute in found.disputes {
       shown.disputes[at].place == places.view(dispute.place)
         and shown.disputes[at].temporary_note.id == dispute.note.id
     }
   }
 
-  if found.proposals.is_empty() and found.contradictions.is_empty() and found.disputes.is_empty() {
-    return none
-  }
-
-  SiteView {
-    site: places.view(site),
-    proposals: found.proposals.map(it => proposal_view(places, people, it)),
-    contradictions: found.contradictions.map(it => contradiction_view(places, people, it)),
-    disputes: found.disputes.map(it => dispute_view(places, people, it)),
+  match outcome {
+    :too_large => SiteView { site: places.view(site), too_large: true }
+    :reviewed(found) if found.is_empty() => none
+    :reviewed(found) => SiteView {
+      site: places.view(site),
+      proposals: found.standing.proposals.map(it => proposal_view(places, people, it)),
+      contradictions: found.standing.contradictions.map(
+        it => contradiction_view(places, people, it)
+      ),
+      disputes: found.disputes.map(it => dispute_view(places, people, it)),
+    }
   }
 }
 

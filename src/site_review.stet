@@ -1,29 +1,38 @@
 // Reviews the stored tips about one building, or about a street itself.
-import zone { Zone }
 import ./access { Dispatcher }
 import ./advice { Topic }
-import ./disputes
+import ./depot { Calendar }
+import ./disputes { Dispute }
 import ./notes { Notes }
 import ./paths { Path }
 import ./review { Evidence, Proposal, Review }
 import ./state { State }
 import ./weighing { Report }
 
-// Is none if the site is too large to review.
+// What a dispatcher has to decide at one site. Proposals and contradictions go by standing notes
+// alone, and disputes are about temporary ones.
+pub data Agenda { standing: Review, disputes: List<Dispute> }
+
+pub fn Agenda.is_empty(self) -> Bool {
+  @standing.proposals.is_empty() and @standing.contradictions.is_empty() and @disputes.is_empty()
+}
+
+pub type Outcome = reviewed(Agenda) | too_large
+
 pub fn of(
   state: State,
   dispatcher: Dispatcher,
   site: Path,
   now: Moment,
-  depot_zone: Zone,
-) -> Review? {
+  calendar: Calendar,
+) -> Outcome {
   require site.site() == site
-  claim (result is none) == (state.tips.reports(dispatcher, site, now) is none)
+  claim (result is :too_large) == (state.tips.reports(dispatcher, site, now) is none)
 
   // Every proposal is about this site, and has two drivers or more. Each of those has a stored tip
   // that says just that, about that place or a door in it, which is recent and isn't dismissed.
-  claim if result is some(found) {
-    every proposal in found.proposals {
+  claim if result is :reviewed(found) {
+    every proposal in found.standing.proposals {
       support = proposal.grounds.support()
       proposal.place.site() == site
         and support.sources.size >= 2
@@ -35,27 +44,30 @@ pub fn of(
 
   // Weights and majorities are taken among the site's live tips on one topic, less those at doors
   // with a published exception to the place.
-  claim if result is some(found) and state.tips.reports(dispatcher, site, now) is some(live) {
-    is_right(found, live, state.notes, dispatcher)
+  claim if result is :reviewed(found) and state.tips.reports(dispatcher, site, now) is some(live) {
+    is_right(found.standing, live, state.notes, dispatcher)
   }
 
   // No live tip against today's temporary note goes unheard.
-  claim if result is some(found) and state.tips.reports(dispatcher, site, now) is some(live) {
-    disputes.are_right(found.disputes, live, state.notes, depot_zone.to_local(now).date, depot_zone)
+  claim if result is :reviewed(found) and state.tips.reports(dispatcher, site, now) is some(live) {
+    disputes.are_right(found.disputes, live, state.notes, calendar.date_at(now), calendar)
   }
 
-  reports = try state.tips.reports(dispatcher, site, now)
-  all = without_repeats(state, dispatcher, site, now, reports)
-  prove every proposal in all.proposals { proposal.place.site() == site } by {
+  reports = state.tips.reports(dispatcher, site, now) else return :too_large
+  standing = without_repeats(state, dispatcher, site, now, reports)
+  prove every proposal in standing.proposals { proposal.place.site() == site } by {
     backed_if_right(proposal, reports, state.notes, dispatcher)
   }
 
-  prove every proposal in all.proposals { is_backed(proposal, reports) } by {
+  prove every proposal in standing.proposals { is_backed(proposal, reports) } by {
     backed_if_right(proposal, reports, state.notes, dispatcher)
   }
 
-  today = depot_zone.to_local(now).date
-  Review { ..all, disputes: disputes.among(reports, state.notes, dispatcher, today, depot_zone) }
+  today = calendar.date_at(now)
+  :reviewed(Agenda {
+    standing,
+    disputes: disputes.among(reports, state.notes, dispatcher, today, calendar),
+  })
 }
 
 // Reviews a site's reports, leaving out what would repeat a proposal for its street.
@@ -82,7 +94,7 @@ fn without_repeats(
   by_topic(reports, has_one_entrance, on_street, state.notes, dispatcher)
 }
 
-spec fn on_topic(reports: [Report], topic: Topic) -> List<Report> {
+spec fn reports_on(reports: [Report], topic: Topic) -> List<Report> {
   reports.filter(report => report.advice.topic() == topic)
 }
 
@@ -94,7 +106,7 @@ spec fn counted_at(
   dispatcher: Dispatcher,
 ) -> List<Report> {
   review.with_a_say(
-    on_topic(reports, topic),
+    reports_on(reports, topic),
     place,
     at => notes.standing_note(dispatcher, at, topic),
   )
@@ -173,9 +185,9 @@ spec fn is_noticed(
   dispatcher: Dispatcher,
 ) -> Bool {
   topic = report.advice.topic()
-  if review.is_disputed(
+  if review.is_contradicted(
     report,
-    on_topic(reports, topic),
+    reports_on(reports, topic),
     notes.standing_note(dispatcher, report.place, topic),
   ) {
     found.lists_contradiction_at(report.place)
@@ -217,7 +229,7 @@ fn by_topic(
     }
 
     // `--prune` takes out this step and the next, but the proof has failed without them.
-    prove alike == on_topic(reports, topic)
+    prove alike == reports_on(reports, topic)
     found = review.of(
       alike,
       has_one_entrance,

@@ -2,6 +2,7 @@
 // code with it. The proofs say that what's proposed is justified, and this also says that nothing
 // is missed.
 import time { Date }
+import zone { Zone }
 import ./advice { Advice, Entrance, Entry, Instructions }
 import ./fixtures { dee, note_of, tx_of }
 import ./paths { Address, Level }
@@ -366,11 +367,15 @@ fn Depot.apply(edit self, step: Step) {
   }
 }
 
+fn Depot.review(self, site: Spot) -> Outcome {
+  of(@state, dee(), site.path(), @now, Calendar { zone: Frozen.of(Zone.new_utc()) })
+}
+
 fn Depot.findings(self, topic: Topic) -> Findings {
   var found = Findings {}
   for site in [Spot.elm, :n12, :n14] {
-    listed = of(@state, dee(), site.path(), @now, Zone.new_utc()) else panic("a small site")
-    for proposal in listed.proposals {
+    :reviewed(listed) = @review(site) else panic("a small site")
+    for proposal in listed.standing.proposals {
       support = proposal.grounds.support()
       if support.advice.topic() != topic { continue }
       drivers = support.sources.keys().sorted()
@@ -385,7 +390,7 @@ fn Depot.findings(self, topic: Topic) -> Findings {
       })
     }
 
-    for evidence in listed.contradictions {
+    for evidence in listed.standing.contradictions {
       said = evidence.own.first()?.advice else evidence.shared?.support.advice
       if said?.topic() == topic { found.contradicted.push(evidence.place) }
     }
@@ -497,12 +502,12 @@ test "a street that's too large to review doesn't stop its buildings, or hide th
     depot.state.tips.submit(tx_of("{driver}", :driver, depot.now), Spot.elm.path(), long)
   }
 
-  expect of(depot.state, dee(), Spot.elm.path(), depot.now, Zone.new_utc()) is none
-  expect of(depot.state, dee(), Spot.n12.path(), depot.now, Zone.new_utc())?.proposals.size == 1
+  expect depot.review(:elm) is :too_large
+  expect depot.review(:n12) is :reviewed(found) and found.standing.proposals.size == 1
 
   // Only the tips that still count take room.
   depot.state.tips.dismiss(dee(), Spot.elm.path(), _ => true)
-  expect of(depot.state, dee(), Spot.elm.path(), depot.now, Zone.new_utc()) is not none
+  expect depot.review(:elm) is :reviewed(_)
 }
 
 test "a tip from the same millisecond as a temporary note doesn't dispute it" {
