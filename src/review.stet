@@ -1,5 +1,7 @@
 // Turns reports into what a dispatcher has to decide: notes to publish, and contradictions to
 // settle. Nothing here is stored, so it can't fall out of step with the tips or the notes.
+part proofs/review
+
 import ./advice { Advice }
 import ./lifting { Shared }
 import ./notes { PlacedNote }
@@ -156,106 +158,67 @@ pub fn of(
     }
   }
 
-  var review = Review {}
-  var proposed = Map.of(on_street, it => (it.place, it.grounds.support().advice))
-  var nearby = by_place_around(reports)
+  var evidence = evidence_by_place(reports, has_one_entrance, note_at)
+  proposals = without_repeats(evidence.filter_map(it => it.proposal()), on_street)
+  evidence.retain(it => it.is_contradictory())
+  Review { proposals, contradictions: evidence }
+}
 
-  // A place sorts before those inside it, which need to know what's been proposed for it.
+// What's known about each place that has reports or may have them lifted to it. The places are
+// sorted, so each comes before those inside it.
+fn evidence_by_place(
+  reports: [Report],
+  has_one_entrance: Bool,
+  note_at: fn(Path) -> PlacedNote?,
+) -> List<Evidence> {
+  claim every evidence in result {
+    evidence.is_true_to(with_a_say(reports, evidence.place, note_at))
+      and evidence.note == note_at(evidence.place)
+  }
+
+  claim every report in reports {
+    if is_contradicted(report, reports, note_at(report.place)) {
+      shows_two_sides_at(result, report.place)
+    }
+  }
+
+  var found = List<Evidence>(), nearby = by_place_around(reports)
   places = nearby.keys().sorted()
+  notes_at = Map.of(places, place => (place, note_at(place)))  // so that each is looked up once
   prove every report in reports {
     reports_around(reports, report.place).has(report) and places.has(report.place)
   }
 
-  applying = Map.of(places, place => (place, note_at(place)))  // so that each is looked up once
-  prove every report in reports { applying.get(report.place) == some(note_at(report.place)) }
+  prove every report in reports { notes_at.get(report.place) == some(note_at(report.place)) }
   for done, place in places {
+    invariant every other, listed in nearby { listed == reports_around(reports, other) }
+    invariant every evidence in found {
+      evidence.is_true_to(with_a_say(reports, evidence.place, note_at))
+        and evidence.note == note_at(evidence.place)
+    }
+
     invariant every report in reports {
       if places[..done].has(report.place)
           and is_contradicted(report, reports, note_at(report.place)) {
-        review.lists_contradiction_at(report.place)
+        shows_two_sides_at(found, report.place)
       }
-    }
-
-    invariant every other, listed in nearby { listed == reports_around(reports, other) }
-    invariant every proposal in review.proposals {
-      proposal.is_true_to(with_a_say(reports, proposal.place, note_at))
-    }
-
-    invariant every proposal in review.proposals {
-      proposal.replaces == note_at(proposal.place)
-        and proposal.replaces?.note.advice != some(proposal.grounds.support().advice)
-    }
-
-    invariant every evidence in review.contradictions {
-      evidence.is_true_to(with_a_say(reports, evidence.place, note_at)) and evidence.has_two_sides()
     }
 
     var within = nearby.swap_remove(place) else panic("it's one of the keys")
-    note = applying.get(place) else panic("it's one of the keys")
-    within.retain(report => follows(applying, report.place, note))  // Exceptions have no say.
+    note = notes_at.get(place) else panic("it's one of the keys")
+    within.retain(report => follows(notes_at, report.place, note))  // Exceptions have no say.
     evidence = evidence_at(place, within, has_one_entrance, note)
-    proof keeps_those_with_a_say(reports, place, applying, note_at)
-    proof evidence_holds_for_all(evidence, with_a_say(reports, place, note_at))
-    proof lifting.filtering_keeps_doors_whole(reports, door => has_a_say(door, place, note_at))
-    prove evidence.own == lifting.reports_at(reports, place)
-    prove every report in reports {
-      if report.place == place and is_contradicted(report, reports, evidence.note) {
-        evidence.says(report.advice) and evidence.has_two_sides()
-      }
-    }
-
-    if evidence.proposal() is some(proposal) and not proposal.repeats(proposed) {
-      proposed[place] = proposal.grounds.support().advice
-      review.proposals.push(proposal)
-    }
-
-    if evidence.is_contradictory() { review.contradictions.push(evidence) }
+    proof evidence_misses_nothing(evidence, within, reports, notes_at, note_at)
+    found.push(evidence)
   }
 
-  review
-}
-
-spec fn bears_on(door: Path, place: Path) -> Bool {
-  place == door or (place.covers(door) and place.level() != :street)
-}
-
-spec fn reports_around(reports: [Report], place: Path) -> List<Report> {
-  reports.filter(report => bears_on(report.place, place))
-}
-
-// What's true to the reports in and at a place is true to all of them.
-proof fn evidence_holds_for_all(evidence: Evidence, reports: [Report]) {
-  require evidence.own
-    == lifting.reports_at(reports_around(reports, evidence.place), evidence.place)
-  require if evidence.shared is some(shared) {
-    shared.is_true_to(evidence.place, reports_around(reports, evidence.place))
-  }
-
-  claim evidence.is_true_to(reports)
-
-  lifting.filtering_keeps_doors_whole(reports, door => bears_on(door, evidence.place))
+  found
 }
 
 // Whether drivers are told the same at the door as `note` says, if there is such a note.
-fn follows(applying: Map<Path, PlacedNote?>, door: Path, note: PlacedNote?) -> Bool {
+fn follows(notes_at: Map<Path, PlacedNote?>, door: Path, note: PlacedNote?) -> Bool {
   current = note else return true
-  applying.get(door) is some(some(nearest)) and nearest.note.advice == current.note.advice
-}
-
-proof fn keeps_those_with_a_say(
-  reports: [Report],
-  place: Path,
-  applying: Map<Path, PlacedNote?>,
-  note_at: fn(Path) -> PlacedNote?,
-) {
-  require every report in reports { applying.get(report.place) == some(note_at(report.place)) }
-  claim reports_around(reports, place)
-      .filter(report => follows(applying, report.place, note_at(place)))
-    == reports_around(with_a_say(reports, place, note_at), place)
-
-  if not reports.is_empty() {
-    keeps_those_with_a_say(reports[..reports.size - 1], place, applying, note_at)
-  }
+  notes_at.get(door) is some(some(nearest)) and nearest.note.advice == current.note.advice
 }
 
 fn evidence_at(
@@ -311,6 +274,21 @@ fn liftable(place: Path, within: [Report], has_one_entrance: Bool) -> Shared? {
   }
 
   shared
+}
+
+// Leaves out what a place would inherit from a proposal further out, which has to come before it.
+fn without_repeats(take proposals: List<Proposal>, on_street: [Proposal]) -> List<Proposal> {
+  claim every proposal in result { (old proposals).has(proposal) }
+
+  var kept = List<Proposal>()
+  var proposed = Map.of(on_street, it => (it.place, it.grounds.support().advice))
+  for proposal in take proposals {
+    if proposal.repeats(proposed) { continue }
+    proposed[proposal.place] = proposal.grounds.support().advice
+    kept.push(proposal)
+  }
+
+  kept
 }
 
 // Whether the place would inherit the same advice from a proposal for a place around it.

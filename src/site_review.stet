@@ -1,4 +1,6 @@
 // Reviews the stored tips about one building, or about a street itself.
+part proofs/site_review
+
 import ./access { Dispatcher }
 import ./advice { Topic }
 import ./depot { Calendar }
@@ -54,7 +56,7 @@ pub fn of(
   }
 
   reports = state.tips.reports(dispatcher, site, now) else return :too_large
-  standing = without_repeats(state, dispatcher, site, now, reports)
+  standing = under_street(state, dispatcher, site, now, reports)
   prove every proposal in standing.proposals { proposal.place.site() == site } by {
     backed_if_right(proposal, reports, state.notes, dispatcher)
   }
@@ -71,7 +73,7 @@ pub fn of(
 }
 
 // Reviews a site's reports, leaving out what would repeat a proposal for its street.
-fn without_repeats(
+fn under_street(
   state: State,
   dispatcher: Dispatcher,
   site: Path,
@@ -94,6 +96,57 @@ fn without_repeats(
   by_topic(reports, has_one_entrance, on_street, state.notes, dispatcher)
 }
 
+fn by_topic(
+  reports: [Report],
+  has_one_entrance: Bool,
+  on_street: [Proposal],
+  notes: Notes,
+  dispatcher: Dispatcher,
+) -> Review {
+  claim is_right(result, reports, notes, dispatcher)
+
+  var all = Review {}
+  groups = reports.group_by(report => report.advice.topic())
+  for topic, alike in groups {
+    invariant every report in reports {
+      if not _rest.has(report.advice.topic()) {
+        is_noticed(report, all, reports, notes, dispatcher)
+      }
+    }
+
+    invariant every proposal in all.proposals {
+      is_right_proposal(proposal, reports, notes, dispatcher)
+    }
+
+    invariant every evidence in all.contradictions {
+      is_real_contradiction(evidence, reports, notes, dispatcher)
+    }
+
+    // `--prune` takes out this step and the next, but the proof has failed without them.
+    prove alike == reports_on(reports, topic)
+    found = review.of(
+      alike,
+      has_one_entrance,
+      place => notes.standing_note(dispatcher, place, topic),
+      on_street.filter(proposal => proposal.grounds.support().advice.topic() == topic),
+    )
+    prove every proposal in found.proposals {
+      proposal.is_true_to(counted_at(proposal.place, topic, reports, notes, dispatcher))
+    }
+
+    prove every evidence in found.contradictions {
+      evidence.is_true_to(counted_at(evidence.place, topic, reports, notes, dispatcher))
+    }
+
+    all.proposals.extend(found.proposals)
+    all.contradictions.extend(found.contradictions)
+  }
+
+  all
+}
+
+// What the claims above mean by a right review.
+
 spec fn reports_on(reports: [Report], topic: Topic) -> List<Report> {
   reports.filter(report => report.advice.topic() == topic)
 }
@@ -110,46 +163,6 @@ spec fn counted_at(
     place,
     at => notes.standing_note(dispatcher, at, topic),
   )
-}
-
-spec fn is_backed(proposal: Proposal, reports: [Report]) -> Bool {
-  support = proposal.grounds.support()
-  every driver, _ in support.sources {
-    any report in reports {
-      report.driver == driver
-        and report.advice == support.advice
-        and (report.place == proposal.place
-          or (proposal.place.covers(report.place)
-            and proposal.place.level() != :street
-            and report.counts_at(proposal.place.level())))
-    }
-  }
-}
-
-proof fn backed_if_true(proposal: Proposal, counted: [Report], reports: [Report]) {
-  require proposal.is_true_to(counted), every report in counted { reports.has(report) }
-  claim is_backed(proposal, reports)
-  claim any report in reports { report.place.site() == proposal.place.site() }
-}
-
-proof fn backed_if_right(
-  proposal: Proposal,
-  reports: [Report],
-  notes: Notes,
-  dispatcher: Dispatcher,
-) {
-  require is_right_proposal(proposal, reports, notes, dispatcher)
-  claim is_backed(proposal, reports)
-  claim any report in reports { report.place.site() == proposal.place.site() }
-
-  prove every topic: Topic {
-    if proposal.is_true_to(counted_at(proposal.place, topic, reports, notes, dispatcher)) {
-      is_backed(proposal, reports)
-        and any report in reports { report.place.site() == proposal.place.site() }
-    }
-  } by {
-    backed_if_true(proposal, counted_at(proposal.place, topic, reports, notes, dispatcher), reports)
-  }
 }
 
 spec fn is_right_proposal(
@@ -200,53 +213,4 @@ spec fn is_right(found: Review, reports: [Report], notes: Notes, dispatcher: Dis
       evidence => is_real_contradiction(evidence, reports, notes, dispatcher)
     )
     and reports.all(report => is_noticed(report, found, reports, notes, dispatcher))
-}
-
-fn by_topic(
-  reports: [Report],
-  has_one_entrance: Bool,
-  on_street: [Proposal],
-  notes: Notes,
-  dispatcher: Dispatcher,
-) -> Review {
-  claim is_right(result, reports, notes, dispatcher)
-
-  var all = Review {}
-  groups = reports.group_by(report => report.advice.topic())
-  for topic, alike in groups {
-    invariant every report in reports {
-      if not _rest.has(report.advice.topic()) {
-        is_noticed(report, all, reports, notes, dispatcher)
-      }
-    }
-
-    invariant every proposal in all.proposals {
-      is_right_proposal(proposal, reports, notes, dispatcher)
-    }
-
-    invariant every evidence in all.contradictions {
-      is_real_contradiction(evidence, reports, notes, dispatcher)
-    }
-
-    // `--prune` takes out this step and the next, but the proof has failed without them.
-    prove alike == reports_on(reports, topic)
-    found = review.of(
-      alike,
-      has_one_entrance,
-      place => notes.standing_note(dispatcher, place, topic),
-      on_street.filter(proposal => proposal.grounds.support().advice.topic() == topic),
-    )
-    prove every proposal in found.proposals {
-      proposal.is_true_to(counted_at(proposal.place, topic, reports, notes, dispatcher))
-    }
-
-    prove every evidence in found.contradictions {
-      evidence.is_true_to(counted_at(evidence.place, topic, reports, notes, dispatcher))
-    }
-
-    all.proposals.extend(found.proposals)
-    all.contradictions.extend(found.contradictions)
-  }
-
-  all
 }
