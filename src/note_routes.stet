@@ -6,12 +6,12 @@ import server/verbs { Verbs }
 import ./access
 import ./advice { Advice, Topic }
 import ./depot { Today }
+import ./note_views { NoteView, TemporaryView }
 import ./notes { Notes, PlacedNote }
 import ./paths { Path }
-import ./places { Places, PlaceView }
+import ./places { PlaceView }
 import ./room
 import ./state { database, State }
-import ./temporary_note_routes { TemporaryView }
 
 pub fn add_routes(edit router: http.Router<Text>) {
   router.read("GET /places/:id/notes", list)
@@ -19,18 +19,6 @@ pub fn add_routes(edit router: http.Router<Text>) {
     group.write("POST /places/:id/notes", publish_note)
     group.write("DELETE /places/:id/notes/:topic", withdraw_note)
   })
-}
-
-// `last_day` is left out of a standing note.
-pub data NoteView is Json { advice: Advice, from: PlaceView, published_at: Moment, last_day: Date? }
-
-pub fn view(places: Places, found: PlacedNote) -> NoteView {
-  NoteView {
-    advice: found.note.advice,
-    from: places.view(found.place),
-    published_at: found.note.published_at,
-    last_day: found.last_day,
-  }
 }
 
 pub data NotesView is Json { place: PlaceView, notes: List<NoteView> }
@@ -48,7 +36,10 @@ fn list(caller: MaybeStaff<Text>, request: Request, id: Str) -> NotesView {
 pub fn look_up(state: State, caller: MaybeStaff<Text>, id: Str, today: Today) -> NotesView {
   place = state.places.path_of(id)
   found = readable(state.notes, caller, place, today.date)
-  NotesView { place: state.places.view(place), notes: found.map(it => view(state.places, it)) }
+  NotesView {
+    place: state.places.view(place),
+    notes: found.map(it => note_views.of(state.places, it)),
+  }
 }
 
 // A driver gets no entry instructions here, even for today's stops. Those are on the day's sheet.
@@ -91,8 +82,8 @@ fn publish_note(caller: Staff<Text>, request: Request, id: Str, sent: Advice) ->
       state.notes.temporary.within(dispatcher, place, advice.topic(), depot.date_at(tx.now))
     http.json_of(200, Published {
       advice,
-      exceptions: exceptions.map(it => view(state.places, it)),
-      temporary_notes: temporary.map(it => temporary_note_routes.view(state.places, it)),
+      exceptions: exceptions.map(it => note_views.of(state.places, it)),
+      temporary_notes: temporary.map(it => note_views.of_temporary(state.places, it)),
     })
   })
 }

@@ -1,6 +1,5 @@
 import server/scenarios { TestClient, day, move_clock }
 import ./paging { Page }
-import ./temporary_note_routes { TemporaryView }
 import ./scenes {
   OakStreet, add_place, assign_stops, entrance, entry, hire, logged_in, parking, publish,
   publish_for, with_server, with_oak_street,

@@ -7,7 +7,7 @@ import ./access
 import ./advice { Advice }
 import ./depot
 import ./disputes { Dispute }
-import ./note_routes { NoteView }
+import ./note_views { NoteView, TemporaryView }
 import ./paging { Page, Wanted }
 import ./paths { Path }
 import ./places { Places, PlaceView }
@@ -15,7 +15,6 @@ import ./review { Evidence, Proposal }
 import ./room
 import ./site_review { Outcome }
 import ./state { database }
-import ./temporary_note_routes { TemporaryView }
 import ./weighing { Support }
 
 pub fn add_routes(edit router: http.Router<Text>) {
@@ -115,7 +114,7 @@ fn proposal_view(places: Places, people: Members, proposal: Proposal) -> Proposa
   var view = ProposalView {
     place: places.view(proposal.place),
     proposed: support_view(people, proposal.grounds.support()),
-    replaces: proposal.replaces.map(note => note_routes.view(places, note)),
+    replaces: proposal.replaces.map(note => note_views.of(places, note)),
   }
 
   if proposal.grounds is :doors(shared) {
@@ -136,7 +135,7 @@ data ContradictionView is Json {
 fn contradiction_view(places: Places, people: Members, evidence: Evidence) -> ContradictionView {
   ContradictionView {
     place: places.view(evidence.place),
-    note: evidence.note.map(note => note_routes.view(places, note)),
+    note: evidence.note.map(note => note_views.of(places, note)),
     tips: weighing.tally(evidence.own).map(side => support_view(people, side)),
     doors_say: evidence.shared.map(shared => support_view(people, shared.support)),
   }
@@ -151,19 +150,20 @@ data DisputeView is Json {
 fn dispute_view(places: Places, people: Members, dispute: Dispute) -> DisputeView {
   DisputeView {
     place: places.view(dispute.place),
-    temporary_note: temporary_note_routes.view(places, dispute.note),
+    temporary_note: note_views.of_temporary(places, dispute.note),
     tips: weighing.tally(dispute.reports).map(side => support_view(people, side)),
   }
 }
 
-data TipView is Json { driver: Text, advice: Advice, reported_at: Moment, is_dismissed: Bool }
+// A tip as a dispatcher sees it, in the list for its place.
+data PlaceTipView is Json { driver: Text, advice: Advice, reported_at: Moment, is_dismissed: Bool }
 
-fn tips_at(caller: Staff<Text>, request: Request, id: Str, wanted: Wanted) -> Page<TipView> {
+fn tips_at(caller: Staff<Text>, request: Request, id: Str, wanted: Wanted) -> Page<PlaceTipView> {
   (dispatcher, people) = (access.dispatcher(caller), database.members())
   database.read(request, state => {
     place = state.places.path_of(id)
     page = state.tips.at(dispatcher, place, wanted)
-    items = page.items.map(((driver, tip)) => TipView {
+    items = page.items.map(((driver, tip)) => PlaceTipView {
       driver: name_of(people, driver),
       advice: tip.advice,
       reported_at: tip.reported_at,

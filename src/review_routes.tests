@@ -448,7 +448,7 @@ test "once a building's temporary note is cancelled, its doors' tips are held to
     expect only_dispute(admin, building)
       == (flat_2, on_street, one_side(parking("garage"), ["bo"], 3))
     expect dismissed(admin, flat_1) == [false]
-    tips = json.decode<Page<TipView>>(admin.get("/places/{flat_2}/tips").body).items
+    tips = json.decode<Page<PlaceTipView>>(admin.get("/places/{flat_2}/tips").body).items
     expect tips.map(it => (it.driver, it.is_dismissed)).sorted() == [("bo", false), ("cy", true)]
   })
 }
@@ -473,9 +473,9 @@ test "a place's tips are listed a page at a time, without those of its doors" {
     all_report([ann.client, bo.client, cy.client], [building], entrance("rear"))
     tip(ann.client, flat_1, entrance("rear"))
     path = "/places/{building}/tips"
-    first = json.decode<Page<TipView>>(admin.get("{path}?limit=2").body)
+    first = json.decode<Page<PlaceTipView>>(admin.get("{path}?limit=2").body)
     from = first.next else panic("a second page")
-    second = json.decode<Page<TipView>>(admin.get("{path}?limit=2&from={from}").body)
+    second = json.decode<Page<PlaceTipView>>(admin.get("{path}?limit=2&from={from}").body)
     expect first.items.size == 2 and second.next is none
     expect (first.items + second.items).map(it => it.driver).sorted() == ["ann", "bo", "cy"]
     expect [200, 0, 201].map(limit => admin.get("{path}?limit={limit}").status()) == [200, 400, 400]

@@ -8,10 +8,9 @@ import server/verbs { Verbs }
 import ./access
 import ./advice { Advice }
 import ./depot
-import ./note_routes { NoteView }
+import ./note_views { NoteView, TemporaryView }
 import ./notes { Note }
 import ./paging { Page, Wanted }
-import ./places { Places, PlaceView }
 import ./room
 import ./state { database }
 import ./temporary_notes { Period, TemporaryNote }
@@ -30,29 +29,11 @@ pub fn add_routes(edit router: http.Router<Text>) {
   )
 }
 
-pub data TemporaryView is Json {
-  id: Text,
-  place: PlaceView,
-  advice: Advice,
-  first_day: Date,
-  last_day: Date,
-}
-
-pub fn view(places: Places, found: TemporaryNote) -> TemporaryView {
-  TemporaryView {
-    id: found.id,
-    place: places.view(found.place),
-    advice: found.note.advice,
-    first_day: found.period.first_day,
-    last_day: found.period.last_day,
-  }
-}
-
 fn list(caller: Staff<Text>, request: Request, wanted: Wanted) -> Page<TemporaryView> {
   (dispatcher, today) = (access.dispatcher(caller), depot.today())
   database.read(request, state => {
     page = state.notes.temporary.list(dispatcher, today.date, wanted)
-    Page { items: page.items.map(it => view(state.places, it)), next: page.next }
+    Page { items: page.items.map(it => note_views.of_temporary(state.places, it)), next: page.next }
   })
 }
 
@@ -76,8 +57,8 @@ fn publish_note(caller: Staff<Text>, request: Request, id: Str, sent: NewNote) -
     state.publish_temporary(dispatcher, new, depot.date_at(tx.now))
     exceptions = state.notes.standing_exceptions(dispatcher, place, advice.topic())
     http.json_of(201, Published {
-      note: Flat(view(state.places, new)),
-      exceptions: exceptions.map(it => note_routes.view(state.places, it)),
+      note: Flat(note_views.of_temporary(state.places, new)),
+      exceptions: exceptions.map(it => note_views.of(state.places, it)),
     })
   })
 }

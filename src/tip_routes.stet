@@ -28,7 +28,8 @@ pub fn add_routes(edit router: http.Router<Text>) {
   )
 }
 
-pub data TipView is Json {
+// A tip as its own sender sees it.
+pub data OwnTipView is Json {
   place: PlaceView,
   topic: Topic,
   advice: Advice?,
@@ -36,7 +37,7 @@ pub data TipView is Json {
   note_says: NoteSays?,
 }
 
-fn list(member: MaybeStaff<Text>, request: Request, wanted: Wanted) -> Page<TipView> {
+fn list(member: MaybeStaff<Text>, request: Request, wanted: Wanted) -> Page<OwnTipView> {
   claim before view(_, asker, _, _) { identical(asker, member) }
 
   // Reading the list changes nothing.
@@ -46,7 +47,12 @@ fn list(member: MaybeStaff<Text>, request: Request, wanted: Wanted) -> Page<TipV
   database.read(request, state => view(state, member, wanted, today))
 }
 
-pub fn view(state: State, member: MaybeStaff<Text>, wanted: Wanted, today: Today) -> Page<TipView> {
+pub fn view(
+  state: State,
+  member: MaybeStaff<Text>,
+  wanted: Wanted,
+  today: Today,
+) -> Page<OwnTipView> {
   // Each item is one of the member's own tips. It has `note_says` just when there's standing advice
   // at its place that they may know of, and then by whether the two agree.
   spec stops = state.rounds.assigned(member.caller.id, today.date)
@@ -77,7 +83,7 @@ pub fn view(state: State, member: MaybeStaff<Text>, wanted: Wanted, today: Today
     note_says.of(state.notes, dispatcher, round, advice, place)
   })
 
-  items = page.items.map(tip => TipView {
+  items = page.items.map(tip => OwnTipView {
     place: state.places.view(tip.place),
     topic: tip.topic,
     advice: tip.advice,
