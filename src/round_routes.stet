@@ -2,7 +2,6 @@ import error
 import json { Json }
 import time { Date }
 import server/http { Request, Response, Staff }
-import server/rules
 import server/verbs { Verbs }
 import ./access
 import ./depot
@@ -10,17 +9,16 @@ import ./paths { Path }
 import ./places { Places, PlaceView }
 import ./rounds
 import ./state { database }
+import ./sweeping
 
 pub fn add_routes(edit router: http.Router<Text>) {
   router.read("GET /members/:id/rounds/:date", show)
   router.write("PUT /members/:id/rounds/:date", assign)
-
-  // This only frees the space. A round's age is checked whenever it's read.
   router.background(
-    () => loop {
-      remove_old_rounds()
-      if Timer.sleep(1m) is not :woke { break }
-    }
+    () => sweeping.every_minute(
+      (state, today) => state.rounds.too_old(today),
+      (state, key, today) => state.rounds.remove_if_too_old(key, today),
+    )
   )
 }
 
@@ -67,16 +65,4 @@ fn stop_at(places: Places, id: Str) -> Path {
 
   error.check(place.level() != :street, "a whole street can't be a stop", code: "street_as_stop")
   place
-}
-
-// `jobs.when_due` won't do here, since an index can't know the depot's zone. And `jobs.every` makes
-// just one change, which years of rounds wouldn't fit in.
-fn remove_old_rounds() {
-  keys = database.state().rounds.too_old(depot.today().date)
-  for batch in keys.chunks(100) {
-    database.change(rules.no_caller(), (state, tx) => {
-      tx.allow_when_full()
-      for key in batch { state.rounds.remove_if_too_old(key, depot.date_at(tx.now)) }
-    })
-  }
 }

@@ -3,7 +3,6 @@ import format { Flat }
 import json { Json }
 import time { Date }
 import server/http { Request, Response, Staff }
-import server/rules
 import server/verbs { Verbs }
 import ./access
 import ./advice { Advice }
@@ -13,19 +12,18 @@ import ./notes { Note }
 import ./paging { Page, Wanted }
 import ./room
 import ./state { database }
+import ./sweeping
 import ./temporary_notes { Period, TemporaryNote }
 
 pub fn add_routes(edit router: http.Router<Text>) {
   router.read("GET /temporary-notes", list)
   router.with(room.options, group => group.write("POST /places/:id/temporary-notes", publish_note))
   router.write("DELETE /temporary-notes/:id", cancel)
-
-  // This only frees the space. Whether a note has ended is checked whenever it's read.
   router.background(
-    () => loop {
-      remove_ended_notes()
-      if Timer.sleep(1m) is not :woke { break }
-    }
+    () => sweeping.every_minute(
+      (state, today) => state.notes.temporary.ended(today),
+      (state, key, today) => state.notes.temporary.remove_if_ended(key, today),
+    )
   )
 }
 
@@ -71,17 +69,4 @@ fn cancel(caller: Staff<Text>, request: Request, id: Str) -> Response {
 
     http.empty(204)
   })
-}
-
-// Like old rounds, these go by the depot's zone, which an index for `jobs.when_due` can't know.
-fn remove_ended_notes() {
-  keys = database.state().notes.temporary.ended(depot.today().date)
-  for batch in keys.chunks(100) {
-    database.change(rules.no_caller(), (state, tx) => {
-      tx.allow_when_full()
-      for key in batch {
-        state.notes.temporary.remove_if_ended(key, depot.date_at(tx.now))
-      }
-    })
-  }
 }
