@@ -1,6 +1,5 @@
 // What a tip or a note says. Advice is structured so that the service can tell when two drivers
 // agree: they do if their advice is equal once it's normalized.
-import error
 import json { Json }
 import ./desk_hours { Shift }
 import ./names { Name }
@@ -50,11 +49,8 @@ pub fn Advice.is_private(self) -> Bool { self is :entry(_) }
 // to be dismissed by its text. `within` is the path to the advice in the request's body.
 pub fn Advice.check_new(self, within: Str = "") {
   match self {
-    :entrance(entrance) => names.check_new("{within}use", entrance.use)
-    :entry(entry) => {
-      seen = if names.is_blank(entry.instructions) { none } else { some(entry) }
-      _ = error.check_field("{within}instructions", seen, "must be 1 to 1000 bytes, and not blank")
-    }
+    :entrance(entrance) => names.refuse_blank<Name>("{within}use", entrance.use)
+    :entry(entry) => names.refuse_blank<Instructions>("{within}instructions", entry.instructions)
     :parking(_) | :front_desk(_) => {}
   }
 }

@@ -1,5 +1,6 @@
 // Names that people type, such as those of streets and entrances.
 import error
+import json { Json }
 import unicode
 
 // A few letters take more bytes in lower case, so the limit is on the key too.
@@ -49,13 +50,18 @@ fn visible(text: Str) -> Text { unicode.split_where(text, is_invisible).join("")
 
 pub fn is_blank(text: Str) -> Bool { text.chars.all(c => c.is_space() or is_invisible(c)) }
 
-// Fails with 400 if the name is blank. `Name` can't ask that, since saved ones may be.
-pub fn check_new(field: Str, name: Str) {
-  _ = error.check_field(
-    field,
-    if is_blank(name) { none } else { some(name) },
-    "must be 1 to 200 bytes, and not blank",
-  )
+// Fails with 400 if a new `T`, such as a `Name`, has nothing to see. The types can't ask that
+// themselves, since saved values may be blank.
+pub fn refuse_blank<T: Json + Owned>(field: Str, text: Str) {
+  if not is_blank(text) { return }
+  refusal = error.new_with_cause(400, message_of<T>(), :invalid)
+  fail error.with_log_tag(error.with_field(refusal, field), "unfit")
+}
+
+// A `where` can't share its message through a constant, so this asks why an empty text doesn't fit.
+fn message_of<T: Json + Owned>() -> error.Sentence {
+  _ = json.decode<T>(`""`) catch misfit { return misfit.reason_as_sentence() }
+  panic("the type refuses an empty text")
 }
 
 expect likeness("İstiklal  Caddesi 12 A") == "istiklal caddesi12a"

@@ -66,7 +66,7 @@ pub fn Places.add(edit self, _by: Dispatcher, edit tx: Tx, address: Address) -> 
     path = part.moved_into(found[0])
     found = found.flat_map(outer => @matching(part.moved_into(outer), name))
     if found.is_empty() {
-      names.check_new(part.level().name, name)
+      names.refuse_blank<Name>(part.level().name, name)
       @rows.insert(tx.new_id(), Place { path, name })
       found.push(path)
       is_new = true
