@@ -17,20 +17,45 @@ pub fn tidy(text: Str) -> Text { unicode.words(text).join(" ") }
 // Returns the form in which places' names are compared. Besides what `key` does, it ignores what
 // can't be seen, a space between a digit and a letter, and whether an i has a dot.
 pub fn likeness(name: Str) -> Text {
-  var alike = "", last = ' ', has_space = false  // `last` is never an accent, but its letter.
-  for c in unicode.nfd(key(visible(name))).chars {
-    if c == ' ' {
-      has_space = true
-    } else if not (c == '\u{307}' and last == 'i' and not has_space) {
-      if has_space and not is_digit_and_letter(last, c) { alike.push(' ') }
-      has_space = false
-      plain = if c == 'ı' { 'i' } else { c }
-      alike.push_char(plain)
-      if not is_mark(c) { last = plain }
-    }
+  letters = unicode.nfd(key(visible(name)))  // Each accent now comes after its letter.
+  joined_at_digits(with_plain_i(letters))
+}
+
+// In lower case, the Turkish İ is an i that's followed by this dot. On other letters, as in ż, it's
+// an accent like any other.
+const dot_above = '\u{307}'
+
+// Turns the Turkish ı and İ into i.
+fn with_plain_i(text: Str) -> Text {
+  var plain = ""
+  for c in text.chars {
+    if c == dot_above and not plain.ends_with(" ") and last_sign(plain) == 'i' { continue }
+    plain.push_char(if c == 'ı' { 'i' } else { c })
   }
 
-  alike
+  plain
+}
+
+// Leaves out each space that's between a digit and a letter.
+fn joined_at_digits(text: Str) -> Text {
+  var joined = ""
+  for at, word in text.split(' ') {
+    first = word.chars.first() else continue
+    if at > 0 and not is_digit_and_letter(last_sign(joined), first) { joined.push(' ') }
+    joined.add(word)
+  }
+
+  joined
+}
+
+// The last character that isn't an accent or a space, or else a space.
+fn last_sign(text: Str) -> Char {
+  var chars = text.chars
+  while chars.next_back() is some(c) {
+    if c != ' ' and not is_mark(c) { return c }
+  }
+
+  ' '
 }
 
 fn is_digit_and_letter(one: Char, other: Char) -> Bool {

@@ -59,21 +59,43 @@ pub fn Places.add(edit self, _by: Dispatcher, edit tx: Tx, address: Address) -> 
     if (old @rows).row(id) is some(place) { @rows.row(id) == some(place) }
   }
 
-  // The places that the address could mean so far, best first.
-  var found: List<Path> = [no_place], is_new = false
-  for part in reverse address.path().lineage() {
-    name = address.name_at(part.level()) else panic("a path has only the parts of its address")
-    path = part.moved_into(found[0])
-    found = found.flat_map(outer => @matching(part.moved_into(outer), name))
-    if found.is_empty() {
-      names.refuse_blank<Name>(part.level().name, name)
-      @rows.insert(tx.new_id(), Place { path, name })
-      found.push(path)
-      is_new = true
-    }
+  parts = parts_of(address)
+  saved = @follow(parts, no_place)
+  var path = saved.place
+  for part in parts[parts.size - saved.parts_left..] {
+    names.refuse_blank<Name>(part.path.level().name, part.name)
+    path = part.path.moved_into(path)
+    @rows.insert(tx.new_id(), Place { path, name: part.name })
   }
 
-  (found[0], is_new)
+  (path, saved.parts_left > 0)
+}
+
+// The places in an address, as it spells them, from the street inward.
+fn parts_of(address: Address) -> List<Place> {
+  address.path().lineage().reversed().map(path => Place {
+    path,
+    name: address.name_at(path.level()) else panic("a path has only the parts of its address"),
+  })
+}
+
+// The innermost saved place of an address, and how many of its parts are further in.
+data Reached { place: Path, parts_left: Size }
+
+// Follows the parts inward from `outer`, for as long as they're saved.
+fn Places.follow(self, parts: [Place], outer: Path) -> Reached {
+  decreases parts.size
+
+  part = parts.first() else return Reached { place: outer, parts_left: 0 }
+  match @matching(part.path.moved_into(outer), part.name) {
+    [] => Reached { place: outer, parts_left: parts.size }
+    // allow(deep-input): an address has at most four parts.
+    [place] => @follow(parts[1..], place)
+
+    // These were saved as two and now match. Go into the oldest that has most of the address.
+    twins => twins.map(twin => @follow(parts[1..], twin)).min_by(it => it.parts_left)
+      else panic("there are two or more")
+  }
 }
 
 // The place at that path, or else those beside it whose names are alike, oldest first. Only places
