@@ -1,5 +1,5 @@
 // Doorstep Notes turns drivers' private tips into delivery notes that a dispatcher has approved.
-// NOTES.md lists the rules that must always hold, and README.md says what checks each of them.
+// NOTES.md lists the rules that must always hold, and README.md says what's proved and tested.
 
 import cores
 import settings
