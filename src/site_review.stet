@@ -114,6 +114,7 @@ fn by_topic(
       }
     }
 
+    // What the earlier topics added stays right.
     invariant every proposal in all.proposals {
       is_right_proposal(proposal, reports, notes, dispatcher)
     }

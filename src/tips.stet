@@ -206,6 +206,7 @@ pub fn Tips.reports(self, _by: Dispatcher, site: Path, now: Moment) -> List<Repo
 
   var reports = List<Report>(), load = 0
   for row in @rows.all().from(site) {
+    // These are the two claims above, for the rows that have been walked so far.
     invariant every report in reports {
       any key: TipKey {
         @is_live(key, site, now) and @is_reported_as(key, report, now)

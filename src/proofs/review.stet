@@ -67,6 +67,4 @@ proof fn evidence_misses_nothing(
   place = evidence.place
   keeps_those_with_a_say(reports, place, notes_at, note_at)
   evidence_holds_for_all(evidence, with_a_say(reports, place, note_at))
-  lifting.filtering_keeps_doors_whole(reports, door => has_a_say(door, place, note_at))
-  prove evidence.own == lifting.reports_at(reports, place)
 }
