@@ -8,15 +8,15 @@
 3. However often a driver reports something, they count as one source, and nothing is proposed on
    one driver's word.
 4. Advice is proposed for a whole building or entrance only on recent tips, either about that place
-   itself or from several of its doors that agree. A door with a standing exception to that place has
-   no say in it.
+   itself or from several of its doors that agree. A door with a standing exception to that place
+   has no say in it.
 5. No other driver sees a tip, and only a dispatcher can publish a note or assign a stop.
 6. A driver's sheet has all the advice that applies to each stop, and says nothing twice.
 7. What the service has acknowledged is never lost or moved to another place, even if names come to
    be compared differently. Only tips, rounds and temporary notes expire, and no round does before
    it's 90 days old.
-8. Publishing or withdrawing a note never stops a tip about another place from counting there, unless
-   the advice there has changed.
+8. Publishing or withdrawing a note never stops a tip about another place from counting there,
+   unless the advice there has changed.
 9. Temporary advice is never given for a day outside its dates, and never changes a standing note.
 10. A tip's `note_says` is never `same` unless the standing advice at its place agrees with it, nor
     `different` unless it disagrees. Working that out changes no tip and no note.
@@ -28,8 +28,9 @@ Places
 - A place is shown in its first spelling, and can't be renamed, merged or removed. Apartment 4 with
   its entrance and without it are two doors, so an exception on one doesn't apply to the other.
 - Places that were saved before their names matched stay apart, and an old spelling picks its own
-  place, whatever its case or extra spaces. So if only "12 A" has flat 5, adding flat 5 of "12A" makes
-  a new flat there. Any other spelling picks the oldest of those that have most of the address.
+  place, whatever its case or extra spaces. So if only "12 A" has flat 5, adding flat 5 of "12A"
+  makes a new flat there. Any other spelling picks the oldest of those that have most of the
+  address.
 - A blank name that was saved earlier is still found by its old spelling, and a blank tip can still
   be dismissed.
 
@@ -48,32 +49,33 @@ Weighing, for which a note is always a standing one
 - Advice *leads* at a place if it weighs at least twice as much as all other advice there together.
   It's proposed for that place if it also has two drivers.
 - A *door* is an apartment or an entrance with tips of its own. Advice is *lifted* to an entrance or
-  a building if it leads at three doors or more, and at two thirds of the doors that have tips on that
-  topic, with two drivers among those doors. A place's own agreed tips come before that, and nothing
-  is lifted to a street.
+  a building if it leads at three doors or more, and at two thirds of the doors that have tips on
+  that topic, with two drivers among those doors. A place's own agreed tips come before that, and
+  nothing is lifted to a street.
 - Lifting counts doors and not drivers, since reports on different doors aren't repeats. If eight
-  drivers say "front" at a door each, one who says "rear" at five more doors stops that proposal, and
-  no contradiction is shown.
+  drivers say "front" at a door each, one who says "rear" at five more doors stops that proposal,
+  and no contradiction is shown.
 - Where a note applies at a building or an entrance, even an inherited one, lifting to it leaves out
-  each door that gets different advice from a nearer note. Such a door counts neither for nor against,
-  in a proposal or in a contradiction, and its tips still count for the door itself. A door whose
-  nearer note says the same does count, and so does every door where no note applies at the place.
+  each door that gets different advice from a nearer note. Such a door counts neither for nor
+  against, in a proposal or in a contradiction, and its tips still count for the door itself. A door
+  whose nearer note says the same does count, and so does every door where no note applies at the
+  place.
 - Doors that are all behind one entrance lift advice only to it, unless the building has nothing
   else. That goes by the building's places, whatever tips or notes they have.
 - Advice isn't proposed where it already applies, or would through a proposal further out.
 - One tip is enough for a contradiction, but doors may differ from each other without one.
 
 Deciding, for which a note is always a standing one
-- A dispatcher may publish advice that nobody proposed. The last to publish wins. A door's note stays
-  until it's withdrawn, even while its building's says the same.
+- A dispatcher may publish advice that nobody proposed. The last to publish wins. A door's note
+  stays until it's withdrawn, even while its building's says the same.
 - Dismissing advice at a place stops the tips for it from counting there or further out. Tips about
   a door inside it still count for that door, so it still counts against lifting other advice. A tip
   that's sent again counts afresh.
 - Publishing dismisses, for that place, the tips on that topic that disagree.
 - Publishing or withdrawing a note also dismisses the advice that applied before, even if it was
-  inherited, at each place where it no longer does. So a door that follows its building loses its tips
-  for the old advice, however fresh. One that has a nearer note, or inherits the same advice, keeps
-  them.
+  inherited, at each place where it no longer does. So a door that follows its building loses its
+  tips for the old advice, however fresh. One that has a nearer note, or inherits the same advice,
+  keeps them.
 
 Temporary notes
 - If a place has both a standing note and a temporary one for a date, the temporary one wins.
@@ -95,8 +97,8 @@ Disputes
   still counts there, and was sent after the note was published, on one of its days. Times are kept
   to the millisecond, so a tip that's saved in the same millisecond as the note counts as earlier.
 - There's one dispute for each place and topic with such tips.
-- Within a building or street, topics have no fixed order. They come in the order of their first tips
-  that still count, going by place, and each topic's disputes are by place. Proposals and
+- Within a building or street, topics have no fixed order. They come in the order of their first
+  tips that still count, going by place, and each topic's disputes are by place. Proposals and
   contradictions are ordered in the same way.
 
 Rounds and sheets
@@ -104,17 +106,19 @@ Rounds and sheets
   not of those inside it. It may be on several rounds, or twice on one.
 - A round is for one calendar day at the depot, so a night shift needs its stops on both dates.
 - A round is too old once its date is 90 days or more before today. It then reads as a day with no
-  stops, to dispatchers and on the driver's sheet, and the service deletes it within a day of running.
-  Setting one for such a date, even an empty one, gets 400 `round_too_old`, after any other refusal.
+  stops, to dispatchers and on the driver's sheet, and the service deletes it within a day of
+  running. Setting one for such a date, even an empty one, gets 400 `round_too_old`, after any other
+  refusal.
 - A sheet for another day shows the standing notes as they are now, and the temporary notes for its
   own date.
 - A stop's `temporary` lists even a note that says the same as the standing one. The order is
   entrance, parking, front desk and entry, which is left out unless the sheet is today's.
 
 Accounts
-- Only people whom a dispatcher adds may join. The admin is a dispatcher who also manages dispatchers.
-- Dispatchers manage only drivers. They know a driver's password until the driver changes it, and can
-  reset it and then log in as that driver.
+- Only people whom a dispatcher adds may join. The admin is a dispatcher who also manages
+  dispatchers.
+- Dispatchers manage only drivers. They know a driver's password until the driver changes it, and
+  can reset it and then log in as that driver.
 
 Limits
 - A name takes up to 200 bytes, entry instructions 1,000, desk hours 50 shifts and a round 1,000

@@ -6,7 +6,8 @@ get in. Doorstep Notes is an HTTP service that passes this on to the next driver
 Drivers send private *tips* about a street, a building, an entrance or an apartment. The service
 weighs the recent ones, and gives the dispatcher a *review*. That proposes advice on which drivers
 agree, for a whole building if several of its doors agree, and points out where tips disagree. The
-dispatcher then publishes *notes*, and each driver gets a *sheet* with the advice for the day's stops.
+dispatcher then publishes *notes*, and each driver gets a *sheet* with the advice for the day's
+stops.
 
 A note also applies to everything inside its place, unless a nearer note says otherwise. It's either
 *standing*, and stays until it's withdrawn, or *temporary*, for certain days such as those of
@@ -25,7 +26,8 @@ unencrypted. A request may use up to 2 GiB of memory, and reviewing a building o
 the longest texts takes 400 MB or more.
 
 Then run this in another Bash shell, which needs curl and Python 3. Two drivers report the rear
-entrance at three flats, the dispatcher publishes it for the building, and Bo is sent to a fourth flat.
+entrance at three flats, the dispatcher publishes it for the building, and Bo is sent to a fourth
+flat.
 
 ```sh
 api() { curl -s "127.0.0.1:8080$3" -X "$2" -H "Authorization: Bearer $1" ${4:+--json "$4"}; }
@@ -107,10 +109,10 @@ carry an `Idempotency-Key`, so that it's safe to send again.
 | `PUT /members/:id/disabled`, `PUT /members/:id/password` | Set a member's `disabled` or `password`. |
 
 **The review.** A *proposal* is advice that has enough support to become a standing note. A
-*contradiction* is a place whose tips disagree with each other, with what its doors agree on, or with
-its standing note. A *dispute* has a `place`, the `temporary_note` that applies there today, and the
-`tips` that have gone against it on one of its days, since it was published. A building or street
-that's too large to review is listed with `"too_large": true` and empty lists.
+*contradiction* is a place whose tips disagree with each other, with what its doors agree on, or
+with its standing note. A *dispute* has a `place`, the `temporary_note` that applies there today,
+and the `tips` that have gone against it on one of its days, since it was published. A building or
+street that's too large to review is listed with `"too_large": true` and empty lists.
 
 **Your own tips.** In your list, `note_says` is `"same"` if a tip agrees with the standing note that
 now applies at its place, and `"different"` if it doesn't. It's left out if there's no such note. A
@@ -123,9 +125,10 @@ code applies there, so guessing finds no code that isn't on their sheet.
 - i, ı, I and İ, which are one letter;
 - characters that can't be seen, such as U+200B, U+200E and control characters.
 
-Other spaces count, so "1 2" isn't "12" and "Park Way" isn't "Parkway". So do accents, punctuation and
-abbreviations. The last three rules are only for places, so as advice the entrances "12A" and "12 A"
-contradict each other. A new name, entrance or entry instruction with nothing to see gets 400.
+Other spaces count, so "1 2" isn't "12" and "Park Way" isn't "Parkway". So do accents, punctuation
+and abbreviations. The last three rules are only for places, so as advice the entrances "12A" and
+"12 A" contradict each other. A new name, entrance or entry instruction with nothing to see gets
+400.
 
 ## What's proved, and what's only tested
 
@@ -136,9 +139,9 @@ These things are proved:
 - **Sheets.** A sheet has the driver's stops in order, and gives each just the advice that applies
   there on that date, with nothing said twice. The nearest note wins, and a temporary one is never
   given outside its days.
-- **Secrets.** A sheet has entry instructions only for the driver's own stops today. Neither a sheet,
-  nor looking up a place, nor `note_says` tells a driver any more about them. A driver's list of tips
-  has only their own, and its `note_says` is right.
+- **Secrets.** A sheet has entry instructions only for the driver's own stops today. Neither a
+  sheet, nor looking up a place, nor `note_says` tells a driver any more about them. A driver's list
+  of tips has only their own, and its `note_says` is right.
 - **Proposals.** Each has two drivers or more, whose tips say just that, are under 90 days old and
   haven't been dismissed for that place. A driver's repeats add no weight. Advice that comes from a
   building's doors has at least three of them behind it, and two thirds of those that count.
@@ -164,8 +167,9 @@ These things are only tested:
 - A driver's other replies give nothing away, and their list of tips is complete. How long a reply
   takes isn't checked at all.
 - Names are matched, and advice is tidied, as these pages say.
-- Accounts and roles work, old data is deleted on time, and the limits on sizes and tips are enforced.
+- Accounts and roles work, old data is deleted on time, and the limits on sizes and tips are
+  enforced.
 - What the service has acknowledged survives races, crashes, power cuts and full disks.
-- There's room for a building of 4,000 doors with four tips each, a round of 1,000 stops and a year of
-  one-day notes, and a building that's too large to review is listed as such. slow/towers.py, which
-  is run by hand, tries larger and odder buildings.
+- There's room for a building of 4,000 doors with four tips each, a round of 1,000 stops and a year
+  of one-day notes, and a building that's too large to review is listed as such. slow/towers.py,
+  which is run by hand, tries larger and odder buildings.
